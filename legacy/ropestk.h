@@ -1,0 +1,57 @@
+/* The chandler's rope stock: reels, offcuts and reserved lengths.
+ *
+ * Lengths are in centimeters. A stock shares nothing with any other, and the module aborts if
+ * memory runs out. */
+#ifndef ROPESTK_H
+#define ROPESTK_H
+
+#include <stddef.h>
+#include <stdint.h>
+
+typedef struct {
+  char *name;
+  char *batch;
+  int is_reel;    /* otherwise it's an offcut */
+  int32_t length; /* 0 once it's used up, since a piece keeps its number */
+} StkPiece;
+
+typedef struct {
+  char *name;
+  int32_t length;
+  int count;   /* 1, or 2 for a pair */
+  int is_tagged;
+  size_t tags[2]; /* the piece for each length. They're kept on file, but nothing here heeds them */
+} StkReservation;
+
+typedef struct {
+  char *name;
+  int32_t trim;
+  int32_t shortest_offcut;
+  StkPiece *pieces;
+  size_t piece_count;
+  StkReservation *reservations; /* oldest first */
+  size_t reservation_count;
+} StkRope;
+
+typedef struct {
+  StkRope *ropes;
+  size_t rope_count;
+} Stock;
+
+typedef struct {
+  size_t line;
+  const char *problem; /* a constant string */
+} StkError;
+
+/* Reads the text of a stock file. Returns NULL and fills in the error if a record is bad. */
+Stock *stk_read(const char *text, size_t size, StkError *error);
+void stk_free(Stock *stock);
+
+/* Records a reservation, with no tags, whether or not there's rope for it. */
+StkReservation *stk_reserve(StkRope *rope, const char *name, int32_t length, int count);
+
+/* Returns the array with room for one more item. It must only ever have grown through this. */
+void *stk_grow(void *items, size_t count, size_t item_size);
+void *stk_or_abort(void *allocated);
+
+#endif

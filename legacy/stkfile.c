@@ -1,0 +1,167 @@
+/* The stock file, which has one record on each line, with its lengths in meters:
+ *
+ *   ROPE     name trim shortest-offcut
+ *   REEL     name rope batch length
+ *   OFFCUT   name rope batch length
+ *   RESERVED name rope length [piece]
+ *   RESERVED name rope 2xlength [piece piece]
+ *
+ * Blank lines and lines that begin with # are skipped. */
+#define _XOPEN_SOURCE 700
+#include "ropestk.h"
+
+#include <search.h>
+#include <stdlib.h>
+#include <string.h>
+
+#define MAX_WORDS 6
+#define BAD_LENGTH "expected a length in meters, such as 12.50, up to 21474836.47"
+
+/* An entry in a search tree of the names that have been read. */
+typedef struct {
+  const char *text;
+  size_t rope, piece;
+} Name;
+
+typedef struct {
+  Stock *stock;
+  void *ropes, *pieces, *reservations;
+} Reader;
+
+static int compare_names(const void *a, const void *b) {
+  return strcmp(((const Name *)a)->text, ((const Name *)b)->text);
+}
+
+static const Name *find_name(void *const *tree, const char *text) {
+  Name **found = tfind(&(Name){.text = text}, tree, compare_names);
+  return found ? *found : NULL;
+}
+
+static void add_name(void **tree, Name name) {
+  Name *entry = stk_or_abort(malloc(sizeof name));
+  *entry = name;
+  stk_or_abort(tsearch(entry, tree, compare_names));
+}
+
+static void free_names(void **tree) {
+  while (*tree) {
+    Name *root = *(Name **)*tree;
+    tdelete(root, tree, compare_names);
+    free(root);
+  }
+}
+
+static int is_digit(char c) { return c >= '0' && c <= '9'; }
+
+/* Accepts 12, 12.5 and 12.50. */
+static int read_length(const char *word, int32_t *length) {
+  int64_t centimeters = 0;
+  if (!is_digit(*word)) return 0;
+  while (is_digit(*word) && centimeters <= INT32_MAX) centimeters = centimeters * 10 + (*word++ - '0') * 100;
+  if (word[0] == '.' && is_digit(word[1])) {
+    centimeters += (word[1] - '0') * 10;
+    word += 2;
+    if (is_digit(*word)) centimeters += *word++ - '0';
+  }
+  if (*word || centimeters > INT32_MAX) return 0;
+  *length = (int32_t)centimeters;
+  return 1;
+}
+
+/* Each of the next four functions returns what's wrong with the record, or NULL. */
+
+static const char *read_rope(Reader *reader, char **words, int count) {
+  StkRope rope = {0};
+  if (count != 4) return "expected ROPE NAME TRIM SHORTEST-OFFCUT";
+  if (find_name(&reader->ropes, words[1])) return "another rope has that name";
+  if (!read_length(words[2], &rope.trim) || !read_length(words[3], &rope.shortest_offcut)) return BAD_LENGTH;
+
+  Stock *stock = reader->stock;
+  rope.name = stk_or_abort(strdup(words[1]));
+  add_name(&reader->ropes, (Name){.text = words[1], .rope = stock->rope_count});
+  stock->ropes = stk_grow(stock->ropes, stock->rope_count, sizeof rope);
+  stock->ropes[stock->rope_count++] = rope;
+  return NULL;
+}
+
+static const char *read_piece(Reader *reader, char **words, int count, int is_reel) {
+  StkPiece piece = {.is_reel = is_reel};
+  if (count != 5) return "expected REEL or OFFCUT, and then NAME ROPE BATCH LENGTH";
+  if (find_name(&reader->pieces, words[1])) return "another piece has that name";
+  const Name *owner = find_name(&reader->ropes, words[2]);
+  if (!owner) return "no ROPE record above has that name";
+  if (!read_length(words[4], &piece.length)) return BAD_LENGTH;
+
+  StkRope *rope = &reader->stock->ropes[owner->rope];
+  piece.name = stk_or_abort(strdup(words[1]));
+  piece.batch = stk_or_abort(strdup(words[3]));
+  add_name(&reader->pieces, (Name){.text = words[1], .rope = owner->rope, .piece = rope->piece_count});
+  rope->pieces = stk_grow(rope->pieces, rope->piece_count, sizeof piece);
+  rope->pieces[rope->piece_count++] = piece;
+  return NULL;
+}
+
+static const char *read_reservation(Reader *reader, char **words, int count) {
+  if (count < 4) return "expected RESERVED NAME ROPE LENGTH";
+  if (find_name(&reader->reservations, words[1])) return "another reservation has that name";
+  const Name *owner = find_name(&reader->ropes, words[2]);
+  if (!owner) return "no ROPE record above has that name";
+  int is_pair = strncmp(words[3], "2x", 2) == 0, lengths = is_pair ? 2 : 1;
+  int32_t length;
+  if (!read_length(words[3] + (is_pair ? 2 : 0), &length)) return BAD_LENGTH;
+  if (length == 0) return "a reserved length can't be zero";
+  if (count != 4 && count != 4 + lengths) return "expected a piece for each length, or none";
+
+  add_name(&reader->reservations, (Name){.text = words[1]});
+  StkReservation *reservation = stk_reserve(&reader->stock->ropes[owner->rope], words[1], length, lengths);
+  for (int i = 4; i < count; i++) {
+    const Name *tag = find_name(&reader->pieces, words[i]);
+    if (!tag || tag->rope != owner->rope) return "no piece of that rope above has that name";
+    reservation->tags[i - 4] = tag->piece;
+    reservation->is_tagged = 1;
+  }
+  return NULL;
+}
+
+static const char *read_record(Reader *reader, char *line, size_t size) {
+  for (size_t i = 0; i < size; i++) {
+    unsigned char c = line[i];
+    if ((c < ' ' && c != '\t') || c == 0x7f) return "the line has a control character";
+  }
+
+  /* One word too many is enough to refuse the record. */
+  char *words[MAX_WORDS + 1], *rest, *word = strtok_r(line, " \t", &rest);
+  int count = 0;
+  for (; word && count <= MAX_WORDS; word = strtok_r(NULL, " \t", &rest)) words[count++] = word;
+
+  if (count == 0 || words[0][0] == '#') return NULL;
+  if (strcmp(words[0], "ROPE") == 0) return read_rope(reader, words, count);
+  if (strcmp(words[0], "REEL") == 0) return read_piece(reader, words, count, 1);
+  if (strcmp(words[0], "OFFCUT") == 0) return read_piece(reader, words, count, 0);
+  if (strcmp(words[0], "RESERVED") == 0) return read_reservation(reader, words, count);
+  return "expected ROPE, REEL, OFFCUT or RESERVED";
+}
+
+Stock *stk_read(const char *text, size_t size, StkError *error) {
+  Reader reader = {.stock = stk_or_abort(calloc(1, sizeof(Stock)))};
+  char *copy = stk_or_abort(malloc(size + 1));
+  memcpy(copy, text, size);
+  copy[size] = '\n';
+
+  *error = (StkError){0};
+  for (char *line = copy, *end; line < copy + size && !error->problem; line = end + 1) {
+    end = memchr(line, '\n', copy + size + 1 - line);
+    size_t line_size = end - line - (end > line && end[-1] == '\r');
+    line[line_size] = '\0';
+    error->line++;
+    error->problem = read_record(&reader, line, line_size);
+  }
+
+  free_names(&reader.ropes);
+  free_names(&reader.pieces);
+  free_names(&reader.reservations);
+  free(copy);
+  if (!error->problem) return reader.stock;
+  stk_free(reader.stock);
+  return NULL;
+}

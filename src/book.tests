@@ -1,0 +1,68 @@
+// These tests call the real C module, in its sandbox.
+import ./length { meters }
+
+const records = """
+  # A comment.
+  ROPE POLY12 0.05 2
+
+  REEL R1 POLY12 B1 220
+  OFFCUT X1 POLY12 B2 12.5
+  RESERVED GULL POLY12 10.25
+  RESERVED TERN POLY12 2x6 X1 R1
+  """
+
+test "the records are read" {
+  expect Book.open(records).ropes() == [
+    Rope {
+      name: "POLY12",
+      trim: 5,
+      shortest_offcut: 200,
+      pieces: [
+        Piece { name: "R1", batch: "B1", is_reel: true, length: 22_000 },
+        Piece { name: "X1", batch: "B2", is_reel: false, length: 1250 },
+      ],
+      reservations: [
+        Reservation { name: "GULL", demand: Demand { length: 1025, is_pair: false }, pieces: [] },
+        Reservation { name: "TERN", demand: Demand { length: 600, is_pair: true }, pieces: [1, 0] },
+      ],
+    },
+  ]
+
+  expect Book.open(records.replace("\n", "\r\n")).ropes() == Book.open(records).ropes()
+  expect Book.open("").ropes().is_empty()
+}
+
+test "any length is read exactly" (length: Length) {
+  expect Book.open("ROPE A {meters(length)} 0").ropes()[0].trim == length
+}
+
+fn problem_with(added: Str) -> Text {
+  _ = Book.open("{records}\n{added}") catch e { return "{e.line}: {e.problem}" }
+  "nothing"
+}
+
+test "a bad record is refused with its line" {
+  expect problem_with("SPOOL S1") == "8: expected ROPE, REEL, OFFCUT or RESERVED"
+  expect problem_with("ROPE A 0") == "8: expected ROPE NAME TRIM SHORTEST-OFFCUT"
+  expect problem_with("ROPE POLY12 0 0") == "8: another rope has that name"
+  expect problem_with("REEL R2 POLY12 B1 5 6 7 8 9").starts_with("8: expected REEL or OFFCUT")
+  expect problem_with("REEL X1 POLY12 B1 5") == "8: another piece has that name"
+  expect problem_with("REEL R2 SISAL B1 5") == "8: no ROPE record above has that name"
+  expect problem_with("REEL R2\0 POLY12 B1 5") == "8: the line has a control character"
+  expect problem_with("RESERVED AUK") == "8: expected RESERVED NAME ROPE LENGTH"
+  expect problem_with("RESERVED GULL POLY12 5") == "8: another reservation has that name"
+  expect problem_with("RESERVED AUK SISAL 5") == "8: no ROPE record above has that name"
+  expect problem_with("RESERVED AUK POLY12 0") == "8: a reserved length can't be zero"
+  expect problem_with("RESERVED AUK POLY12 2x5 R1")
+    == "8: expected a piece for each length, or none"
+  expect problem_with("ROPE SISAL 0 0\nRESERVED AUK SISAL 5 R1")
+    == "9: no piece of that rope above has that name"
+
+  length = each("-1", "1.", ".5", "1.234", "1e3", "21474836.48", "99999999999999999999999")
+  expect problem_with("REEL R2 POLY12 B1 {length}").starts_with("8: expected a length in meters")
+}
+
+test "damaged records don't crash the C module" (position: u16, inserted: Text) {
+  at = Int(position) % records.size
+  _ = Book.open("{records[..at]}{inserted}{records[at + 1..]}").ropes() catch _ { return }
+}
