@@ -8,6 +8,9 @@
 #include <stddef.h>
 #include <stdint.h>
 
+/* What's left of a reel comes off its drum, and becomes an offcut, once it's shorter than this. */
+#define STK_REEL_END 2000
+
 typedef struct {
   char *name;
   char *batch;
@@ -31,12 +34,20 @@ typedef struct {
   size_t piece_count;
   StkReservation *reservations; /* oldest first */
   size_t reservation_count;
+  int64_t sold, scrapped; /* since the file was read */
 } StkRope;
 
 typedef struct {
   StkRope *ropes;
   size_t rope_count;
 } Stock;
+
+typedef struct {
+  size_t piece;
+  int32_t length; /* sold */
+  int32_t trim;   /* wasted by the cut */
+  int32_t stub;   /* left over, and too short to keep */
+} StkCut;
 
 typedef struct {
   size_t line;
@@ -47,8 +58,21 @@ typedef struct {
 Stock *stk_read(const char *text, size_t size, StkError *error);
 void stk_free(Stock *stock);
 
+/* Returns the text of a stock file, without the pieces that are used up. The caller frees it. */
+char *stk_write(const Stock *stock);
+
+int64_t stk_on_hand(const StkRope *rope);
+
+/* These two abort unless the piece exists and has that much rope. */
+void stk_cut(StkRope *rope, StkCut cut);
+void stk_write_down(StkRope *rope, size_t piece, int32_t shortfall);
+
 /* Records a reservation, with no tags, whether or not there's rope for it. */
 StkReservation *stk_reserve(StkRope *rope, const char *name, int32_t length, int count);
+
+/* Returns NULL if there's none by that name. */
+StkReservation *stk_find_reservation(const StkRope *rope, const char *name);
+void stk_release(StkRope *rope, StkReservation *reservation);
 
 /* Returns the array with room for one more item. It must only ever have grown through this. */
 void *stk_grow(void *items, size_t count, size_t item_size);

@@ -11,6 +11,7 @@
 #include "ropestk.h"
 
 #include <search.h>
+#include <stdio.h>
 #include <stdlib.h>
 #include <string.h>
 
@@ -164,4 +165,38 @@ Stock *stk_read(const char *text, size_t size, StkError *error) {
   if (!error->problem) return reader.stock;
   stk_free(reader.stock);
   return NULL;
+}
+
+#define METERS "%ld.%02ld"
+#define IN_METERS(length) (long)(length) / 100, (long)(length) % 100
+
+static void write_reservation(FILE *out, const StkRope *rope, const StkReservation *reservation) {
+  const char *count = reservation->count == 2 ? "2x" : "";
+  fprintf(out, "RESERVED %s %s %s" METERS, reservation->name, rope->name, count, IN_METERS(reservation->length));
+
+  /* A tag can't name a piece that isn't in the file. */
+  int is_tagged = reservation->is_tagged;
+  for (int i = 0; is_tagged && i < reservation->count; i++) is_tagged = rope->pieces[reservation->tags[i]].length > 0;
+  for (int i = 0; is_tagged && i < reservation->count; i++) fprintf(out, " %s", rope->pieces[reservation->tags[i]].name);
+  fputc('\n', out);
+}
+
+char *stk_write(const Stock *stock) {
+  char *text;
+  size_t size;
+  FILE *out = stk_or_abort(open_memstream(&text, &size));
+  for (size_t r = 0; r < stock->rope_count; r++) {
+    const StkRope *rope = &stock->ropes[r];
+    if (r > 0) fputc('\n', out);
+    fprintf(out, "ROPE %s " METERS " " METERS "\n", rope->name, IN_METERS(rope->trim), IN_METERS(rope->shortest_offcut));
+    for (size_t i = 0; i < rope->piece_count; i++) {
+      const StkPiece *piece = &rope->pieces[i];
+      if (piece->length == 0) continue;
+      const char *kind = piece->is_reel ? "REEL" : "OFFCUT";
+      fprintf(out, "%s %s %s %s " METERS "\n", kind, piece->name, rope->name, piece->batch, IN_METERS(piece->length));
+    }
+    for (size_t i = 0; i < rope->reservation_count; i++) write_reservation(out, rope, &rope->reservations[i]);
+  }
+  if (ferror(out) || fclose(out) != 0) abort();
+  return text;
 }

@@ -1,6 +1,7 @@
 // The glue between book.stet and the stock module. A Book is that module's Stock.
 // files: legacy
 // cc: -Ilegacy legacy/ropestk.c legacy/stkfile.c
+#include <stdlib.h>
 #include "ropestk.h"
 #include "stet.h"
 
@@ -45,4 +46,55 @@ static RopeList book_Book_ropes(Book *self) {
   RopeList ropes = {0};
   for (size_t i = 0; i < stock->rope_count; i++) stet_push(&ropes, copy_rope(&stock->ropes[i]));
   return ropes;
+}
+
+static Text book_Book_text(Book *self) {
+  char *written = stk_write((Stock *)self);
+  Text text = stet_string(written);
+  free(written);
+  return text;
+}
+
+// Only a bug in the caller can make these two abort, which it sees as a panic.
+static StkRope *rope_at(Book *self, size_t rope) {
+  Stock *stock = (Stock *)self;
+  if (rope >= stock->rope_count) abort();
+  return &stock->ropes[rope];
+}
+
+static StkReservation *reservation_named(StkRope *rope, Text name) {
+  return stk_or_abort(stk_find_reservation(rope, name.data));
+}
+
+static Totals book_Book_totals(Book *self, int64_t rope) {
+  const StkRope *found = rope_at(self, rope);
+  return (Totals){.sold = found->sold, .scrapped = found->scrapped, .remaining = stk_on_hand(found)};
+}
+
+static void book_Book_cut(Book *self, int64_t rope, Cut cut) {
+  stk_cut(rope_at(self, rope), (StkCut){.piece = cut.piece, .length = cut.length, .trim = cut.trim, .stub = cut.stub});
+}
+
+static void book_Book_write_down(Book *self, int64_t rope, int64_t piece, int64_t shortfall) {
+  stk_write_down(rope_at(self, rope), piece, shortfall);
+}
+
+static void book_Book_reserve(Book *self, int64_t rope, Text name, Demand demand) {
+  stk_reserve(rope_at(self, rope), name.data, demand.length, demand.is_pair ? 2 : 1);
+}
+
+static void book_Book_tag(Book *self, int64_t rope, Text name, IntList pieces) {
+  StkRope *found = rope_at(self, rope);
+  StkReservation *reservation = reservation_named(found, name);
+  reservation->is_tagged = pieces.size > 0;
+  if (reservation->is_tagged && pieces.size != (size_t)reservation->count) abort();
+  for (size_t i = 0; i < pieces.size; i++) {
+    if ((size_t)pieces.data[i] >= found->piece_count) abort();
+    reservation->tags[i] = pieces.data[i];
+  }
+}
+
+static void book_Book_release(Book *self, int64_t rope, Text name) {
+  StkRope *found = rope_at(self, rope);
+  stk_release(found, reservation_named(found, name));
 }

@@ -17,11 +17,32 @@ pub data Rope {
   reservations: List<Reservation>,  // oldest first
 }
 
+// `length` is sold. The rest is scrap: what the cut wasted, and a leftover too short to keep.
+pub data Cut { piece: Size, length: Length, trim: Length = 0, stub: Length = 0 }
+
+// What has been sold and scrapped since the book was opened, and what's in stock.
+pub data Totals { sold: Int, scrapped: Int, remaining: Int }
+
 pub data BadRecord { line: Size, problem: Text }
 
 pub foreign type Book
 
+// Ropes and pieces go by their positions in `ropes()`, which never change.
 pub port Books {
   Book.open(records: Str) -> Book fails BadRecord
   Book.ropes(self) readonly -> List<Rope>
+  Book.totals(self, rope: Size) readonly -> Totals
+  Book.text(self) readonly -> Text
+
+  Book.cut(edit self, rope: Size, cut: Cut)
+  Book.write_down(edit self, rope: Size, piece: Size, shortfall: Length)
+
+  Book.reserve(edit self, rope: Size, name: Str, demand: Demand)
+    require not name.has(0)
+
+  Book.tag(edit self, rope: Size, name: Str, pieces: [Size])
+    require not name.has(0)
+
+  Book.release(edit self, rope: Size, name: Str)
+    require not name.has(0)
 }

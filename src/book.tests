@@ -66,3 +66,30 @@ test "damaged records don't crash the C module" (position: u16, inserted: Text) 
   at = Int(position) % records.size
   _ = Book.open("{records[..at]}{inserted}{records[at + 1..]}").ropes() catch _ { return }
 }
+
+test "cuts, shortfalls and reservations are booked" {
+  var book = Book.open(records)
+  book.cut(0, Cut { piece: 0, length: 19_000, trim: 5 })
+  book.cut(0, Cut { piece: 1, length: 1100, trim: 5, stub: 145 })
+  expect book.totals(0) == Totals { sold: 20_100, scrapped: 155, remaining: 2995 }
+  expect book.ropes()[0].pieces[0].is_reel
+
+  book.write_down(0, 0, 1000)
+  book.reserve(0, "AUK", Demand { length: 300, is_pair: true })
+  book.tag(0, "AUK", [0, 0])
+  book.release(0, "GULL")
+
+  // R1 is now an offcut. X1 is used up, so TERN's tags go with it.
+  expect book.text() == """
+    ROPE POLY12 0.05 2.00
+    OFFCUT R1 POLY12 B1 19.95
+    RESERVED TERN POLY12 2x6.00
+    RESERVED AUK POLY12 2x3.00 R1 R1
+
+    """
+}
+
+test "what's written reads back the same" {
+  book = Book.open("{records}\nROPE SISAL 0 0\nREEL S1 SISAL B1 21474836.47")
+  expect Book.open(book.text()).ropes() == book.ropes()
+}
