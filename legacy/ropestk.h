@@ -50,6 +50,11 @@ typedef struct {
 } StkCut;
 
 typedef struct {
+  StkCut *cuts;
+  size_t count;
+} StkCutList;
+
+typedef struct {
   size_t line;
   const char *problem; /* a constant string */
 } StkError;
@@ -73,6 +78,13 @@ StkReservation *stk_reserve(StkRope *rope, const char *name, int32_t length, int
 /* Returns NULL if there's none by that name. */
 StkReservation *stk_find_reservation(const StkRope *rope, const char *name);
 void stk_release(StkRope *rope, StkReservation *reservation);
+
+/* The total on hand, less the total that's reserved. It can be negative. */
+int64_t stk_unreserved(const StkRope *rope);
+
+/* Chooses the cuts for `count` lengths, with a list for each, and changes nothing. Returns 0 if the
+ * rope runs out. The caller frees each list's cuts either way. */
+int stk_pick(const StkRope *rope, int32_t length, int count, StkCutList *lists);
 
 /* Returns the array with room for one more item. It must only ever have grown through this. */
 void *stk_grow(void *items, size_t count, size_t item_size);

@@ -1,6 +1,6 @@
 // The glue between book.stet and the stock module. A Book is that module's Stock.
 // files: legacy
-// cc: -Ilegacy legacy/ropestk.c legacy/stkfile.c
+// cc: -Ilegacy legacy/ropestk.c legacy/stkfile.c legacy/stkpick.c
 #include <stdlib.h>
 #include "ropestk.h"
 #include "stet.h"
@@ -97,4 +97,24 @@ static void book_Book_tag(Book *self, int64_t rope, Text name, IntList pieces) {
 static void book_Book_release(Book *self, int64_t rope, Text name) {
   StkRope *found = rope_at(self, rope);
   stk_release(found, reservation_named(found, name));
+}
+
+static int64_t book_Book_unreserved(Book *self, int64_t rope) { return stk_unreserved(rope_at(self, rope)); }
+
+static CutListList book_Book_old_choice(Book *self, int64_t rope, Demand demand) {
+  int count = demand.is_pair ? 2 : 1;
+  StkCutList picked[2];
+  int is_found = stk_pick(rope_at(self, rope), demand.length, count, picked);
+
+  CutListList lengths = {0};
+  for (int i = 0; i < count; i++) {
+    CutList cuts = {0};
+    for (size_t j = 0; j < picked[i].count; j++) {
+      StkCut cut = picked[i].cuts[j];
+      stet_push(&cuts, (Cut){.piece = cut.piece, .length = cut.length, .trim = cut.trim, .stub = cut.stub});
+    }
+    if (is_found) stet_push(&lengths, cuts);
+    free(picked[i].cuts);
+  }
+  return lengths;
 }

@@ -45,4 +45,9 @@ pub port Books {
 
   Book.release(edit self, rope: Size, name: Str)
     require not name.has(0)
+
+  // The old way to choose, which goes by totals. It gives the cuts that make up each length, or
+  // nothing if the rope runs out.
+  Book.unreserved(self, rope: Size) readonly -> Int
+  Book.old_choice(self, rope: Size, demand: Demand) readonly -> List<List<Cut>>
 }

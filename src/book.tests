@@ -93,3 +93,32 @@ test "what's written reads back the same" {
   book = Book.open("{records}\nROPE SISAL 0 0\nREEL S1 SISAL B1 21474836.47")
   expect Book.open(book.text()).ropes() == book.ropes()
 }
+
+test "the old choice takes the first reel, and passes over an offcut that fits exactly" {
+  expect Book.open(records).old_choice(0, Demand { length: 1250, is_pair: false })
+    == [[Cut { piece: 0, length: 1250, trim: 5 }]]
+}
+
+test "the old choice makes up a length from pieces, until the rope runs out" {
+  book = Book.open("ROPE A 0.05 2\nOFFCUT X A B 12\nOFFCUT Y A B 20\nOFFCUT Z A B 19")
+  expect book.old_choice(0, Demand { length: 5000, is_pair: false }) == [
+    [
+      Cut { piece: 1, length: 2000 },
+      Cut { piece: 2, length: 1900 },
+      Cut { piece: 0, length: 1100, trim: 5, stub: 95 },
+    ],
+  ]
+
+  expect book.old_choice(0, Demand { length: 2600, is_pair: true }).is_empty()
+  expect Book.open("ROPE A 0 0").old_choice(0, Demand { length: 1, is_pair: false }).is_empty()
+}
+
+test "the old choice ignores batches" {
+  book = Book.open("ROPE A 0 0\nREEL R A B1 30\nREEL S A B2 100")
+  expect book.old_choice(0, Demand { length: 2000, is_pair: true })
+    == [[Cut { piece: 0, length: 2000 }], [Cut { piece: 1, length: 2000 }]]
+}
+
+test "reservations count against the total" {
+  expect Book.open(records).unreserved(0) == 22_000 + 1250 - 1025 - 2 * 600
+}
