@@ -1,0 +1,67 @@
+import ./book { Book }
+
+const records = """
+  ROPE POLY12 0.05 2
+  ROPE SISAL 0.10 1
+  REEL S1 SISAL B1 100
+  REEL S2 SISAL B1 50
+  RESERVED GULL SISAL 10
+  """
+
+const sample = """
+  # Monday
+  sell   AUK   POLY12  12.5
+
+  reserve TERN SISAL 2x6
+  short S2 50
+  collect GULL
+  cancel TERN
+  """
+
+fn read_with_stock(text: Str) -> List<Order> { read_orders(text, Book.open(records).ropes()) }
+
+test "each kind of order is read" {
+  orders = read_with_stock(sample)
+  expect orders.map(order => (order.line, order.rope)) == [(2, 0), (4, 1), (5, 1), (6, 1), (7, 1)]
+  expect orders[0].text == "sell AUK POLY12 12.5"
+  expect orders.map(order => order.action) == [
+    :sell("AUK", Demand { length: 1250, is_pair: false }),
+    :reserve("TERN", Demand { length: 600, is_pair: true }),
+    :short(1, 5000),
+    :collect("GULL"),
+    :cancel("TERN"),
+  ]
+}
+
+test "a bad order is refused with its line" {
+  (added, problem) = each(
+    ("sell A\0 SISAL 1", Problem.control_character),
+    ("lend A SISAL 1", Problem.unknown_action),
+    ("sell A SISAL", Problem.bad_order),
+    ("collect", Problem.bad_reference),
+    ("short S1", Problem.bad_short),
+    ("sell A SISAL 0", Problem.bad_length),
+    ("sell A SISAL 3x5", Problem.bad_length),
+    ("sell A SISAL 2x2x5", Problem.bad_length),
+    ("sell A HEMP 1", Problem.unknown_rope),
+    ("short S3 1", Problem.unknown_piece),
+    ("collect AUK", Problem.unknown_reservation),
+    ("reserve AUK SISAL 1", Problem.name_taken),
+    ("sell GULL SISAL 1", Problem.name_taken),
+    ("reserve TERN SISAL 1", Problem.name_taken),
+    ("short S2 1", Problem.already_short),
+    ("short S1 100.01", Problem.short_by_too_much),
+  )
+
+  _ = read_with_stock("{sample}\n{added}") catch BadOrder(bad) {
+    expect bad == BadOrder { line: 8, problem }
+    return
+  }
+
+  panic("it was accepted")
+}
+
+test "damaged orders don't cause a panic" (position: u16, inserted: Text) {
+  at = Int(position) % sample.size
+  _ = read_with_stock("{sample[..at]}{inserted}{sample[at + 1..]}") catch BadOrder(_) { return }
+}
