@@ -1,0 +1,21 @@
+// Helpers that several modules' tests share.
+import ./book { Book, Demand }
+import ./length { OrderedLength }
+import ./rack { Place, Rack }
+
+pub fn single(length: OrderedLength) -> Demand { Demand { length, is_pair: false } }
+pub fn pair(length: OrderedLength) -> Demand { Demand { length, is_pair: true } }
+
+// Takes pieces such as "B1 20, B2 7.50". A cut wastes 5 cm, and a leftover under 2 m is scrap.
+pub fn rack_of(pieces: Str) -> Rack {
+  var records = "ROPE A 0.05 2\n"
+  for at, piece in pieces.split(',').list() { records.add("REEL R{at} A {piece}\n") }
+  Rack(Book.open(records).ropes()[0])
+}
+
+// Adds a hold and proposes a place for it, with the others left where they are.
+pub fn try_hold(edit rack: Rack, demand: Demand, place: Place) -> Bool {
+  places = rack.holds.map(hold => hold.place) + [place]
+  _ = rack.add("H{rack.holds.size}", demand)
+  rack.arrange(places)
+}
