@@ -60,6 +60,14 @@ pub fn Place.pieces(self) -> List<Size> {
   }
 }
 
+pub fn Place.is_on(self, piece: Size) -> Bool {
+  match self {
+    :nowhere => false
+    :one(at) => at == piece
+    :two(a, b) => a == piece or b == piece
+  }
+}
+
 pub fn Place.from_pieces(pieces: [Size]) -> Place {
   match pieces {
     [] => :nowhere
@@ -168,4 +176,80 @@ fn is_suitable(hold: Hold, pieces: [Piece]) -> Bool {
     :two(a, b) =>
       hold.demand.is_pair and max(a, b) < pieces.size and pieces[a].batch == pieces[b].batch
   }
+}
+
+// Cuts a hold from its place, and returns a cut for each of its lengths.
+pub fn Rack.cut(edit self, at: Size) -> List<Cut> {
+  require at < @holds.size and @holds[at].place != :nowhere
+  claim never panics
+  spec demand = old @holds[at].demand
+
+  // Each length is one whole cut, and a pair's two cuts are from the same batch.
+  claim result.size == if demand.is_pair { 2 } else { 1 }
+  claim every cut in result { cut.length == demand.length and cut.piece < @pieces.size }
+  claim every cut in result { @pieces[cut.piece].batch == @pieces[result[0].piece].batch }
+
+  // What comes off each piece is just what its cuts say, and is booked as sold or scrapped.
+  claim @pieces.size == (old @pieces).size
+  claim every number, before in old @pieces {
+    @pieces[number].batch == before.batch
+      and @pieces[number].length == before.length - result.sum(cut => taken_by(cut, number))
+  }
+
+  claim @sold == old @sold + result.sum(cut => cut.length)
+  claim @scrapped == old @scrapped + result.sum(cut => cut.trim + cut.stub)
+  claim @measured == old @measured
+
+  // Rope that's worth keeping is never thrown away.
+  claim every cut in result {
+    cut.trim <= @trim and (cut.stub == 0 or cut.stub < @shortest_offcut)
+  }
+
+  // Every other reservation keeps its place, and its piece is still long enough for it.
+  claim @holds == (old @holds).without(at)
+  claim every hold in @holds { is_on_hand(hold, @pieces) }
+
+  hold = @holds.remove(at)
+  length = hold.demand.length
+  match hold.place {
+    :nowhere => never
+    :one(piece) => [@cut_length(piece, length, is_last: true)]
+    :two(a, b) => {
+      first = @cut_length(a, length, is_last: a != b)
+      [first, @cut_length(b, length, is_last: true)]
+    }
+  }
+}
+
+spec fn taken_by(cut: Cut, piece: Int) -> Int {
+  if cut.piece == piece { cut.length + cut.trim + cut.stub } else { 0 }
+}
+
+spec fn is_on_hand(hold: Hold, pieces: [Piece]) -> Bool {
+  length = hold.demand.length
+  match hold.place {
+    :nowhere => true
+    :one(at) => length <= pieces[at].length
+    :two(a, b) => if a == b {
+      2 * length <= pieces[a].length
+    } else {
+      length <= pieces[a].length and length <= pieces[b].length
+    }
+  }
+}
+
+// `is_last` is false if the other half of a pair is still to come off this piece.
+fn Rack.cut_length(edit self, piece: Size, length: Length, is_last: Bool) -> Cut {
+  proved require piece < @pieces.size
+  proved require load(@holds, piece, @trim) + length <= @pieces[piece].length
+
+  rest = @pieces[piece].length - length
+  trim = min(@trim, rest)
+  is_wanted = not is_last or @holds.any(hold => hold.place.is_on(piece))
+  stub = if is_wanted or rest - trim >= @shortest_offcut { 0 } else { rest - trim }
+
+  @pieces[piece].length = rest - trim - stub
+  @sold += length
+  @scrapped += trim + stub
+  Cut { piece, length, trim, stub }
 }

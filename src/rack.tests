@@ -25,3 +25,24 @@ test "a reservation can move, but can't be left without rope" {
   rack.remove(0)
   expect rack.rooms() == [0, 1005]
 }
+
+test "a cut wastes a trim, and a leftover that's too short to keep" {
+  (length, trim, stub) = each((1000, 0, 0), (997, 3, 0), (995, 5, 0), (796, 5, 199), (795, 5, 0))
+  var rack = rack_of("B1 10")
+  expect try_hold(edit rack, single(length), :one(0))
+  expect rack.cut(0) == [Cut { piece: 0, length, trim, stub }]
+  expect rack.pieces[0].length == if length == 795 { 200 } else { 0 }
+}
+
+test "a short leftover isn't scrapped while it's reserved" {
+  var rack = rack_of("B1 10")
+  expect try_hold(edit rack, single(100), :one(0)) and try_hold(edit rack, single(850), :one(0))
+  expect rack.cut(1) == [Cut { piece: 0, length: 850, trim: 5 }]
+  expect rack.cut(0) == [Cut { piece: 0, length: 100, trim: 5, stub: 40 }]
+}
+
+test "half of a short pair isn't scrapped before it's cut" {
+  var rack = rack_of("B1 2.05")
+  expect try_hold(edit rack, pair(100), :two(0, 0))
+  expect rack.cut(0) == [Cut { piece: 0, length: 100, trim: 5 }, Cut { piece: 0, length: 100 }]
+}
