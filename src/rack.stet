@@ -253,3 +253,41 @@ fn Rack.cut_length(edit self, piece: Size, length: Length, is_last: Bool) -> Cut
   @scrapped += trim + stub
   Cut { piece, length, trim, stub }
 }
+
+// Corrects the length of a piece that has turned out short. Its newest holds lose their places,
+// until the others fit.
+pub fn Rack.write_down(edit self, piece: Size, shortfall: Length) {
+  require piece < @pieces.size and shortfall <= @pieces[piece].length
+  claim @pieces.size == (old @pieces).size
+  claim every at, before in old @pieces {
+    @pieces[at].batch == before.batch
+      and @pieces[at].length == before.length - if at == piece { shortfall } else { 0 }
+  }
+
+  claim @measured == old @measured - shortfall
+  claim @sold == old @sold and @scrapped == old @scrapped
+
+  // No reservation is forgotten, and those on other pieces aren't disturbed.
+  claim @holds.size == (old @holds).size
+  claim every at, hold in old @holds {
+    @holds[at] == hold
+      or (hold.place.is_on(piece) and @holds[at] == Hold { ..hold, place: :nowhere })
+  }
+
+  var room = rooms_after(@holds, @pieces, @trim)[piece] - shortfall
+  for at in reverse 0..@holds.size {
+    invariant room == @pieces[piece].length - shortfall + @trim - load(@holds, piece, @trim)
+    invariant every later in at..@holds.size { not @holds[later].place.is_on(piece) }
+
+    if room >= 0 { break }
+    hold = @holds[at]
+    if hold.place.is_on(piece) {
+      need = Int(hold.demand.length) + @trim
+      room += if hold.place == :two(piece, piece) { 2 * need } else { need }
+      @holds[at].place = :nowhere
+    }
+  }
+
+  @pieces[piece].length -= shortfall
+  @measured -= shortfall
+}
