@@ -1,0 +1,138 @@
+// Makes room for an order by moving reservations to other pieces.
+//
+// This is bin packing, so it's a search with backtracking, and a limit on its work. Each
+// reservation tries its own piece first, so that few of them move.
+import ./rack { Place, Rack }
+
+pub type Outcome = found(List<Place>) | impossible | gave_up
+
+// One length to place. The halves of a pair are neighbors in the search.
+data Slot { hold: Size, need: Int, home: Size?, is_second_half: Bool }
+
+type Search {
+  slots: List<Slot>,
+  chosen: List<Size> = [],  // the piece for each slot so far
+  rooms: List<Int>,         // on each piece, after the slots so far
+  expected: List<Int>,      // what the later slots need on each piece, if they all stay at home
+  steps: Int = 0,
+}
+
+// The order in which a slot tries pieces. Two that tie have the same room and batch, so only one
+// of them has to be tried.
+data Rank { is_away: Bool, displaces_others: Bool, misfit: Int, room: Int, batch: Str }
+Rank is Ordered
+
+// This is a few milliseconds of search, on top of some passes over the whole rack.
+pub fn usual_step_limit(rack: Rack) -> Int { 200_000 + 50 * (rack.pieces.size + rack.holds.size) }
+
+// Looks for a place for the newcomer, which has none, and for every hold that has one now.
+pub fn make_room(rack: Rack, newcomer: Size, step_limit: Int) -> Outcome {
+  var search = Search(rack, newcomer)
+  if not search.has_enough_in_total() { return :impossible }
+
+  var rejected: Size? = none
+  while search.chosen.size < search.slots.size {
+    if search.steps >= step_limit { return :gave_up }
+    if search.next_piece(rack, after: rejected) is some(piece) {
+      search.choose(piece)
+      rejected = none
+    } else {
+      rejected = search.take_back() else return :impossible
+    }
+  }
+
+  :found(search.places(rack))
+}
+
+fn Search.new(rack: Rack, newcomer: Size) -> Search {
+  var slots = List<Slot>(), expected = List.filled(rack.pieces.size, 0)
+  for at, hold in rack.holds {
+    need = rack.need(hold.demand)
+    for half, home in hold.place.pieces() {
+      slots.push(Slot { hold: at, need, home, is_second_half: half == 1 })
+      expected[home] += need
+    }
+
+    if at == newcomer {
+      slots.push(Slot { hold: at, need, home: none, is_second_half: false })
+      if hold.demand.is_pair {
+        slots.push(Slot { hold: at, need, home: none, is_second_half: true })
+      }
+    }
+  }
+
+  // The newcomer goes first, and then the longest. The sort is stable, so pairs stay together.
+  slots.sort_by(slot => (slot.hold != newcomer, -slot.need))
+  Search { slots, rooms: rack.pieces.map(piece => Int(piece.length) + rack.trim), expected }
+}
+
+fn Search.has_enough_in_total(self) -> Bool {
+  least = @slots.map(slot => slot.need).min() else panic("the newcomer has a slot")
+  @slots.sum(slot => slot.need) <= @rooms.filter(room => room >= least).sum()
+}
+
+// The best piece for the next slot, out of those that rank after the one that was just rejected.
+fn Search.next_piece(edit self, rack: Rack, after: Size?) -> Size? {
+  @steps += 1
+  if after is none and @slots[@chosen.size].home is some(home) and @fits(rack, home) { return home }
+
+  @steps += @rooms.size
+  var best: Size? = none
+  for piece in 0..@rooms.size {
+    if not @fits(rack, piece) { continue }
+    rank = @rank(rack, piece)
+    if after is some(rejected) and rank <= @rank(rack, rejected) { continue }
+    if best is some(leader) and @rank(rack, leader) <= rank { continue }
+    best = piece
+  }
+
+  best
+}
+
+fn Search.fits(self, rack: Rack, piece: Size) -> Bool {
+  slot = @slots[@chosen.size]
+  if @rooms[piece] < slot.need { return false }
+  not slot.is_second_half
+    or rack.pieces[piece].batch == rack.pieces[@chosen[@chosen.size - 1]].batch
+}
+
+fn Search.rank(self, rack: Rack, piece: Size) -> Rank {
+  slot = @slots[@chosen.size]
+  spare = @rooms[piece] - @expected[piece] - slot.need
+  Rank {
+    is_away: slot.home != piece,
+    displaces_others: spare < 0,
+    misfit: spare.abs(),
+    room: @rooms[piece],
+    batch: rack.pieces[piece].batch,
+  }
+}
+
+fn Search.choose(edit self, piece: Size) {
+  slot = @slots[@chosen.size]
+  @rooms[piece] -= slot.need
+  if slot.home is some(home) { @expected[home] -= slot.need }
+  @chosen.push(piece)
+}
+
+// Undoes the latest choice, and returns its piece.
+fn Search.take_back(edit self) -> Size? {
+  piece = try @chosen.pop()
+  slot = @slots[@chosen.size]
+  @rooms[piece] += slot.need
+  if slot.home is some(home) { @expected[home] += slot.need }
+  piece
+}
+
+fn Search.places(self, rack: Rack) -> List<Place> {
+  var places = List.filled(rack.holds.size, Place.nowhere)
+  for at, slot in @slots {
+    places[slot.hold] = if slot.is_second_half {
+      :two(@chosen[at - 1], @chosen[at])
+    } else {
+      :one(@chosen[at])
+    }
+  }
+
+  places
+}

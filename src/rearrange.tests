@@ -1,0 +1,64 @@
+import random
+import ./book { Demand }
+import ./samples { pair, rack_of, single, try_hold }
+
+fn room_for(take rack: Rack, demand: Demand, step_limit: Int = 1_000_000) -> Outcome {
+  var trial = rack
+  newcomer = trial.add("new", demand)
+  make_room(trial, newcomer, step_limit)
+}
+
+test "a reservation moves off the only long piece, and the others stay" {
+  var rack = rack_of("B1 60, B1 25, B1 8, B1 6")
+  expect try_hold(edit rack, single(2000), :one(0)) and try_hold(edit rack, single(500), :one(2))
+  expect room_for(rack, single(5000)) == :found([:one(1), :one(2), :one(0)])
+  expect room_for(rack, single(5000), step_limit: 2) == :gave_up
+}
+
+test "a reserved pair moves to another batch together, or not at all" {
+  var rack = rack_of("B1 60, B2 20, B3 20, B2 20")
+  expect try_hold(edit rack, pair(2000), :two(0, 0))
+  expect room_for(rack, single(6000)) == :found([:two(1, 3), :one(0)])
+
+  rack.write_down(3, 1)
+  expect room_for(rack, single(6000)) == :impossible
+}
+
+// Tries every piece for every length, in order.
+fn can_pack(rooms: [Int], batches: [Int], demands: [Demand]) -> Bool {
+  demand = demands.first() else return true
+  for a in 0..rooms.size {
+    for b in 0..rooms.size {
+      if batches[a] != batches[b] or (a != b and not demand.is_pair) { continue }
+      var left = copy rooms
+      left[a] -= demand.length + 5
+      if demand.is_pair { left[b] -= demand.length + 5 }
+      if left.all(room => room >= -5) and can_pack(left, batches, demands[1..]) { return true }
+    }
+  }
+
+  false
+}
+
+test "room is found whenever any arrangement has it" (seed: u64) {
+  var rng = random.new(seed)
+  lengths = List.filled_by(4, _ => 1 + rng.below(20))
+  batches = List.filled_by(4, _ => rng.below(2))
+  var rack = rack_of(List.filled_by(4, at => "B{batches[at]} {lengths[at]}").join(","))
+  var accepted = List<Demand>()
+  for _ in 0..7 {
+    demand = Demand {
+      length: (1 + rng.below(12)) * 100 - 5 * rng.below(2),
+      is_pair: rng.below(4) == 0,
+    }
+
+    is_possible = can_pack(lengths.map(length => length * 100), batches, accepted + [demand])
+    outcome = room_for(rack, demand)
+    expect if is_possible { outcome is :found(_) } else { outcome == :impossible }
+    if outcome is :found(places) {
+      _ = rack.add("new", demand)
+      expect rack.arrange(places) and not places.has(:nowhere)
+      accepted.push(demand)
+    }
+  }
+}
