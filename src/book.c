@@ -71,6 +71,18 @@ static Totals book_Book_totals(Book *self, int64_t rope) {
   return (Totals){.sold = found->sold, .scrapped = found->scrapped, .remaining = stk_on_hand(found)};
 }
 
+static int64_t book_Book_length(Book *self, int64_t rope, int64_t piece) {
+  const StkRope *found = rope_at(self, rope);
+  if ((size_t)piece >= found->piece_count) abort();
+  return found->pieces[piece].length;
+}
+
+static DemandOrNone book_Book_reservation(Book *self, int64_t rope, Text name) {
+  const StkReservation *found = stk_find_reservation(rope_at(self, rope), name.data);
+  if (!found) return (DemandOrNone){0};
+  return (DemandOrNone){.is_some = true, .value = {.length = found->length, .is_pair = found->count == 2}};
+}
+
 static void book_Book_cut(Book *self, int64_t rope, Cut cut) {
   stk_cut(rope_at(self, rope), (StkCut){.piece = cut.piece, .length = cut.length, .trim = cut.trim, .stub = cut.stub});
 }

@@ -6,6 +6,10 @@ pub data Piece { name: Text, batch: Text, is_reel: Bool, length: Length }
 // One length, or a matched pair of that length.
 pub data Demand { length: OrderedLength, is_pair: Bool }
 
+pub fn Demand.total(self) -> Int {
+  if @is_pair { 2 * @length } else { @length }
+}
+
 // `pieces` has the piece that each length is to be cut from, or is empty if that isn't decided.
 pub data Reservation { name: Text, demand: Demand, pieces: List<Size> }
 
@@ -32,6 +36,11 @@ pub port Books {
   Book.open(records: Str) -> Book fails BadRecord
   Book.ropes(self) readonly -> List<Rope>
   Book.totals(self, rope: Size) readonly -> Totals
+  Book.length(self, rope: Size, piece: Size) readonly -> Length
+
+  Book.reservation(self, rope: Size, name: Str) readonly -> Demand?
+    require not name.has(0)
+
   Book.text(self) readonly -> Text
 
   Book.cut(edit self, rope: Size, cut: Cut)

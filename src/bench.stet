@@ -1,0 +1,33 @@
+// The cutting bench, which stands for the real rope. It knows which pieces are shorter than their
+// records, and a side can only find out by running one out or by measuring it.
+import ./length { Length }
+import ./orders { Order }
+
+pub type Bench { unnoticed: Map<Size, Length> }
+
+// One bench for each rope.
+pub fn benches_for(orders: [Order], rope_count: Size) -> List<Bench> {
+  var benches = List.filled(rope_count, Bench { unnoticed: Map() })
+  for order in orders {
+    if order.action is :short(piece, shortfall) { benches[order.rope].unnoticed[piece] = shortfall }
+  }
+
+  benches
+}
+
+// Returns how short the piece is, unless it's sound or that's already been noticed.
+pub fn Bench.measure(edit self, piece: Size) -> Length? { @unnoticed.swap_remove(piece) }
+
+// Unrolls this much of a piece. If its end comes into sight, that measures it.
+pub fn Bench.run_out(edit self, piece: Size, recorded: Length, distance: Int) -> Length? {
+  shortfall = try @unnoticed.get(piece)
+  if recorded - shortfall >= distance { none } else { @measure(piece) }
+}
+
+test "a shortfall is noticed once, when the rope runs out" {
+  var bench = copy benches_for([Order { line: 1, text: "", rope: 1, action: :short(3, 10) }], 2)[1]
+  expect bench.run_out(2, recorded: 100, distance: 200) is none
+  expect bench.run_out(3, recorded: 100, distance: 90) is none
+  expect bench.run_out(3, recorded: 100, distance: 91) == 10
+  expect bench.measure(3) is none
+}

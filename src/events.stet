@@ -1,0 +1,37 @@
+// What following an order leads to. Both sides speak in these, and `post` is the only way in which
+// either changes its stock records.
+import ./book { Book, Cut, Demand }
+import ./length { Length }
+
+pub type Event =
+  | supplied(lengths: List<List<Cut>>)  // the cuts that make up each length
+  | refused(Refusal)
+  | reserved(name: Text, demand: Demand, pieces: List<Size>)
+  | moved(name: Text, pieces: List<Size>)  // with no pieces, the reservation has no rope
+  | released(name: Text)
+  | found_short(piece: Size, shortfall: Length)
+
+pub table Refusal | message: Str {
+  not_enough      | "there isn't enough rope"
+  no_long_piece   | "no piece is long enough"
+  no_whole_batch  | "no batch has both lengths"
+  reserved        | "the rope is needed for reservations"
+  gave_up         | "the search for room among the reservations reached its limit"
+  no_reservation  | "there's no such reservation"
+}
+
+pub fn post(edit book: Book, rope: Size, event: Event) {
+  match event {
+    :supplied(lengths) => for cuts in lengths {
+      for cut in cuts { book.cut(rope, cut) }
+    }
+    :refused(_) => {}
+    :reserved(name, demand, pieces) => {
+      book.reserve(rope, name, demand)
+      book.tag(rope, name, pieces)
+    }
+    :moved(name, pieces) => book.tag(rope, name, pieces)
+    :released(name) => book.release(rope, name)
+    :found_short(piece, shortfall) => book.write_down(rope, piece, shortfall)
+  }
+}

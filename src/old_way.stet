@@ -1,0 +1,90 @@
+// Follows orders by the C module's totals, and its choice of where to cut.
+import ./bench { Bench, benches_for }
+import ./book { Book, Cut, Demand }
+import ./events { Event, Refusal, post }
+import ./orders { Action, Order }
+
+type Counter { rope: Size, shortest_offcut: Int, bench: Bench, events: List<Event> = [] }
+
+// Returns each order's events, which have been posted to the book.
+pub fn follow(edit book: Book, orders: [Order]) -> List<List<Event>> {
+  stock = book.ropes()
+  var counters = List<Counter>(), outcomes = List<List<Event>>()
+  for rope, bench in benches_for(orders, stock.size) {
+    counters.push(Counter { rope, shortest_offcut: stock[rope].shortest_offcut, bench })
+  }
+
+  for order in orders {
+    edit counter = counters[order.rope]
+    counter.act(edit book, order.action) catch reason {
+      counter.record(edit book, :refused(reason))
+    }
+
+    outcomes.push(replace(edit counter.events, []))
+  }
+
+  outcomes
+}
+
+fn Counter.act(edit self, edit book: Book, action: Action) {
+  match action {
+    :sell(_, demand) => @supply(edit book, demand, is_reserved: false)
+    :reserve(name, demand) => {
+      @check_total(book, demand)
+      @record(edit book, :reserved(name, demand, []))
+    }
+    :collect(name) => {
+      demand = book.reservation(@rope, name) else fail Refusal.no_reservation
+      @supply(edit book, demand, is_reserved: true)
+      @record(edit book, :released(name))
+    }
+    :cancel(name) => {
+      if book.reservation(@rope, name) is none { fail Refusal.no_reservation }
+      @record(edit book, :released(name))
+    }
+    :short(piece, _) => if @bench.measure(piece) is some(shortfall) {
+      @record(edit book, :found_short(piece, shortfall))
+    }
+  }
+}
+
+fn Counter.record(edit self, edit book: Book, take event: Event) {
+  post(edit book, @rope, event)
+  @events.push(event)
+}
+
+fn Counter.check_total(self, book: Book, demand: Demand) {
+  if book.totals(@rope).remaining < demand.total() { fail Refusal.not_enough }
+  if book.unreserved(@rope) < demand.total() { fail Refusal.reserved }
+}
+
+// If a chosen piece turns out short, nothing is cut, and the module chooses again.
+fn Counter.supply(edit self, edit book: Book, demand: Demand, is_reserved: Bool) {
+  loop {
+    if not is_reserved { @check_total(book, demand) }
+    lengths = book.old_choice(@rope, demand)
+    if lengths.is_empty() { fail Refusal.not_enough }
+    found_short = @run_out(book, lengths.join([])) else {
+      @record(edit book, :supplied(lengths))
+      return
+    }
+
+    @record(edit book, found_short)
+  }
+}
+
+// Each piece is unrolled past its cuts, far enough to see that the rest is worth keeping.
+fn Counter.run_out(edit self, book: Book, cuts: [Cut]) -> Event? {
+  var distances = Map<Size, Int>()
+  for cut in cuts {
+    distances.get_or_insert(cut.piece, @shortest_offcut) += Int(cut.length) + cut.trim + cut.stub
+  }
+
+  for piece, distance in distances {
+    if @bench.run_out(piece, book.length(@rope, piece), distance) is some(shortfall) {
+      return :found_short(piece, shortfall)
+    }
+  }
+
+  none
+}

@@ -1,0 +1,51 @@
+import ./orders { read_orders }
+import ./samples { single }
+
+// Returns each order's events, and the records afterward.
+fn run(records: Str, orders: Str) -> (List<List<Event>>, Text) {
+  var book = Book.open("ROPE A 0.05 2\n{records}")
+  outcomes = follow(edit book, read_orders(orders, book.ropes()))
+  (outcomes, book.text().trim_prefix("ROPE A 0.05 2.00\n"))
+}
+
+test "a sale is refused only by the totals" {
+  (outcomes, records) = run(
+    "REEL R A B 30\nRESERVED GULL A 25",
+    "sell X A 30.01\nsell Y A 5.01\nreserve Z A 2x3\nreserve W A 5\ncancel W\ncancel Z",
+  )
+
+  expect outcomes == [
+    [:refused(:not_enough)],
+    [:refused(:reserved)],
+    [:refused(:reserved)],
+    [:reserved("W", single(500), [])],
+    [:released("W")],
+    [:refused(:no_reservation)],
+  ]
+  expect records == "REEL R A B 30.00\nRESERVED GULL A 25.00\n"
+}
+
+test "it forgets the trim, so a sale can spoil a reservation" {
+  (outcomes, _) = run("REEL R A B 30\nRESERVED GULL A 25", "sell X A 5\ncollect GULL")
+  expect outcomes
+    == [[:supplied([[Cut { piece: 0, length: 500, trim: 5 }]])], [:refused(:not_enough)]]
+}
+
+test "a reel that runs out is written down, and the module chooses again" {
+  (outcomes, records) = run(
+    "REEL R A B 50\nREEL S A B 100\nRESERVED GULL A 45",
+    "collect GULL\ncollect GULL\nshort R 10\nshort S 1",
+  )
+
+  expect outcomes == [
+    [
+      :found_short(0, 1000),
+      :supplied([[Cut { piece: 1, length: 4500, trim: 5 }]]),
+      :released("GULL"),
+    ],
+    [:refused(:no_reservation)],
+    [],
+    [:found_short(1, 100)],
+  ]
+  expect records == "REEL R A B 40.00\nREEL S A B 53.95\n"
+}
