@@ -1,0 +1,219 @@
+// Follows orders with the new choice. Each rope's rack decides, and the C module keeps the records.
+import ./bench { Bench, benches_for }
+import ./book { Book, Demand, Rope }
+import ./choice
+import ./events { Event, Refusal, post }
+import ./length { Length }
+import ./orders { Action, Order }
+import ./rack { Place, Rack }
+import ./rearrange
+
+// What was done about a reservation in the opening records.
+pub data Opening { rope: Size, event: Event }
+
+// `outcomes` has each order's events.
+pub data Run { opening: List<Opening>, outcomes: List<List<Event>>, racks: List<Rack> }
+
+type Counter { rack: Rack, bench: Bench, events: List<Event> = [] }
+
+pub fn follow(edit book: Book, orders: [Order]) -> Run {
+  stock = book.ropes()
+  var counters = List<Counter>(), opening = List<Opening>(), outcomes = List<List<Event>>()
+  for rope, bench in benches_for(orders, stock.size) {
+    var counter = Counter { rack: Rack(stock[rope]), bench }
+    counter.take_over(stock[rope])
+    for event in counter.post_events(edit book, rope) { opening.push(Opening { rope, event }) }
+    counters.push(counter)
+  }
+
+  for order in orders {
+    edit counter = counters[order.rope]
+    counter.act(order.action) catch reason { counter.events.push(:refused(reason)) }
+    outcomes.push(counter.post_events(edit book, order.rope))
+  }
+
+  Run { opening, outcomes, racks: counters.map(counter => counter.rack) }
+}
+
+fn Counter.post_events(edit self, edit book: Book, rope: Size) -> List<Event> {
+  for event in @events { post(edit book, rope, event) }
+  replace(edit @events, [])
+}
+
+// A reservation keeps the pieces that it's tagged with if they'll do. The old module doesn't tag
+// reservations, and may have cut into one that was tagged.
+fn Counter.take_over(edit self, rope: Rope) {
+  for reservation in rope.reservations {
+    at = @rack.add(reservation.name, reservation.demand)
+    if not reservation.pieces.is_empty() {
+      _ = @rack.arrange(@places_with(at, Place.from_pieces(reservation.pieces)))
+    }
+  }
+
+  @house_waiting()
+  for at, hold in @rack.holds {
+    pieces = hold.place.pieces()
+    if pieces.is_empty() or pieces != rope.reservations[at].pieces {
+      @events.push(:moved(hold.name, pieces))
+    }
+  }
+}
+
+fn Counter.act(edit self, action: Action) {
+  match action {
+    :sell(name, demand) => @cut(@admit(name, demand))
+    :reserve(name, demand) => {
+      at = @admit(name, demand)
+      @events.push(:reserved(name, demand, @rack.holds[at].place.pieces()))
+    }
+    :collect(name) => {
+      at = @find(name)
+      @secure(at, @places())
+      @cut(at)
+      @events.push(:released(name))
+    }
+    :cancel(name) => {
+      @rack.remove(@find(name))
+      @events.push(:released(name))
+      before = @places()
+      @house_waiting()
+      @note_moves(before)
+    }
+    :short(piece, _) => if @bench.measure(piece) is some(shortfall) {
+      before = @places()
+      @write_down(piece, shortfall)
+      @house_waiting()
+      @note_moves(before)
+    }
+  }
+}
+
+fn Counter.find(self, name: Str) -> Size {
+  @rack.holds.find_where(hold => hold.name == name) else fail Refusal.no_reservation
+}
+
+fn Counter.cut(edit self, at: Size) { @events.push(:supplied(@rack.cut(at).map(cut => [cut]))) }
+
+fn Counter.write_down(edit self, piece: Size, shortfall: Length) {
+  @rack.write_down(piece, shortfall)
+  @events.push(:found_short(piece, shortfall))
+}
+
+// Adds a hold with rope that's really there, or else adds nothing.
+fn Counter.admit(edit self, name: Str, demand: Demand) -> Size {
+  before = @places()
+  at = @rack.add(name, demand)
+  @secure(at, before) catch reason {
+    @rack.remove(at)
+    fail reason
+  }
+
+  at
+}
+
+// Makes sure that the hold has rope that's really there, and notes who has moved since `before`.
+fn Counter.secure(edit self, at: Size, before: [Place]) {
+  refusal = @place_surely(at)
+  @note_moves(before)
+  if refusal is some(reason) { fail reason }
+}
+
+// If a piece turns out short on the way, the older reservations get the first pick of what's left.
+fn Counter.place_surely(edit self, at: Size) -> Refusal? {
+  while not (@try_to_place(at) catch reason { return reason }) { @house_waiting() }
+  none
+}
+
+// Finds rope for the holds that have none, oldest first, as far as that's possible.
+fn Counter.house_waiting(edit self) {
+  var at = 0
+  while at < @rack.holds.size {
+    // One that's refused goes on waiting. A short piece may displace older ones, so start again.
+    is_settled = @rack.holds[at].place != :nowhere or (@try_to_place(at) catch _ { true })
+    at = if is_settled { at + 1 } else { 0 }
+  }
+}
+
+// Returns false if a piece turned out short, in which case that's written down and nothing is
+// placed. The pieces are run out first, so that no sound reservation moves onto a short reel.
+fn Counter.try_to_place(edit self, at: Size) -> Bool {
+  places = @propose(at)
+  if @run_out(places, at) is some((piece, shortfall)) {
+    @write_down(piece, shortfall)
+    return false
+  }
+
+  if not @rack.arrange(places) { panic("the proposed places break the rack's rules") }
+  true
+}
+
+// A place for every hold, which gives this one rope.
+fn Counter.propose(self, at: Size) -> List<Place> {
+  hold = @rack.holds[at]
+  if hold.place != :nowhere { return @places() }
+  if choice.best_place(@rack, hold.demand) is some(place) { return @places_with(at, place) }
+  if lack(@rack, hold.demand) is some(reason) { fail reason }
+  match rearrange.make_room(@rack, at, rearrange.usual_step_limit(@rack)) {
+    :found(places) => places
+    :impossible => fail Refusal.reserved
+    :gave_up => fail Refusal.gave_up
+  }
+}
+
+// Why the demand couldn't be met even if nothing were reserved.
+fn lack(rack: Rack, demand: Demand) -> Refusal? {
+  if rack.pieces.sum(piece => piece.length) < demand.total() { return :not_enough }
+  if rack.pieces.all(piece => piece.length < demand.length) { return :no_long_piece }
+  if not demand.is_pair { return none }
+
+  var batches = Set<Text>()
+  for piece in rack.pieces {
+    if piece.length < demand.length { continue }
+    if batches.has(piece.batch) or piece.length >= demand.total() + rack.trim { return none }
+    batches.add(piece.batch)
+  }
+
+  :no_whole_batch
+}
+
+// Unrolls the pieces of this hold and of each that would move, past all that they'd be promised
+// for, and far enough to see that the rest is worth keeping. Returns the first that's short.
+fn Counter.run_out(edit self, places: [Place], at: Size) -> (Size, Length)? {
+  for other, place in places {
+    if other != at and place == @rack.holds[other].place { continue }
+    for piece in place.pieces() {
+      distance = promised(@rack, places, piece) + @rack.shortest_offcut
+      if @bench.run_out(piece, @rack.pieces[piece].length, distance) is some(shortfall) {
+        return (piece, shortfall)
+      }
+    }
+  }
+
+  none
+}
+
+fn promised(rack: Rack, places: [Place], piece: Size) -> Int {
+  var total = 0
+  for at, place in places {
+    if place.is_on(piece) {
+      total += rack.need(rack.holds[at].demand) * place.pieces().count(each => each == piece)
+    }
+  }
+
+  total
+}
+
+fn Counter.places(self) -> List<Place> { @rack.holds.map(hold => hold.place) }
+
+fn Counter.places_with(self, at: Size, place: Place) -> List<Place> {
+  var places = @places()
+  places[at] = place
+  places
+}
+
+fn Counter.note_moves(edit self, before: [Place]) {
+  for at, place in before {
+    hold = @rack.holds[at]
+    if hold.place != place { @events.push(:moved(hold.name, hold.place.pieces())) }
+  }
+}

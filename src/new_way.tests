@@ -1,0 +1,90 @@
+import ./book { Cut }
+import ./orders { read_orders }
+import ./samples { single }
+
+// Returns the run, and the records afterward.
+fn run(records: Str, orders: Str) -> (Run, Text) {
+  var book = Book.open("ROPE A 0.05 2\n{records}")
+  done = follow(edit book, read_orders(orders, book.ropes()))
+  (done, book.text().trim_prefix("ROPE A 0.05 2.00\n"))
+}
+
+fn one_cut(piece: Size, length: Length, trim: Length) -> Event {
+  :supplied([[Cut { piece, length, trim }]])
+}
+
+test "each refusal says what's lacking, and leaves the records alone" {
+  stock = "REEL R A B1 30.00\nREEL S A B2 25.00\nRESERVED GULL A 26.00 R\n"
+  (order, reason) = each(
+    ("sell X A 55.01", Refusal.not_enough),
+    ("sell X A 30.01", Refusal.no_long_piece),
+    ("reserve X A 2x15", Refusal.no_whole_batch),
+    ("reserve X A 25.01", Refusal.reserved),
+    ("sell X A 2x14", Refusal.reserved),
+  )
+
+  (done, records) = run(stock, order)
+  expect done.outcomes == [[:refused(reason)]] and records == stock
+}
+
+test "the opening reservations keep good tags, and get new ones otherwise" {
+  (done, _) = run(
+    """
+      REEL R A B1 100
+      REEL S A B2 30
+      RESERVED GOOD A 10 R
+      RESERVED UNTAGGED A 5
+      RESERVED MIXED A 2x20 R S
+      RESERVED HUGE A 101 R
+      """,
+    "",
+  )
+
+  expect done.opening.map(each => each.event)
+    == [:moved("UNTAGGED", [1]), :moved("MIXED", [0, 0]), :moved("HUGE", [])]
+}
+
+test "a reservation is made, moved out of a sale's way, and collected" {
+  (done, records) = run(
+    "REEL R A B 60\nREEL S A B 21",
+    "reserve GULL A 20\nsell X A 50\ncollect GULL\ncollect GULL",
+  )
+
+  expect done.outcomes == [
+    [:reserved("GULL", single(2000), [0])],
+    [:moved("GULL", [1]), one_cut(0, 5000, 5)],
+    [:supplied([[Cut { piece: 1, length: 2000, trim: 5, stub: 95 }]]), :released("GULL")],
+    [:refused(:no_reservation)],
+  ]
+  expect records == "OFFCUT R A B 9.95\n"
+}
+
+test "a sale doesn't take reserved rope from a reel that nobody knew was short" {
+  (done, _) = run("REEL R A B 100\nRESERVED GULL A 50 R", "sell X A 45\ncollect GULL\nshort R 10")
+  expect done.outcomes
+    == [[:found_short(0, 1000), :refused(:reserved)], [one_cut(0, 5000, 5), :released("GULL")], []]
+}
+
+test "a reservation isn't moved onto a short reel" {
+  (done, _) = run("REEL R A B 60\nREEL S A B 25\nRESERVED GULL A 20 R", "sell X A 50\nshort S 6")
+  expect done.outcomes == [[:found_short(1, 600), :refused(:reserved)], []]
+}
+
+test "a reservation on a short reel gets other rope before the sale that found it out" {
+  (done, _) = run("REEL R A B 70\nREEL S A B 45\nRESERVED GULL A 40 R", "sell X A 20\nshort R 55")
+  expect done.outcomes[0] == [:found_short(0, 5500), :moved("GULL", [1]), :refused(:reserved)]
+}
+
+test "a reservation that has lost its rope waits for a cancellation" {
+  (done, records) = run(
+    "REEL R A B 50\nREEL S A B 50\nRESERVED GULL A 45 R\nRESERVED TERN A 45 S",
+    "short R 10\ncollect GULL\ncancel TERN",
+  )
+
+  expect done.outcomes == [
+    [:found_short(0, 1000), :moved("GULL", [])],
+    [:refused(:reserved)],
+    [:released("TERN"), :moved("GULL", [1])],
+  ]
+  expect records == "REEL R A B 40.00\nREEL S A B 50.00\nRESERVED GULL A 45.00 S\n"
+}
