@@ -1,0 +1,76 @@
+// Scores one side of a comparison. Both sides are judged by the same code, from their cuts.
+import ./book { Cut, Rope }
+import ./comparison { Comparison, Side }
+import ./orders { Action }
+
+// Why rope that was handed over is no use to the customer.
+pub type Fault = in_pieces | mixed_batches
+
+pub data Tally {
+  supplied_well: Int = 0,
+  in_pieces: Int = 0,
+  mixed_batches: Int = 0,
+  sales_refused: Int = 0,
+  reservations_refused: Int = 0,
+  collections_refused: Int = 0,
+  reservations_let_down: Int = 0,  // collections that were refused or had a fault
+  cuts: Int = 0,
+  sold: Int = 0,
+  sold_with_fault: Int = 0,
+  trim: Int = 0,
+  stubs: Int = 0,
+}
+
+// An order that has both faults counts as being in pieces.
+pub fn fault_in(lengths: [List<Cut>], rope: Rope) -> Fault? {
+  if lengths.any(cuts => cuts.size > 1) { return :in_pieces }
+  batches = Set.of(lengths.map(cuts => copy rope.pieces[cuts[0].piece].batch))
+  if batches.size > 1 { :mixed_batches } else { none }
+}
+
+pub fn Tally.new(comparison: Comparison, side: Side) -> Tally {
+  var tally = Tally {}
+  for at, order in comparison.orders {
+    for event in side.outcomes[at] {
+      match event {
+        :supplied(lengths) => tally.add_supply(order.action, lengths, comparison.stock[order.rope])
+        // That reservation's refusal has been counted already, or it's been collected or canceled.
+        :refused(:no_reservation) => {}
+        :refused(_) => tally.add_refusal(order.action)
+        :reserved(_, _, _) | :moved(_, _) | :released(_) | :found_short(_, _) => {}
+      }
+    }
+  }
+
+  tally
+}
+
+fn Tally.add_supply(edit self, action: Action, lengths: [List<Cut>], rope: Rope) {
+  fault = fault_in(lengths, rope)
+  match fault {
+    none => @supplied_well += 1
+    some(:in_pieces) => @in_pieces += 1
+    some(:mixed_batches) => @mixed_batches += 1
+  }
+
+  if fault is not none and action is :collect(_) { @reservations_let_down += 1 }
+  for cut in lengths.join([]) {
+    @cuts += 1
+    @sold += cut.length
+    if fault is not none { @sold_with_fault += cut.length }
+    @trim += cut.trim
+    @stubs += cut.stub
+  }
+}
+
+fn Tally.add_refusal(edit self, action: Action) {
+  match action {
+    :sell(_, _) => @sales_refused += 1
+    :reserve(_, _) => @reservations_refused += 1
+    :collect(_) => {
+      @collections_refused += 1
+      @reservations_let_down += 1
+    }
+    :cancel(_) | :short(_, _) => panic("only a request for rope can be refused for lack of it")
+  }
+}
