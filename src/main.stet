@@ -1,4 +1,4 @@
-// ropecut STOCK ORDERS
+// ropecut STOCK ORDERS [--save FILE]
 //
 // Follows the orders with the old C module's choice of reel and with the new one, and prints a
 // report that compares them.
@@ -11,9 +11,13 @@ import ./orders { BadOrder }
 import ./report { report }
 
 // Chooses where to cut rope, and compares that with the old stock module's choice.
-data Options { stock: cli.File, orders: cli.File }
+data Options {
+  stock: cli.File,
+  orders: cli.File,
+  save: cli.File?,  // write the stock that the new choice leaves to this new file
+}
 
-Options is cli.Cli { stock as "STOCK", orders as "ORDERS" }
+Options is cli.Cli { stock as "STOCK", orders as "ORDERS", save as "--save FILE" }
 
 table Trouble | exit_code: u8 {
   bad_line    | 1
@@ -50,6 +54,15 @@ fn compare_files(options: Options) -> Comparison {
 
 fn run(options: Options) {
   comparison = compare_files(options)
+
+  // No file is replaced, so the same orders can't be taken off the same stock file twice. Saving
+  // comes first, so that nobody cuts from a report whose records weren't saved.
+  if options.save is some(file) {
+    io.save_new(file.path(), comparison.new_records) catch e {
+      fail Failure { trouble: :unwritable, message: "can't save the stock: {e}" }
+    }
+  }
+
   io.write_stdout(report(comparison)) catch e {
     fail Failure { trouble: :unwritable, message: "the report is incomplete: {e}" }
   }

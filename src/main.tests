@@ -1,5 +1,7 @@
 // These tests run the real main, and the real C module, on a simulated machine.
-import server/scenarios { CommandResult, run_command, write_file }
+import server/scenarios {
+  CommandResult, check_all_or_nothing, check_concurrent, read_file, run_command, write_file,
+}
 
 const example_stock: [u8] = embed "../example/stock.txt"
 const example_orders: [u8] = embed "../example/orders.txt"
@@ -71,4 +73,49 @@ test "bad input stops the run before anything is printed" with scenarios {
       == CommandResult { exit_code: 2, stderr: "ropecut: \"x\": no such file or folder\n" }
     expect run_command("stock").exit_code == 2
   })
+}
+
+test "the saved stock carries a reservation over to the next day" with scenarios {
+  with_example(() => {
+    write_file("monday", "reserve Skua POLY12 2x30\nsell Tern POLY12 12\nshort X3 1")
+    expect run_command("stock monday --save tuesday").exit_code == 0
+    expect read_file("tuesday") == """
+      ROPE POLY12 0.05 2.00
+      REEL R1 POLY12 B41 60.00
+      REEL R2 POLY12 B42 110.00
+      OFFCUT X2 POLY12 B40 16.00
+      RESERVED Petrel POLY12 40.00 R1
+      RESERVED Skua POLY12 2x30.00 R2 R2
+
+      ROPE MANILA18 0.10 3.00
+      OFFCUT X3 MANILA18 M7 18.00
+      OFFCUT X4 MANILA18 M7 18.00
+      OFFCUT X5 MANILA18 M8 13.00
+
+      """
+
+    write_file("collect", "collect Skua")
+    expect run_command("tuesday collect").stdout
+      .contains("new  cut 30.00 from R2 and 30.00 from R2")
+  })
+}
+
+test "saving never replaces a file" with scenarios {
+  with_example(() => {
+    name = each("stock", "orders")
+    before = read_file(name)
+    result = run_command("stock orders --save {name}")
+    expect result.exit_code == 3 and result.stdout == "" and read_file(name) == before
+  })
+}
+
+test "of two runs that save to one name, only one succeeds" with scenarios {
+  with_example(() => {
+    write_file("other", "sell Gull POLY12 5")
+    check_concurrent("stock orders --save next", "stock other --save next")
+  })
+}
+
+test "whatever fails, the saved stock is whole or isn't there" with scenarios {
+  with_example(() => check_all_or_nothing("stock orders --save next"))
 }
