@@ -28,7 +28,7 @@ pub fn usual_step_limit(rack: Rack) -> Int { 200_000 + 50 * (rack.pieces.size + 
 // Looks for a place for the newcomer, which has none, and for every hold that has one now.
 pub fn make_room(rack: Rack, newcomer: Size, step_limit: Int) -> Outcome {
   var search = Search(rack, newcomer)
-  if not search.has_enough_in_total() { return :impossible }
+  if not search.might_fit() { return :impossible }
 
   var rejected: Size? = none
   while search.chosen.size < search.slots.size {
@@ -66,9 +66,29 @@ fn Search.new(rack: Rack, newcomer: Size) -> Search {
   Search { slots, rooms: rack.pieces.map(piece => Int(piece.length) + rack.trim), expected }
 }
 
-fn Search.has_enough_in_total(self) -> Bool {
-  least = @slots.map(slot => slot.need).min() else panic("the newcomer has a slot")
-  @slots.sum(slot => slot.need) <= @rooms.filter(room => room >= least).sum()
+// A quick test that settles most hopeless cases. Lengths of a given size or more can only come from
+// pieces of that size or more, which need enough rope for them, and enough whole lengths.
+fn Search.might_fit(self) -> Bool {
+  needs = @slots.map(slot => slot.need).sorted().reversed()
+  rooms = @rooms.sorted().reversed()
+  var total_need = 0, total_room = 0, long_enough = 0
+  for at, need in needs {
+    total_need += need
+    while rooms.get(long_enough) is some(room) and room >= need {
+      total_room += room
+      long_enough += 1
+    }
+
+    if total_need > total_room { return false }
+    is_last_of_size = needs.get(at + 1) != need
+    if is_last_of_size
+        and at >= long_enough
+        and rooms[..long_enough].sum(room => room / need) <= at {
+      return false
+    }
+  }
+
+  true
 }
 
 // The best piece for the next slot, out of those that rank after the one that was just rejected.

@@ -62,3 +62,9 @@ test "room is found whenever any arrangement has it" (seed: u64) {
     }
   }
 }
+
+test "one long length too many is ruled out without a search" {
+  var rack = rack_of(List.filled_by(12, at => "B1 {100 + at}").join(","))
+  for at in 0..12 { expect try_hold(edit rack, single(6000), :one(at)) }
+  expect room_for(rack, single(6000), step_limit: 0) == :impossible
+}
