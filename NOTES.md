@@ -10,7 +10,8 @@
   the end of the rope.
 - **What if a short reel leaves no rope for a reservation?** The spec only forbids a *cut* from
   spoiling one. The reservation stays on the books and is reported as having no rope. It never takes
-  rope from another reservation, and it doesn't hold up other sales.
+  rope from another reservation. If it can't fit, it doesn't hold up other orders. If the search
+  reached its limit without finding out, new orders for that rope are refused until that's settled.
 
 ## Rules that must always hold
 1. Each length that I order comes from one continuous piece.

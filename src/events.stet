@@ -17,6 +17,7 @@ pub table Refusal | message: Str {
   no_whole_batch  | "no batch has both lengths"
   reserved        | "the rope is needed for reservations"
   gave_up         | "the search for room among the reservations reached its limit"
+  in_doubt        | "a reservation that has no rope may need this"
   no_reservation  | "there's no such reservation"
 }
 

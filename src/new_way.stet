@@ -14,7 +14,14 @@ pub data Opening { rope: Size, event: Event }
 // `outcomes` has each order's events.
 pub data Run { opening: List<Opening>, outcomes: List<List<Event>>, racks: List<Rack> }
 
-type Counter { rack: Rack, bench: Bench, events: List<Event> = [] }
+type Counter {
+  rack: Rack,
+  bench: Bench,
+  events: List<Event> = [],
+  // A reservation has no rope, and the search couldn't tell whether there's room for it. A new
+  // order might take the rope that it needs, so none is accepted.
+  is_in_doubt: Bool = false,
+}
 
 pub fn follow(edit book: Book, orders: [Order]) -> Run {
   stock = book.ropes()
@@ -68,22 +75,20 @@ fn Counter.act(edit self, action: Action) {
     }
     :collect(name) => {
       at = @find(name)
-      @secure(at, @places())
+      @secure(at)
       @cut(at)
       @events.push(:released(name))
+      if @is_in_doubt { @rehouse(@places()) }
     }
     :cancel(name) => {
       @rack.remove(@find(name))
       @events.push(:released(name))
-      before = @places()
-      @house_waiting()
-      @note_moves(before)
+      @rehouse(@places())
     }
     :short(piece, _) => if @bench.measure(piece) is some(shortfall) {
       before = @places()
       @write_down(piece, shortfall)
-      @house_waiting()
-      @note_moves(before)
+      @rehouse(before)
     }
   }
 }
@@ -99,39 +104,66 @@ fn Counter.write_down(edit self, piece: Size, shortfall: Length) {
   @events.push(:found_short(piece, shortfall))
 }
 
-// Adds a hold with rope that's really there, or else adds nothing.
+// Adds a hold with rope that's really there, or else adds nothing. If a piece turns out short on
+// the way, the reservations get the first pick of what's left.
 fn Counter.admit(edit self, name: Str, demand: Demand) -> Size {
-  before = @places()
-  at = @rack.add(name, demand)
-  @secure(at, before) catch reason {
+  loop {
+    if @is_in_doubt { fail Refusal.in_doubt }
+    before = @places()
+    at = @rack.add(name, demand)
+    is_placed = @try_to_place(at) catch reason {
+      @rack.remove(at)
+      fail reason
+    }
+
+    if is_placed {
+      @note_moves(before)
+      return at
+    }
+
     @rack.remove(at)
-    fail reason
+    @rehouse(before)
   }
-
-  at
 }
 
-// Makes sure that the hold has rope that's really there, and notes who has moved since `before`.
-fn Counter.secure(edit self, at: Size, before: [Place]) {
-  refusal = @place_surely(at)
+// Makes sure that a reservation has rope that's really there.
+fn Counter.secure(edit self, at: Size) {
+  loop {
+    before = @places()
+    if @try_to_place(at) {
+      @note_moves(before)
+      return
+    }
+
+    @rehouse(before)
+  }
+}
+
+fn Counter.rehouse(edit self, before: [Place]) {
+  @house_waiting()
   @note_moves(before)
-  if refusal is some(reason) { fail reason }
-}
-
-// If a piece turns out short on the way, the older reservations get the first pick of what's left.
-fn Counter.place_surely(edit self, at: Size) -> Refusal? {
-  while not (@try_to_place(at) catch reason { return reason }) { @house_waiting() }
-  none
 }
 
 // Finds rope for the holds that have none, oldest first, as far as that's possible.
 fn Counter.house_waiting(edit self) {
-  var at = 0
-  while at < @rack.holds.size {
-    // One that's refused goes on waiting. A short piece may displace older ones, so start again.
-    is_settled = @rack.holds[at].place != :nowhere or (@try_to_place(at) catch _ { true })
-    at = if is_settled { at + 1 } else { 0 }
+  // A short piece may displace older holds, so the round starts again.
+  while not @offer_rope_to_waiting() {}
+}
+
+// Returns false if a piece turned out short.
+fn Counter.offer_rope_to_waiting(edit self) -> Bool {
+  @is_in_doubt = false
+  for at in 0..@rack.holds.size {
+    if @rack.holds[at].place != :nowhere { continue }
+    is_placed = @try_to_place(at) catch reason {
+      if reason == :gave_up { @is_in_doubt = true }
+      continue
+    }
+
+    if not is_placed { return false }
   }
+
+  true
 }
 
 // Returns false if a piece turned out short, in which case that's written down and nothing is

@@ -88,3 +88,16 @@ test "a reservation that has lost its rope waits for a cancellation" {
   ]
   expect records == "REEL R A B 40.00\nREEL S A B 50.00\nRESERVED GULL A 45.00 S\n"
 }
+
+test "no new order is taken while the search can't tell whether a reservation would fit" {
+  reels = List.filled_by(12, at => "REEL R{at} A B {100 + at}\nRESERVED H{at} A 70 R{at}\n")
+  (done, _) = run("{reels.join("")}RESERVED GULL A 45", "sell X A 5\ncancel H0\nsell Y A 5")
+  expect done.opening.map(each => each.event) == [:moved("GULL", [])]
+  expect done.outcomes
+    == [[:refused(:in_doubt)], [:released("H0"), :moved("GULL", [0])], [one_cut(1, 500, 5)]]
+}
+
+test "a reservation that can't fit doesn't hold up other orders" {
+  (done, _) = run("REEL R A B 30\nREEL S A B 30\nRESERVED GULL A 45", "sell X A 5")
+  expect done.outcomes == [[one_cut(0, 500, 5)]]
+}
