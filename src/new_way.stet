@@ -153,10 +153,16 @@ fn Counter.house_waiting(edit self) {
 // Returns false if a piece turned out short.
 fn Counter.offer_rope_to_waiting(edit self) -> Bool {
   @is_in_doubt = false
+  var refused = List<Demand>()
   for at in 0..@rack.holds.size {
     if @rack.holds[at].place != :nowhere { continue }
+
+    // Searching is slow, and there's no more hope for a larger demand than for a smaller one.
+    demand = @rack.holds[at].demand
+    if refused.any(smaller => includes(demand, smaller)) { continue }
     is_placed = @try_to_place(at) catch reason {
       if reason == :gave_up { @is_in_doubt = true }
+      refused.push(demand)
       continue
     }
 
@@ -164,6 +170,10 @@ fn Counter.offer_rope_to_waiting(edit self) -> Bool {
   }
 
   true
+}
+
+fn includes(larger: Demand, smaller: Demand) -> Bool {
+  larger.length >= smaller.length and (larger.is_pair or not smaller.is_pair)
 }
 
 // Returns false if a piece turned out short, in which case that's written down and nothing is

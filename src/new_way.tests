@@ -101,3 +101,13 @@ test "a reservation that can't fit doesn't hold up other orders" {
   (done, _) = run("REEL R A B 30\nREEL S A B 30\nRESERVED GULL A 45", "sell X A 5")
   expect done.outcomes == [[one_cut(0, 500, 5)]]
 }
+
+test "a reservation that doesn't fit doesn't keep a smaller one waiting" {
+  (done, _) = run(
+    "REEL R A B 30\nRESERVED PAIR A 2x20\nRESERVED LONG A 31\nRESERVED LONGER A 32\nRESERVED FITS A 25",
+    "",
+  )
+
+  expect done.opening.map(each => each.event)
+    == [:moved("PAIR", []), :moved("LONG", []), :moved("LONGER", []), :moved("FITS", [0])]
+}
