@@ -80,6 +80,12 @@ pub fn Place.from_pieces(pieces: [Size]) -> Place {
 // The rack starts with no holds, since each reservation's place has to be checked.
 pub fn Rack.new(rope: Rope) -> Rack {
   claim result.measured == rope.pieces.sum(piece => piece.length)
+  claim result.trim == rope.trim and result.shortest_offcut == rope.shortest_offcut
+  claim result.pieces.size == rope.pieces.size
+  claim every at, piece in rope.pieces {
+    result.pieces[at].batch == piece.batch and result.pieces[at].length == piece.length
+  }
+
   claim result.sold == 0 and result.scrapped == 0 and result.holds.is_empty()
 
   pieces = rope.pieces.map(piece => Piece { batch: piece.batch, length: piece.length })
