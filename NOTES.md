@@ -19,3 +19,22 @@
 3. What's sold, what's scrapped and what remains add up exactly to the measured stock.
 4. Nobody else's cut spoils my reservation.
 5. The old module and the new choice start from the same stock and follow the same orders.
+
+## Other rules
+- A length that uses up its piece needs no trim. If less than a trim is left, only that is wasted.
+- A leftover that's too short to keep isn't scrapped while a reservation is held on it. One that was
+  already in the stock, or that a shortfall leaves, stays in stock until something is cut from it.
+- A reel is rebooked as an offcut once a cut or a shortfall leaves it under 20 m. Only the old choice
+  treats the two differently.
+- On a short piece, the oldest reservations keep their rope. The others get rope elsewhere, oldest
+  first and ahead of any new order, and are tried again after each cancellation or shortfall.
+- A collection that's refused leaves the reservation on the books.
+- A reservation in the stock file keeps the pieces that it names if they satisfy the rules by their
+  recorded lengths. Otherwise it's given others.
+- Each sale and reservation needs a name that no other in the run has, and a piece can have only one
+  `short` line. A bad line, or an unknown rope, piece or reservation, stops the run before it starts.
+- A piece that turns out long is corrected in the stock file. There's no order for that.
+- The saved stock has no comments and no used-up pieces.
+- In the summary, an order that's both in pieces and from mixed batches counts as in pieces. A
+  reservation is "let down" each time that its collection is refused or has either fault.
+- No length can be over 21,474,836.47 m, which is the most that the C module's records hold.
