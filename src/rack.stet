@@ -117,7 +117,6 @@ fn rooms_after(holds: [Hold], pieces: [Piece], trim: Length) -> List<Int> {
 
   var rooms: List<Int> = pieces.map(piece => Int(piece.length) + trim)
   for done, hold in holds {
-    invariant rooms.size == pieces.size
     invariant every at, piece in pieces {
       rooms[at] == piece.length + trim - load(holds[..done], at, trim)
     }
@@ -283,6 +282,8 @@ pub fn Rack.write_down(edit self, piece: Size, shortfall: Length) {
   var room = rooms_after(@holds, @pieces, @trim)[piece] - shortfall
   for at in reverse 0..@holds.size {
     invariant room == @pieces[piece].length - shortfall + @trim - load(@holds, piece, @trim)
+
+    // If the loop runs to its end, nothing is held on the piece, so any length will do.
     invariant every later in at..@holds.size { not @holds[later].place.is_on(piece) }
 
     if room >= 0 { break }
