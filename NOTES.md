@@ -12,6 +12,7 @@
   spoiling one. The reservation stays on the books and is reported as having no rope. It never takes
   rope from another reservation. If it can't fit, it doesn't hold up other orders. If the search
   reached its limit without finding out, new orders for that rope are refused until that's settled.
+  Other reservations can still be collected meanwhile, though that may rule out a way to fit it in.
 
 ## Rules that must always hold
 1. Each length that I order comes from one continuous piece.
@@ -23,7 +24,7 @@
 ## Other rules
 - A length that uses up its piece needs no trim. If less than a trim is left, only that is wasted.
 - A leftover that's too short to keep isn't scrapped while a reservation is held on it. One that was
-  already in the stock, or that a shortfall leaves, stays in stock until something is cut from it.
+  already in the stock, or that a shortfall or a cancellation leaves, stays until it's next cut.
 - A reel is rebooked as an offcut once a cut or a shortfall leaves it under 20 m. Only the old choice
   treats the two differently.
 - On a short piece, the oldest reservations keep their rope. The others get rope elsewhere, oldest
