@@ -22,30 +22,27 @@ test "records that differ from the rack are noticed" {
   expect not agree(rack, book.ropes()[0], book.totals(0))
 }
 
-// A small, busy shop, whose lengths are counted in a few centimeters so that ties and exact fits
-// are common. Returns its records and its orders.
-fn random_shop(edit rng: random.Rng) -> (Text, Text) {
-  var records = "ROPE A {meters(rng.below(3))} {meters(rng.below(6))}\n", lines = List<Text>()
-  var shorts = List<Text>(), reserved = List<Text>()
+// One rope of a small, busy shop, whose lengths are counted in a few centimeters so that ties and
+// exact fits are common. Returns the lines of its records and of its orders.
+fn random_rope(edit rng: random.Rng, rope: Str) -> (List<Text>, List<Text>) {
+  var records: List<Text> = ["ROPE {rope} {meters(rng.below(3))} {meters(rng.below(6))}"]
+  var lines = List<Text>(), shorts = List<Text>(), reserved = List<Text>()
   piece_count = 1 + rng.below(6)
   for piece in 0..piece_count {
     length = 1 + rng.below(60)
-    records.add(
-      "{if piece % 2 == 0 { "REEL" } else { "OFFCUT" }} P{piece} A B{rng.below(2)} {meters(length)}\n"
-    )
+    kind = if piece % 2 == 0 { "REEL" } else { "OFFCUT" }
+    records.push("{kind} {rope}P{piece} {rope} B{rng.below(2)} {meters(length)}")
     if rng.below(3) == 0 {
-      shorts.push("short P{piece} {meters(1 + rng.below(length))}")
+      shorts.push("short {rope}P{piece} {meters(1 + rng.below(length))}")
     }
   }
 
   for number in 0..rng.below(4) {
     size = random_size(edit rng)
-    tags =
-      List.filled_by(if size.starts_with("2x") { 2 } else { 1 }, _ => "P{rng.below(piece_count)}")
-    records.add(
-      "RESERVED S{number} A {size} {if rng.below(3) == 0 { "" } else { tags.join(" ") }}\n"
-    )
-    reserved.push("S{number}")
+    count = if rng.below(3) == 0 { 0 } else if size.starts_with("2x") { 2 } else { 1 }
+    tags = List.filled_by(count, _ => "{rope}P{rng.below(piece_count)}")
+    records.push("RESERVED {rope}S{number} {rope} {size} {tags.join(" ")}")
+    reserved.push("{rope}S{number}")
   }
 
   for number in 0..rng.below(20) {
@@ -53,35 +50,64 @@ fn random_shop(edit rng: random.Rng) -> (Text, Text) {
     if kind < 2 and rng.choice(reserved) is some(name) {
       lines.push("{if kind == 0 { "cancel" } else { "collect" }} {name}")
     } else if kind < 4 {
-      lines.push("reserve N{number} A {random_size(edit rng)}")
-      reserved.push("N{number}")
+      lines.push("reserve {rope}N{number} {rope} {random_size(edit rng)}")
+      reserved.push("{rope}N{number}")
     } else {
-      lines.push("sell N{number} A {random_size(edit rng)}")
+      lines.push("sell {rope}N{number} {rope} {random_size(edit rng)}")
     }
   }
 
   for line in shorts { lines.insert(rng.below(lines.size + 1), line) }
-  (records, lines.join("\n"))
+  (records, lines)
+}
+
+// Shuffles several ropes' lines into one file, and keeps each rope's in order.
+fn interleave(edit rng: random.Rng, ropes: [List<Text>]) -> Text {
+  var turns = List<Int>(), taken = List.filled(ropes.size, 0), text = ""
+  for rope, lines in ropes { turns.grow_by(lines.size, rope) }
+  rng.shuffle(edit turns)
+  for rope in turns {
+    text.add("{ropes[rope][taken[rope]]}\n")
+    taken[rope] += 1
+  }
+
+  text
 }
 
 fn random_size(edit rng: random.Rng) -> Text {
   if rng.below(4) == 0 { "2x{meters(1 + rng.below(15))}" } else { meters(1 + rng.below(30)) }
 }
 
-// The real rope, which has been short from the start, and what each customer has been told.
+// Each order for one rope, with what a side did about it.
+fn history(comparison: Comparison, side: Side, rope: Size) -> List<(Action, List<Event>)> {
+  var steps = List<(Action, List<Event>)>()
+  for at, order in comparison.orders {
+    if order.rope == rope { steps.push((order.action, side.outcomes[at])) }
+  }
+
+  steps
+}
+
+fn opening_events(comparison: Comparison, rope: Size) -> List<Event> {
+  comparison.opening.filter(each => each.rope == rope).map(each => each.event)
+}
+
+// One real rope, which has been short from the start, and what each customer has been told.
 type Shop {
   rope: Rope,
   real: List<Int>,
-  promises: Map<Text, (Demand, List<Size>)>,
+  promises: Map<Text, (Demand, List<Size>)>,  // oldest first
   sold: Int = 0,
   scrapped: Int = 0,
 }
 
-fn Shop.new(comparison: Comparison) -> Shop {
-  rope = comparison.stock[0]
+fn Shop.new(comparison: Comparison, number: Size) -> Shop {
+  rope = comparison.stock[number]
   var real: List<Int> = rope.pieces.map(piece => Int(piece.length))
   for order in comparison.orders {
-    if order.action is :short(piece, shortfall) { real[piece] -= shortfall }
+    if order.rope == number and order.action is :short(piece, shortfall) {
+      real[piece] -= shortfall
+    }
   }
 
   Shop {
@@ -103,7 +129,7 @@ fn Shop.apply(edit self, event: Event) {
     }
     :reserved(name, demand, pieces) => @promises[name] = (demand, pieces)
     :moved(name, pieces) => @promises[name] = (@demand_of(name), pieces)
-    :released(name) => _ = @promises.swap_remove(name)
+    :released(name) => @promises.retain((other, _) => other != name)
     :refused(_) | :found_short(_, _) => {}
   }
 }
@@ -135,15 +161,34 @@ fn Shop.totals(self) -> Totals {
   Totals { sold: @sold, scrapped: @scrapped, remaining: @real.sum() }
 }
 
-fn check_new_side(comparison: Comparison) {
-  var shop = Shop(comparison)
-  for opening in comparison.opening { shop.apply(opening.event) }
-  for at, order in comparison.orders {
+// The saved stock has the rope that's really left, and each promise just as it was made. Pieces are
+// compared by name, since those that are used up have gone.
+fn Shop.check_saved(self, saved: Rope) {
+  expect (saved.name, saved.trim, saved.shortest_offcut)
+    == (@rope.name, @rope.trim, @rope.shortest_offcut)
+
+  var left = List<(Text, Text, Int)>()
+  for at, piece in @rope.pieces {
+    if @real[at] > 0 { left.push((piece.name, piece.batch, @real[at])) }
+  }
+
+  expect saved.pieces.map(piece => (piece.name, piece.batch, Int(piece.length))) == left
+  expect saved.reservations.map(each => (each.name, each.demand, names_of(each.pieces, saved)))
+    == @promises.map((name, (demand, pieces)) => (name, demand, names_of(pieces, @rope)))
+}
+
+fn names_of(pieces: [Size], rope: Rope) -> List<Text> {
+  pieces.map(piece => copy rope.pieces[piece].name)
+}
+
+fn check_new_side(comparison: Comparison, rope: Size) {
+  var shop = Shop(comparison, rope)
+  for event in opening_events(comparison, rope) { shop.apply(event) }
+  for (action, outcome) in history(comparison, comparison.new_side, rope) {
     sound = shop.sound_promises()
-    outcome = comparison.new_side.outcomes[at]
     for event in outcome {
       if event is :supplied(lengths) {
-        demand = shop.ordered(order.action)
+        demand = shop.ordered(action)
         expect lengths.size == if demand.is_pair { 2 } else { 1 }
         expect lengths.all(cuts => cuts.size == 1 and cuts[0].length == demand.length)
         expect Set.of(lengths.map(cuts => shop.rope.pieces[cuts[0].piece].batch)).size == 1
@@ -155,12 +200,12 @@ fn check_new_side(comparison: Comparison) {
     is_refused = outcome.any(event => event is :refused(_))
     still_sound = shop.sound_promises()
     for name in sound {
-      is_ended = order.action == :collect(name) or order.action == :cancel(name)
+      is_ended = action == :collect(name) or action == :cancel(name)
       expect if is_ended { not is_refused } else { still_sound.has(name) }
     }
 
-    if order.action is :reserve(name, _) { expect is_refused != still_sound.has(name) }
-    if order.action is :sell(_, demand) {
+    if action is :reserve(name, _) { expect is_refused != still_sound.has(name) }
+    if action is :sell(_, demand) {
       expect is_refused != outcome.any(event => event is :supplied(_))
 
       // A single length isn't refused while a piece that nobody has reserved could supply it.
@@ -171,17 +216,16 @@ fn check_new_side(comparison: Comparison) {
     }
   }
 
-  expect comparison.new_side.totals == [shop.totals()]
-  expect Book.open(comparison.new_records).ropes()[0].pieces.map(piece => Int(piece.length))
-    == shop.real.filter(length => length > 0)
+  expect comparison.new_side.totals[rope] == shop.totals()
+  shop.check_saved(Book.open(comparison.new_records).ropes()[rope])
 }
 
-fn check_old_side(comparison: Comparison) {
-  var shop = Shop(comparison)
-  for at, order in comparison.orders {
-    for event in comparison.old_side.outcomes[at] {
+fn check_old_side(comparison: Comparison, rope: Size) {
+  var shop = Shop(comparison, rope)
+  for (action, outcome) in history(comparison, comparison.old_side, rope) {
+    for event in outcome {
       if event is :supplied(lengths) {
-        demand = shop.ordered(order.action)
+        demand = shop.ordered(action)
         expect lengths.size == if demand.is_pair { 2 } else { 1 }
         expect lengths.all(cuts => cuts.sum(cut => cut.length) == demand.length)
       }
@@ -190,15 +234,34 @@ fn check_old_side(comparison: Comparison) {
     }
   }
 
-  expect comparison.old_side.totals == [shop.totals()]
+  expect comparison.old_side.totals[rope] == shop.totals()
+}
+
+fn random_shop(edit rng: random.Rng, ropes: [(List<Text>, List<Text>)]) -> Comparison {
+  records = interleave(edit rng, ropes.map(rope => rope.0))
+  compare(records, interleave(edit rng, ropes.map(rope => rope.1)))
 }
 
 test "the rules hold for the real rope, however short the reels turn out" (seed: u64) {
   var rng = random.new(seed)
-  for _ in 0..5 {
-    (records, lines) = random_shop(edit rng)
-    comparison = compare(records, lines)
-    check_new_side(comparison)
-    check_old_side(comparison)
+  ropes = List.filled_by(5, at => random_rope(edit rng, "K{at}"))
+  comparison = random_shop(edit rng, ropes)
+  for rope in 0..ropes.size {
+    check_new_side(comparison, rope)
+    check_old_side(comparison, rope)
+  }
+}
+
+test "each rope fares just as it would in a shop of its own" (seed: u64) {
+  var rng = random.new(seed)
+  ropes = List.filled_by(3, at => random_rope(edit rng, "K{at}"))
+  together = random_shop(edit rng, ropes)
+  for number, (records, lines) in ropes {
+    alone = compare(records.join("\n"), lines.join("\n"))
+    rope = together.stock.find_where(each => each.name == "K{number}") else panic("it's in stock")
+    expect together.stock[rope] == alone.stock[0] and together.measured[rope] == alone.measured[0]
+    expect opening_events(together, rope) == opening_events(alone, 0)
+    expect history(together, together.old_side, rope) == history(alone, alone.old_side, 0)
+    expect history(together, together.new_side, rope) == history(alone, alone.new_side, 0)
   }
 }
