@@ -25,6 +25,8 @@
 - A length that uses up its piece needs no trim. If less than a trim is left, only that is wasted.
 - A leftover that's too short to keep isn't scrapped while a reservation is held on it. One that was
   already in the stock, or that a shortfall or a cancellation leaves, stays until it's next cut.
+- The least scrap is counted as if every reservation will be collected. So a short length comes out
+  of a stub that they would leave, in preference to a sound reel.
 - A reel is rebooked as an offcut once a cut or a shortfall leaves it under 20 m. Only the old choice
   treats the two differently.
 - On a short piece, the oldest reservations keep their rope. The others get rope elsewhere, oldest

@@ -1,3 +1,4 @@
+import random
 import ./samples { pair, rack_of, single, try_hold }
 
 test "fifty meters in three pieces is no use" {
@@ -17,10 +18,23 @@ test "reserved rope isn't offered" {
   expect best_place(rack, single(995)) == :one(0)
 }
 
+test "a short length comes out of the stub that a reservation would leave" {
+  var rack = rack_of("B1 200, B1 10")
+  expect try_hold(edit rack, single(850), :one(1))
+  expect best_place(rack, single(100)) == :one(1)
+  expect best_place(rack, pair(50)) == :two(1, 1)
+}
+
 test "a pair stays within a batch" {
   expect best_place(rack_of("B1 10, B2 10, B3 20"), pair(1000)) is none
   expect best_place(rack_of("B1 10, B2 10, B3 200"), pair(1000)) == :two(2, 2)
   expect best_place(rack_of("B1 10, B2 10, B1 200, B1 10"), pair(1000)) == :two(0, 3)
+}
+
+test "of the pairs that make the least scrap, the tightest fit is taken" {
+  expect best_place(rack_of("B1 19, B1 19, B2 15, B2 15"), pair(1000)) == :two(2, 3)
+  expect best_place(rack_of("B1 19, B1 19, B2 30"), pair(1000)) == :two(2, 2)
+  expect best_place(rack_of("B1 15, B1 15, B2 40"), pair(1000)) == :two(0, 1)
 }
 
 type Short = Int where 1 <= it <= 12
@@ -52,4 +66,56 @@ test "no other place makes less scrap" (samples: Samples, meters: Short, is_pair
   }
 
   expect not scraps.is_empty() and scrap_from(rack, demand, place) == scraps.min()
+}
+
+// All the scrap that there will have been, once everything on the rack has been cut.
+fn scrap_in_the_end(take rack: Rack) -> Int {
+  var trial = rack
+  while not trial.holds.is_empty() { _ = trial.cut(0) }
+  trial.scrapped
+}
+
+// The scrap in the end, and then the room that's left on the place's pieces. Returns none if the
+// rack refuses the place.
+fn outcome_of(take rack: Rack, demand: Demand, place: Place) -> (Int, Int)? {
+  var trial = rack
+  if not try_hold(edit trial, demand, place) { return none }
+  rooms = trial.rooms()
+  (scrap_in_the_end(trial), Set.of(place.pieces()).keys().sum(piece => rooms[piece]))
+}
+
+fn every_place(rack: Rack, demand: Demand) -> List<Place> {
+  var places = List<Place>()
+  for a in 0..rack.pieces.size {
+    if not demand.is_pair { places.push(:one(a)) }
+    for b in 0..rack.pieces.size {
+      if demand.is_pair { places.push(:two(a, b)) }
+    }
+  }
+
+  places
+}
+
+// Half meters, some less a trim or so, make exact fits and leftovers near the limit common.
+fn random_demand(edit rng: random.Rng) -> Demand {
+  Demand { length: 50 * (1 + rng.below(10)) - 5 * rng.below(3), is_pair: rng.below(2) == 0 }
+}
+
+test "among reservations, no other place makes less scrap, or as little and fits tighter" (
+  seed: u64,
+) {
+  var rng = random.new(seed)
+  var rack = rack_of(List.filled_by(5, _ => "B{rng.below(2)} {1 + rng.below(14)}").join(","))
+  for _ in 0..8 {
+    demand = random_demand(edit rng)
+    usable = every_place(rack, demand).filter(place => outcome_of(rack, demand, place) is not none)
+    best = best_place(rack, demand)
+    expect (best is none) == usable.is_empty()
+    chosen = best else continue
+    expect outcome_of(rack, demand, chosen)
+      == usable.filter_map(place => outcome_of(rack, demand, place)).min()
+
+    // A reservation from the stock file can be anywhere, and not just in the best place.
+    expect try_hold(edit rack, demand, usable[rng.below(usable.size)])
+  }
 }
