@@ -29,8 +29,9 @@
   of a stub that they would leave, in preference to a sound reel.
 - A reel is rebooked as an offcut once a cut or a shortfall leaves it under 20 m. Only the old choice
   treats the two differently.
-- On a short piece, the oldest reservations keep their rope. The others get rope elsewhere, oldest
-  first and ahead of any new order, and are tried again after each cancellation or shortfall.
+- On a short piece, each reservation keeps its rope if it fits beside the older ones that kept
+  theirs. The others get rope elsewhere, oldest first and ahead of any new order, and are tried again
+  after each cancellation or shortfall.
 - A collection that's refused leaves the reservation on the books.
 - A reservation in the stock file keeps the pieces that it names if they satisfy the rules by their
   recorded lengths. Otherwise it's given others.

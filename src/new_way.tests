@@ -89,6 +89,14 @@ test "a reservation that has lost its rope waits for a cancellation" {
   expect records == "REEL R A B 40.00\nREEL S A B 50.00\nRESERVED GULL A 45.00 S\n"
 }
 
+test "a reservation with no rope doesn't take it from one that still fits a short reel" {
+  (_, records) =
+    run("REEL R A B 50\nRESERVED AUK A 39\nRESERVED GULL A 45 R\nRESERVED TERN A 4 R", "short R 10")
+
+  expect records
+    == "REEL R A B 40.00\nRESERVED AUK A 39.00\nRESERVED GULL A 45.00\nRESERVED TERN A 4.00 R\n"
+}
+
 test "no new order is taken while the search can't tell whether a reservation would fit" {
   reels = List.filled_by(12, at => "REEL R{at} A B {100 + at}\nRESERVED H{at} A 70 R{at}\n")
   (done, _) = run("{reels.join("")}RESERVED GULL A 45", "sell X A 5\ncancel H0\nsell Y A 5")

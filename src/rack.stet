@@ -259,8 +259,8 @@ fn Rack.cut_length(edit self, piece: Size, length: Length, is_last: Bool) -> Cut
   Cut { piece, length, trim, stub }
 }
 
-// Corrects the length of a piece that has turned out short. Its newest holds lose their places,
-// until the others fit.
+// Corrects the length of a piece that has turned out short. Its holds take the room that's left,
+// oldest first, and any that doesn't fit loses its place.
 pub fn Rack.write_down(edit self, piece: Size, shortfall: Length) {
   require piece < @pieces.size and shortfall <= @pieces[piece].length
   claim @pieces.size == (old @pieces).size
@@ -279,20 +279,29 @@ pub fn Rack.write_down(edit self, piece: Size, shortfall: Length) {
       or (hold.place.is_on(piece) and @holds[at] == Hold { ..hold, place: :nowhere })
   }
 
-  var room = rooms_after(@holds, @pieces, @trim)[piece] - shortfall
-  for at in reverse 0..@holds.size {
-    invariant room == @pieces[piece].length - shortfall + @trim - load(@holds, piece, @trim)
+  // Nobody loses their rope while the piece still has room for them.
+  spec capacity = old @pieces[piece].length - shortfall + old @trim
+  claim every at, hold in old @holds {
+    @holds[at] == hold or load(@holds, piece, @trim) + share(hold, piece, @trim) > capacity
+  }
 
-    // If the loop runs to its end, nothing is held on the piece, so any length will do.
-    invariant every later in at..@holds.size { not @holds[later].place.is_on(piece) }
+  // Nor do they lose it to a newer reservation.
+  claim every at, hold in old @holds {
+    @holds[at] == hold or load(@holds[..at], piece, @trim) + share(hold, piece, @trim) > capacity
+  }
 
-    if room >= 0 { break }
-    hold = @holds[at]
-    if hold.place.is_on(piece) {
-      need = Int(hold.demand.length) + @trim
-      room += if hold.place == :two(piece, piece) { 2 * need } else { need }
-      @holds[at].place = :nowhere
+  var room = Int(@pieces[piece].length) - shortfall + @trim
+  for at in 0..@holds.size {
+    invariant room >= 0 and room == capacity - load(@holds[..at], piece, @trim)
+    invariant every done in 0..at {
+      @holds[done] == (old @holds)[done]
+        or load(@holds[..done], piece, @trim) + share((old @holds)[done], piece, @trim) > capacity
     }
+
+    hold = @holds[at]
+    if not hold.place.is_on(piece) { continue }
+    need = (Int(hold.demand.length) + @trim) * if hold.place == :two(piece, piece) { 2 } else { 1 }
+    if need <= room { room -= need } else { @holds[at].place = :nowhere }
   }
 
   @pieces[piece].length -= shortfall

@@ -61,3 +61,10 @@ test "on a short reel, the oldest reservations keep their rope" {
   expect rack.holds.map(hold => hold.place) == [:nowhere, :nowhere, :one(1)]
   expect rack.measured == 1000
 }
+
+test "a reservation that still fits keeps its rope, though an older one loses it" {
+  var rack = rack_of("B1 50")
+  expect try_hold(edit rack, single(4500), :one(0)) and try_hold(edit rack, single(400), :one(0))
+  rack.write_down(0, 1000)
+  expect rack.holds.map(hold => hold.place) == [:nowhere, :one(0)]
+}
