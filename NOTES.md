@@ -34,7 +34,8 @@
   after each cancellation or shortfall.
 - A collection that's refused leaves the reservation on the books.
 - A reservation in the stock file keeps the pieces that it names if they satisfy the rules by their
-  recorded lengths. Otherwise it's given others.
+  recorded lengths. Otherwise it's given others. The pieces that it keeps are run out before the
+  first order, so a shortfall that affects it is reported under RESERVATIONS TAKEN OVER.
 - Each sale and reservation needs a name that no other in the run has, and a piece can have only one
   `short` line. A bad line, or an unknown rope, piece or reservation, stops the run before it starts.
 - A piece that turns out long is corrected in the stock file. There's no order for that.

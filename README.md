@@ -44,8 +44,9 @@ that's long enough, or else makes up the length from the longest pieces.
 
 **The new choice** takes the piece that makes the least scrap, and then the tightest fit. Each
 reservation is held on a particular piece, and is moved if that's the only way to fit an order in.
-Before rope is cut or promised, its piece is run out past everything that's promised from it, so a
-short reel is found before it can cost anyone their reservation.
+Before rope is cut or promised, its piece is run out past everything that's promised from it. So are
+the pieces that the stock file's reservations name, before the first order. A short reel can leave
+one of those reservations without rope at the start, but after that nobody loses theirs.
 
 ## What's proved
 These are proved of the new choice's own books (src/rack.stet), by the lengths known at the time:

@@ -185,7 +185,10 @@ fn check_new_side(comparison: Comparison, rope: Size) {
   var shop = Shop(comparison, rope)
   for event in opening_events(comparison, rope) { shop.apply(event) }
   for (action, outcome) in history(comparison, comparison.new_side, rope) {
+    // No promise rests on rope that isn't there, even one that came from the stock file.
     sound = shop.sound_promises()
+    expect shop.promises.all((name, (_, pieces)) => pieces.is_empty() or sound.has(name))
+
     for event in outcome {
       if event is :supplied(lengths) {
         demand = shop.ordered(action)

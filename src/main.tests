@@ -30,12 +30,15 @@ test "a reservation that moves or has no rope is reported" with scenarios {
     )
     write_file("orders", "short R 10\nshort S 1\n")
     expect run_command("stock orders").stdout.starts_with("""
+      RESERVATIONS TAKEN OVER
+        new  found R 10.00 short
+        new  found S 1.00 short
+        new  NO ROPE for reservation GULL
+
       ORDERS
       Line 1: short R 10
         old  found R 10.00 short
-        new  found R 10.00 short
-             found S 1.00 short
-             NO ROPE for reservation GULL
+        new  already found
       Line 2: short S 1
         old  found S 1.00 short
         new  already found

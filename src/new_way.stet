@@ -27,8 +27,7 @@ pub fn follow(edit book: Book, orders: [Order]) -> Run {
   stock = book.ropes()
   var counters = List<Counter>(), opening = List<Opening>(), outcomes = List<List<Event>>()
   for rope, bench in benches_for(orders, stock.size) {
-    var counter = Counter { rack: Rack(stock[rope]), bench }
-    counter.take_over(stock[rope])
+    var counter = Counter(stock[rope], bench)
     for event in counter.post_events(edit book, rope) { opening.push(Opening { rope, event }) }
     counters.push(counter)
   }
@@ -47,23 +46,42 @@ fn Counter.post_events(edit self, edit book: Book, rope: Size) -> List<Event> {
   replace(edit @events, [])
 }
 
-// A reservation keeps the pieces that it's tagged with if they'll do. The old module doesn't tag
-// reservations, and may have cut into one that was tagged.
-fn Counter.take_over(edit self, rope: Rope) {
-  for reservation in rope.reservations {
-    at = @rack.add(reservation.name, reservation.demand)
-    if not reservation.pieces.is_empty() {
-      _ = @rack.arrange(@places_with(at, Place.from_pieces(reservation.pieces)))
+// Takes over the reservations in the records. Nobody has run out the pieces that they're tagged
+// with, so that comes first, or a sale could take the rope that one of them turns out to need.
+fn Counter.new(rope: Rope, take bench: Bench) -> Counter {
+  var rack = rack_as_tagged(rope), events = List<Event>()
+  for piece in 0..rack.pieces.size {
+    if not rack.holds.any(hold => hold.place.is_on(piece)) { continue }
+    if run_out_piece(edit bench, rack, rack.places(), piece) is some(shortfall) {
+      rack.write_down(piece, shortfall)
+      events.push(:found_short(piece, shortfall))
     }
   }
 
-  @house_waiting()
-  for at, hold in @rack.holds {
+  var counter = Counter { rack, bench, events }
+  counter.house_waiting()
+  for at, hold in counter.rack.holds {
     pieces = hold.place.pieces()
     if pieces.is_empty() or pieces != rope.reservations[at].pieces {
-      @events.push(:moved(hold.name, pieces))
+      counter.events.push(:moved(hold.name, pieces))
     }
   }
+
+  counter
+}
+
+// A reservation keeps the pieces that it's tagged with if they'll do. The old module doesn't tag
+// reservations, and may have cut into one that was tagged.
+fn rack_as_tagged(rope: Rope) -> Rack {
+  var rack = Rack(rope)
+  for reservation in rope.reservations {
+    at = rack.add(reservation.name, reservation.demand)
+    if not reservation.pieces.is_empty() {
+      _ = rack.arrange(rack.places_with(at, Place.from_pieces(reservation.pieces)))
+    }
+  }
+
+  rack
 }
 
 fn Counter.act(edit self, action: Action) {
@@ -78,15 +96,15 @@ fn Counter.act(edit self, action: Action) {
       @secure(at)
       @cut(at)
       @events.push(:released(name))
-      if @is_in_doubt { @rehouse(@places()) }
+      if @is_in_doubt { @rehouse(@rack.places()) }
     }
     :cancel(name) => {
       @rack.remove(@find(name))
       @events.push(:released(name))
-      @rehouse(@places())
+      @rehouse(@rack.places())
     }
     :short(piece, _) => if @bench.measure(piece) is some(shortfall) {
-      before = @places()
+      before = @rack.places()
       @write_down(piece, shortfall)
       @rehouse(before)
     }
@@ -105,11 +123,11 @@ fn Counter.write_down(edit self, piece: Size, shortfall: Length) {
 }
 
 // Adds a hold with rope that's really there, or else adds nothing. If a piece turns out short on
-// the way, the reservations get the first pick of what's left.
+// the way, the reservations that are waiting are tried again first.
 fn Counter.admit(edit self, name: Str, demand: Demand) -> Size {
   loop {
     if @is_in_doubt { fail Refusal.in_doubt }
-    before = @places()
+    before = @rack.places()
     at = @rack.add(name, demand)
     is_placed = @try_to_place(at) catch reason {
       @rack.remove(at)
@@ -129,7 +147,7 @@ fn Counter.admit(edit self, name: Str, demand: Demand) -> Size {
 // Makes sure that a reservation has rope that's really there.
 fn Counter.secure(edit self, at: Size) {
   loop {
-    before = @places()
+    before = @rack.places()
     if @try_to_place(at) {
       @note_moves(before)
       return
@@ -146,7 +164,7 @@ fn Counter.rehouse(edit self, before: [Place]) {
 
 // Finds rope for the holds that have none, oldest first, as far as that's possible.
 fn Counter.house_waiting(edit self) {
-  // A short piece may displace older holds, so the round starts again.
+  // If a piece turns out short, the round starts again with its true length.
   while not @offer_rope_to_waiting() {}
 }
 
@@ -192,8 +210,8 @@ fn Counter.try_to_place(edit self, at: Size) -> Bool {
 // A place for every hold, which gives this one rope.
 fn Counter.propose(self, at: Size) -> List<Place> {
   hold = @rack.holds[at]
-  if hold.place != :nowhere { return @places() }
-  if choice.best_place(@rack, hold.demand) is some(place) { return @places_with(at, place) }
+  if hold.place != :nowhere { return @rack.places() }
+  if choice.best_place(@rack, hold.demand) is some(place) { return @rack.places_with(at, place) }
   if lack(@rack, hold.demand) is some(reason) { fail reason }
   match rearrange.make_room(@rack, at, rearrange.usual_step_limit(@rack)) {
     :found(places) => places
@@ -218,20 +236,25 @@ fn lack(rack: Rack, demand: Demand) -> Refusal? {
   :no_whole_batch
 }
 
-// Unrolls the pieces of this hold and of each that would move, past all that they'd be promised
-// for, and far enough to see that the rest is worth keeping. Returns the first that's short.
+// Runs out the pieces of this hold and of each that would move. Returns the first that's short.
 fn Counter.run_out(edit self, places: [Place], at: Size) -> (Size, Length)? {
   for other, place in places {
     if other != at and place == @rack.holds[other].place { continue }
     for piece in place.pieces() {
-      distance = promised(@rack, places, piece) + @rack.shortest_offcut
-      if @bench.run_out(piece, @rack.pieces[piece].length, distance) is some(shortfall) {
+      if run_out_piece(edit @bench, @rack, places, piece) is some(shortfall) {
         return (piece, shortfall)
       }
     }
   }
 
   none
+}
+
+// Unrolls a piece past all that it would be promised for, and far enough to see that the rest is
+// worth keeping.
+fn run_out_piece(edit bench: Bench, rack: Rack, places: [Place], piece: Size) -> Length? {
+  distance = promised(rack, places, piece) + rack.shortest_offcut
+  bench.run_out(piece, rack.pieces[piece].length, distance)
 }
 
 fn promised(rack: Rack, places: [Place], piece: Size) -> Int {
@@ -243,14 +266,6 @@ fn promised(rack: Rack, places: [Place], piece: Size) -> Int {
   }
 
   total
-}
-
-fn Counter.places(self) -> List<Place> { @rack.holds.map(hold => hold.place) }
-
-fn Counter.places_with(self, at: Size, place: Place) -> List<Place> {
-  var places = @places()
-  places[at] = place
-  places
 }
 
 fn Counter.note_moves(edit self, before: [Place]) {

@@ -1,4 +1,5 @@
 import ./book { Cut }
+import ./length { meters }
 import ./orders { read_orders }
 import ./samples { single }
 
@@ -65,14 +66,37 @@ test "a sale doesn't take reserved rope from a reel that nobody knew was short" 
     == [[:found_short(0, 1000), :refused(:reserved)], [one_cut(0, 5000, 5), :released("GULL")], []]
 }
 
+test "a sale doesn't take the only sound reel from a reservation that came on a short one" {
+  (done, _) = run(
+    "REEL R A B 50\nREEL S A B 50\nRESERVED Gull A 45 R",
+    "sell Tern A 45\nshort R 10\ncollect Gull",
+  )
+
+  expect done.outcomes == [[:refused(:reserved)], [], [one_cut(1, 4500, 5), :released("Gull")]]
+  expect done.opening.map(each => each.event) == [:found_short(0, 1000), :moved("Gull", [1])]
+}
+
+test "a tagged reel is run out only as far as its reservations and an offcut" {
+  (shortfall, is_found) = each((800, false), (801, true))
+  (done, _) = run(
+    "REEL R A B 50\nREEL S A B 1\nRESERVED GULL A 39.95 R",
+    "short R {meters(shortfall)}\nshort S 1",
+  )
+
+  found: List<Event> = [:found_short(0, shortfall)]
+  expect done.opening.map(each => each.event) == if is_found { found } else { [] }
+  expect done.outcomes == [if is_found { [] } else { found }, [:found_short(1, 100)]]
+}
+
 test "a reservation isn't moved onto a short reel" {
   (done, _) = run("REEL R A B 60\nREEL S A B 25\nRESERVED GULL A 20 R", "sell X A 50\nshort S 6")
   expect done.outcomes == [[:found_short(1, 600), :refused(:reserved)], []]
 }
 
-test "a reservation on a short reel gets other rope before the sale that found it out" {
+test "a reservation on a short reel gets other rope before any sale" {
   (done, _) = run("REEL R A B 70\nREEL S A B 45\nRESERVED GULL A 40 R", "sell X A 20\nshort R 55")
-  expect done.outcomes[0] == [:found_short(0, 5500), :moved("GULL", [1]), :refused(:reserved)]
+  expect done.opening.map(each => each.event) == [:found_short(0, 5500), :moved("GULL", [1])]
+  expect done.outcomes[0] == [:refused(:reserved)]
 }
 
 test "a reservation that has lost its rope waits for a cancellation" {
@@ -81,11 +105,8 @@ test "a reservation that has lost its rope waits for a cancellation" {
     "short R 10\ncollect GULL\ncancel TERN",
   )
 
-  expect done.outcomes == [
-    [:found_short(0, 1000), :moved("GULL", [])],
-    [:refused(:reserved)],
-    [:released("TERN"), :moved("GULL", [1])],
-  ]
+  expect done.opening.map(each => each.event) == [:found_short(0, 1000), :moved("GULL", [])]
+  expect done.outcomes == [[], [:refused(:reserved)], [:released("TERN"), :moved("GULL", [1])]]
   expect records == "REEL R A B 40.00\nREEL S A B 50.00\nRESERVED GULL A 45.00 S\n"
 }
 

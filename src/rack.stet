@@ -135,6 +135,15 @@ fn rooms_after(holds: [Hold], pieces: [Piece], trim: Length) -> List<Int> {
   rooms
 }
 
+pub fn Rack.places(self) -> List<Place> { @holds.map(hold => hold.place) }
+
+// A proposal that changes just one hold's place.
+pub fn Rack.places_with(self, at: Size, place: Place) -> List<Place> {
+  var places = @places()
+  places[at] = place
+  places
+}
+
 // Adds a hold that has no place yet, and returns its position.
 pub fn Rack.add(edit self, name: Str, demand: Demand) -> Size {
   claim result == (old @holds).size and @holds.size == result + 1
