@@ -118,12 +118,44 @@ test "a reservation with no rope doesn't take it from one that still fits a shor
     == "REEL R A B 40.00\nRESERVED AUK A 39.00\nRESERVED GULL A 45.00\nRESERVED TERN A 4.00 R\n"
 }
 
+// Twelve reels with 70 m reserved on each. There's no room for 45 m more, but the search would have
+// to try every way of swapping them to find that out.
+fn crowded_reels(shortest: Int = 100) -> Text {
+  List.filled_by(12, at => "REEL R{at} A B {shortest + at}\nRESERVED H{at} A 70 R{at}\n").join("")
+}
+
 test "no new order is taken while the search can't tell whether a reservation would fit" {
-  reels = List.filled_by(12, at => "REEL R{at} A B {100 + at}\nRESERVED H{at} A 70 R{at}\n")
-  (done, _) = run("{reels.join("")}RESERVED GULL A 45", "sell X A 5\ncancel H0\nsell Y A 5")
+  (done, _) = run("{crowded_reels()}RESERVED GULL A 45", "sell X A 5\ncancel H0\nsell Y A 5")
   expect done.opening.map(each => each.event) == [:moved("GULL", [])]
   expect done.outcomes
     == [[:refused(:in_doubt)], [:released("H0"), :moved("GULL", [0])], [one_cut(1, 500, 5)]]
+}
+
+test "collections go on during a doubt, and new orders are taken once they've settled it" {
+  collections = List.filled_by(8, at => "collect H{at + 1}\n").join("")
+  (done, _) =
+    run("{crowded_reels()}RESERVED GULL A 45", "collect H0\nreserve X A 5\n{collections}sell Y A 5")
+
+  expect done.outcomes[..2] == [[one_cut(0, 7000, 5), :released("H0")], [:refused(:in_doubt)]]
+  for at in 1..=8 {
+    expect done.outcomes[at + 1] == [one_cut(at, 7000, 5), :released("H{at}")]
+  }
+
+  expect done.outcomes[10] == [one_cut(0, 500, 5)]
+}
+
+test "a shortfall can settle a doubt too" {
+  (done, _) = run(
+    "{crowded_reels(shortest: 75)}REEL S A B 100\nRESERVED TERN A 70 S\nRESERVED GULL A 45",
+    "sell X A 1\nshort S 20\nsell Y A 1",
+  )
+
+  expect done.outcomes == [[:refused(:in_doubt)], [:found_short(12, 2000)], [one_cut(0, 100, 5)]]
+}
+
+test "an order that the search gives up on is refused, and doesn't hold up the next" {
+  (done, _) = run(crowded_reels(), "{each("sell", "reserve")} X A 45\nsell Y A 5")
+  expect done.outcomes == [[:refused(:gave_up)], [one_cut(0, 500, 5)]]
 }
 
 test "a reservation that can't fit doesn't hold up other orders" {
