@@ -2,6 +2,7 @@ import random
 import ./book { Cut, Demand }
 import ./length { meters }
 import ./orders { Action }
+import ./samples { can_pack }
 
 test "books that don't add up are refused" {
   book = Book.open("ROPE A 0 0\nREEL R A B 10")
@@ -157,6 +158,22 @@ fn Shop.sound_promises(self) -> List<Text> {
   })
 }
 
+// Whether the real rope could supply this as well as the named reservations, however they moved.
+fn Shop.has_room(self, demand: Demand, names: [Text]) -> Bool {
+  demands = names.map(name => @demand_of(name)) + [demand]
+  batches = @rope.pieces.map(piece => copy piece.batch)
+  can_pack(@real, batches, @rope.trim, demands.sorted_by(each => -each.total()))
+}
+
+// A reservation only goes without rope if there's no room for it beside those that had rope
+// already, and the older ones that have just been given some.
+fn Shop.check_waiting(self, had_rope: [Text]) {
+  var ahead = had_rope.filter(name => @promises.has(name))
+  for name, (demand, pieces) in @promises {
+    if pieces.is_empty() { expect not @has_room(demand, ahead) } else { ahead.push_unique(name) }
+  }
+}
+
 fn Shop.totals(self) -> Totals {
   Totals { sold: @sold, scrapped: @scrapped, remaining: @real.sum() }
 }
@@ -184,6 +201,7 @@ fn names_of(pieces: [Size], rope: Rope) -> List<Text> {
 fn check_new_side(comparison: Comparison, rope: Size) {
   var shop = Shop(comparison, rope)
   for event in opening_events(comparison, rope) { shop.apply(event) }
+  shop.check_waiting(shop.sound_promises())
   for (action, outcome) in history(comparison, comparison.new_side, rope) {
     // No promise rests on rope that isn't there, even one that came from the stock file.
     sound = shop.sound_promises()
@@ -207,6 +225,11 @@ fn check_new_side(comparison: Comparison, rope: Size) {
       expect if is_ended { not is_refused } else { still_sound.has(name) }
     }
 
+    shop.check_waiting(sound)
+    if is_refused and action is :sell(_, demand) | :reserve(_, demand) {
+      expect not shop.has_room(demand, sound)
+    }
+
     if action is :reserve(name, _) { expect is_refused != still_sound.has(name) }
     if action is :sell(_, demand) {
       expect is_refused != outcome.any(event => event is :supplied(_))
@@ -226,6 +249,19 @@ fn check_new_side(comparison: Comparison, rope: Size) {
 fn check_old_side(comparison: Comparison, rope: Size) {
   var shop = Shop(comparison, rope)
   for (action, outcome) in history(comparison, comparison.old_side, rope) {
+    // It never refuses an order that the real totals cover, with the waste between a pair's
+    // lengths.
+    is_refused = outcome.any(event => event is :refused(_))
+    if is_refused and action is :sell(_, demand) | :reserve(_, demand) {
+      reserved = shop.promises.values().sum(promise => promise.0.total())
+      expect shop.real.sum() - reserved
+        < demand.total() + shop.rope.trim + shop.rope.shortest_offcut
+    }
+
+    if action is :sell(_, _) {
+      expect is_refused != outcome.any(event => event is :supplied(_))
+    }
+
     for event in outcome {
       if event is :supplied(lengths) {
         demand = shop.ordered(action)

@@ -1,6 +1,6 @@
 import random
 import ./book { Demand }
-import ./samples { pair, rack_of, single, try_hold }
+import ./samples { can_pack, pair, rack_of, single, try_hold }
 
 fn room_for(take rack: Rack, demand: Demand, step_limit: Int = 1_000_000) -> Outcome {
   var trial = rack
@@ -24,22 +24,6 @@ test "a reserved pair moves to another batch together, or not at all" {
   expect room_for(rack, single(6000)) == :impossible
 }
 
-// Tries every piece for every length, in order.
-fn can_pack(rooms: [Int], batches: [Int], demands: [Demand]) -> Bool {
-  demand = demands.first() else return true
-  for a in 0..rooms.size {
-    for b in 0..rooms.size {
-      if batches[a] != batches[b] or (a != b and not demand.is_pair) { continue }
-      var left = copy rooms
-      left[a] -= demand.length + 5
-      if demand.is_pair { left[b] -= demand.length + 5 }
-      if left.all(room => room >= -5) and can_pack(left, batches, demands[1..]) { return true }
-    }
-  }
-
-  false
-}
-
 test "room is found whenever any arrangement has it" (seed: u64) {
   var rng = random.new(seed)
   lengths = List.filled_by(4, _ => 1 + rng.below(20))
@@ -52,7 +36,7 @@ test "room is found whenever any arrangement has it" (seed: u64) {
       is_pair: rng.below(4) == 0,
     }
 
-    is_possible = can_pack(lengths.map(length => length * 100), batches, accepted + [demand])
+    is_possible = can_pack(lengths.map(length => length * 100), batches, 5, accepted + [demand])
     outcome = room_for(rack, demand)
     expect if is_possible { outcome is :found(_) } else { outcome == :impossible }
     if outcome is :found(places) {

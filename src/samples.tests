@@ -19,3 +19,26 @@ pub fn try_hold(edit rack: Rack, demand: Demand, place: Place) -> Bool {
   _ = rack.add("H{rack.holds.size}", demand)
   rack.arrange(places)
 }
+
+// Whether the pieces could be cut up into all of the demands. Tries every piece for every length.
+pub fn can_pack<Batch: Equal>(
+  lengths: [Int],
+  batches: [Batch],
+  trim: Int,
+  demands: [Demand],
+) -> Bool {
+  demand = demands.first() else return true
+  for a in 0..lengths.size {
+    for b in 0..lengths.size {
+      if batches[a] != batches[b] or b < a or (a != b and not demand.is_pair) { continue }
+      var left = copy lengths
+      left[a] -= demand.length + trim
+      if demand.is_pair { left[b] -= demand.length + trim }
+      if min(left[a], left[b]) >= -trim and can_pack(left, batches, trim, demands[1..]) {
+        return true
+      }
+    }
+  }
+
+  false
+}
