@@ -147,7 +147,7 @@ pub fn Rack.places_with(self, at: Size, place: Place) -> List<Place> {
 // Adds a hold that has no place yet, and returns its position.
 pub fn Rack.add(edit self, name: Str, demand: Demand) -> Size {
   claim result == (old @holds).size and @holds.size == result + 1
-  claim @holds[..result] == old @holds
+  claim @holds == old @holds + [Hold { name, demand, place: :nowhere }]
   claim identical(self, Rack { ..old self, holds: @holds })
 
   @holds.push(Hold { name, demand, place: :nowhere })
@@ -203,6 +203,13 @@ pub fn Rack.cut(edit self, at: Size) -> List<Cut> {
   claim every cut in result { cut.length == demand.length and cut.piece < @pieces.size }
   claim every cut in result { @pieces[cut.piece].batch == @pieces[result[0].piece].batch }
 
+  // The cuts are from the hold's own pieces.
+  claim match old @holds[at].place {
+    :nowhere => false
+    :one(piece) => result[0].piece == piece
+    :two(a, b) => result[0].piece == a and result[1].piece == b
+  }
+
   // What comes off each piece is just what its cuts say, and is booked as sold or scrapped.
   claim @pieces.size == (old @pieces).size
   claim every number, before in old @pieces {
@@ -217,6 +224,22 @@ pub fn Rack.cut(edit self, at: Size) -> List<Cut> {
   // Rope that's worth keeping is never thrown away.
   claim every cut in result {
     cut.trim <= @trim and (cut.stub == 0 or cut.stub < @shortest_offcut)
+  }
+
+  // A cut that leaves any rope behind books a whole trim, and a stub is the very end of its piece.
+  claim every cut in result { cut.trim == @trim or cut.stub == 0 }
+  claim every cut in result {
+    if @pieces[cut.piece].length > 0 { cut.trim == @trim and cut.stub == 0 }
+  }
+
+  claim if result is [first, second] and first.piece == second.piece {
+    first.trim == @trim and first.stub == 0
+  }
+
+  // A leftover that's too short to keep only stays if it's reserved.
+  claim every cut in result {
+    left = @pieces[cut.piece].length
+    left == 0 or left >= @shortest_offcut or @holds.any(hold => hold.place.is_on(cut.piece))
   }
 
   // Every other reservation keeps its place, and its piece is still long enough for it.
