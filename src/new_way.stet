@@ -5,8 +5,9 @@ import ./choice
 import ./events { Event, Refusal, post }
 import ./length { Length }
 import ./orders { Action, Order }
-import ./rack { Place, Rack }
+import ./rack { Hold, Place, Rack }
 import ./rearrange
+import ./service { Promise, is_as_ordered, is_served, replies }
 
 // What was done about a reservation in the opening records.
 pub data Opening { rope: Size, event: Event }
@@ -28,22 +29,21 @@ pub fn follow(edit book: Book, orders: [Order]) -> Run {
   var counters = List<Counter>(), opening = List<Opening>(), outcomes = List<List<Event>>()
   for rope, bench in benches_for(orders, stock.size) {
     var counter = Counter(stock[rope], bench)
-    for event in counter.post_events(edit book, rope) { opening.push(Opening { rope, event }) }
+    for event in replace(edit counter.events, []) {
+      post(edit book, rope, event)
+      opening.push(Opening { rope, event })
+    }
+
     counters.push(counter)
   }
 
   for order in orders {
-    edit counter = counters[order.rope]
-    counter.act(order.action) catch reason { counter.events.push(:refused(reason)) }
-    outcomes.push(counter.post_events(edit book, order.rope))
+    outcome = counters[order.rope].serve(order.action)
+    for event in outcome { post(edit book, order.rope, event) }
+    outcomes.push(outcome)
   }
 
   Run { opening, outcomes, racks: counters.map(counter => counter.rack) }
-}
-
-fn Counter.post_events(edit self, edit book: Book, rope: Size) -> List<Event> {
-  for event in @events { post(edit book, rope, event) }
-  replace(edit @events, [])
 }
 
 // Takes over the reservations in the records. Nobody has run out the pieces that they're tagged
@@ -84,6 +84,35 @@ fn rack_as_tagged(rope: Rope) -> Rack {
   rack
 }
 
+spec fn batches_of(rack: Rack) -> [Text] { rack.pieces.map(piece => piece.batch) }
+
+spec fn promises_of(holds: [Hold]) -> [Promise] {
+  holds.map(hold => Promise { name: hold.name, demand: hold.demand, has_rope: false })
+}
+
+// The holds are for the same orders, wherever they've moved to.
+spec fn are_kept(before: [Hold], after: [Hold]) -> Bool {
+  after.size == before.size and every at, hold in before {
+    after[at].name == hold.name and after[at].demand == hold.demand
+  }
+}
+
+// The counter has only been finding rope, and hasn't replied to anyone.
+spec fn is_quiet(before: Counter, after: Counter) -> Bool {
+  replies(after.events) == replies(before.events)
+    and batches_of(after.rack) == batches_of(before.rack)
+}
+
+// Follows one order, and returns all that it led to.
+fn Counter.serve(edit self, action: Action) -> List<Event> {
+  proved require @events.is_empty()
+  claim @events.is_empty() and batches_of(@rack) == batches_of(old @rack)
+  claim is_served(action, replies(result), promises_of(old @rack.holds), batches_of(@rack))
+
+  @act(action) catch reason { @events.push(:refused(reason)) }
+  replace(edit @events, [])
+}
+
 fn Counter.act(edit self, action: Action) {
   match action {
     :sell(name, demand) => @cut(@admit(name, demand))
@@ -115,9 +144,18 @@ fn Counter.find(self, name: Str) -> Size {
   @rack.holds.find_where(hold => hold.name == name) else fail Refusal.no_reservation
 }
 
-fn Counter.cut(edit self, at: Size) { @events.push(:supplied(@rack.cut(at).map(cut => [cut]))) }
+fn Counter.cut(edit self, at: Size) {
+  claim @rack.holds == (old @rack.holds).without(at) and batches_of(@rack) == batches_of(old @rack)
+  claim @events.last() is some(event) and replies(@events) == replies(old @events) + [event]
+  claim @events.last() is some(:supplied(lengths))
+    and is_as_ordered(lengths, (old @rack.holds)[at].demand, batches_of(@rack))
+
+  @events.push(:supplied(@rack.cut(at).map(cut => [cut])))
+}
 
 fn Counter.write_down(edit self, piece: Size, shortfall: Length) {
+  claim is_quiet(old self, self) and are_kept(old @rack.holds, @rack.holds)
+
   @rack.write_down(piece, shortfall)
   @events.push(:found_short(piece, shortfall))
 }
@@ -125,7 +163,16 @@ fn Counter.write_down(edit self, piece: Size, shortfall: Length) {
 // Adds a hold with rope that's really there, or else adds nothing. If a piece turns out short on
 // the way, the reservations that are waiting are tried again first.
 fn Counter.admit(edit self, name: Str, demand: Demand) -> Size {
+  claim is_quiet(old self, self)
+  claim if fails { are_kept(old @rack.holds, @rack.holds) }
+  claim if succeeds {
+    result == (old @rack.holds).size
+      and are_kept(old @rack.holds + [Hold { name, demand, place: :nowhere }], @rack.holds)
+  }
+
   loop {
+    invariant is_quiet(old self, self) and are_kept(old @rack.holds, @rack.holds)
+
     if @is_in_doubt { fail Refusal.in_doubt }
     before = @rack.places()
     at = @rack.add(name, demand)
@@ -146,7 +193,11 @@ fn Counter.admit(edit self, name: Str, demand: Demand) -> Size {
 
 // Makes sure that a reservation has rope that's really there.
 fn Counter.secure(edit self, at: Size) {
+  claim is_quiet(old self, self) and are_kept(old @rack.holds, @rack.holds)
+
   loop {
+    invariant is_quiet(old self, self) and are_kept(old @rack.holds, @rack.holds)
+
     before = @rack.places()
     if @try_to_place(at) {
       @note_moves(before)
@@ -158,21 +209,31 @@ fn Counter.secure(edit self, at: Size) {
 }
 
 fn Counter.rehouse(edit self, before: [Place]) {
+  claim is_quiet(old self, self) and are_kept(old @rack.holds, @rack.holds)
+
   @house_waiting()
   @note_moves(before)
 }
 
 // Finds rope for the holds that have none, oldest first, as far as that's possible.
 fn Counter.house_waiting(edit self) {
+  claim is_quiet(old self, self) and are_kept(old @rack.holds, @rack.holds)
+
   // If a piece turns out short, the round starts again with its true length.
-  while not @offer_rope_to_waiting() {}
+  while not @offer_rope_to_waiting() {
+    invariant is_quiet(old self, self) and are_kept(old @rack.holds, @rack.holds)
+  }
 }
 
 // Returns false if a piece turned out short.
 fn Counter.offer_rope_to_waiting(edit self) -> Bool {
+  claim is_quiet(old self, self) and are_kept(old @rack.holds, @rack.holds)
+
   @is_in_doubt = false
   var refused = List<Demand>()
   for at in 0..@rack.holds.size {
+    invariant is_quiet(old self, self) and are_kept(old @rack.holds, @rack.holds)
+
     if @rack.holds[at].place != :nowhere { continue }
 
     // Searching is slow, and there's no more hope for a larger demand than for a smaller one.
@@ -197,6 +258,8 @@ fn includes(larger: Demand, smaller: Demand) -> Bool {
 // Returns false if a piece turned out short, in which case that's written down and nothing is
 // placed. The pieces are run out first, so that no sound reservation moves onto a short reel.
 fn Counter.try_to_place(edit self, at: Size) -> Bool {
+  claim is_quiet(old self, self) and are_kept(old @rack.holds, @rack.holds)
+
   places = @propose(at)
   if @run_out(places, at) is some((piece, shortfall)) {
     @write_down(piece, shortfall)
@@ -269,6 +332,8 @@ fn promised(rack: Rack, places: [Place], piece: Size) -> Int {
 }
 
 fn Counter.note_moves(edit self, before: [Place]) {
+  claim replies(@events) == replies(old @events)
+
   for at, place in before {
     hold = @rack.holds[at]
     if hold.place != place { @events.push(:moved(hold.name, hold.place.pieces())) }
