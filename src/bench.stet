@@ -15,8 +15,18 @@ pub fn benches_for(orders: [Order], rope_count: Size) -> List<Bench> {
   benches
 }
 
+// How much less the piece really holds than its record says.
+pub spec fn Bench.missing(self, piece: Size) -> Int { @unnoticed.get(piece) else 0 }
+
 // Returns how short the piece is, unless it's sound or that's already been noticed.
-pub fn Bench.measure(edit self, piece: Size) -> Length? { @unnoticed.swap_remove(piece) }
+pub fn Bench.measure(edit self, piece: Size) -> Length? {
+  claim @missing(piece) == 0 and (result else 0) == (old self).missing(piece)
+  claim every other: Size {
+    other == piece or @missing(other) == (old self).missing(other)
+  }
+
+  @unnoticed.swap_remove(piece)
+}
 
 // Unrolls this much of a piece. If its end comes into sight, that measures it.
 pub fn Bench.run_out(edit self, piece: Size, recorded: Length, distance: Int) -> Length? {

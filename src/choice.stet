@@ -11,6 +11,8 @@ data Candidate { place: Place, cost: Cost }
 
 // Returns none if the demand doesn't fit anywhere unless reservations move.
 pub fn best_place(rack: Rack, demand: Demand) -> Place? {
+  claim result != some(Place.nowhere)
+
   need = rack.need(demand)
   rooms = rack.rooms()
   if demand.is_pair { return best_for_pair(rack, rooms, need) }

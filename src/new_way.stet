@@ -5,7 +5,7 @@ import ./choice
 import ./events { Event, Refusal, post }
 import ./length { Length }
 import ./orders { Action, Order }
-import ./rack { Hold, Place, Rack }
+import ./rack { Hold, Place, Rack, load, share }
 import ./rearrange
 import ./service { Promise, is_as_ordered, is_served, replies }
 
@@ -22,6 +22,17 @@ type Counter {
   // A reservation has no rope, and the search couldn't tell whether there's room for it. A new
   // order might take the rope that it needs, so none is accepted.
   is_in_doubt: Bool = false,
+}
+  // No promise rests on rope that isn't there, however short the reels turn out to be.
+  claim every piece in 0..@rack.pieces.size {
+    is_run_out(@rack, @bench, piece, load(@rack.holds, piece, @rack.trim))
+  }
+
+// The piece is as long as its record, or else really has this much rope and an offcut besides.
+spec fn is_run_out(rack: Rack, bench: Bench, piece: Size, promised: Int) -> Bool {
+  promised == 0
+    or bench.missing(piece) == 0
+    or promised + rack.shortest_offcut <= rack.pieces[piece].length - bench.missing(piece)
 }
 
 pub fn follow(edit book: Book, orders: [Order]) -> Run {
@@ -51,6 +62,10 @@ pub fn follow(edit book: Book, orders: [Order]) -> Run {
 fn Counter.new(rope: Rope, take bench: Bench) -> Counter {
   var rack = rack_as_tagged(rope), events = List<Event>()
   for piece in 0..rack.pieces.size {
+    invariant every done in 0..piece {
+      is_run_out(rack, bench, done, load(rack.holds, done, rack.trim))
+    }
+
     if not rack.holds.any(hold => hold.place.is_on(piece)) { continue }
     if run_out_piece(edit bench, rack, rack.places(), piece) is some(shortfall) {
       rack.write_down(piece, shortfall)
@@ -87,13 +102,19 @@ fn rack_as_tagged(rope: Rope) -> Rack {
 spec fn batches_of(rack: Rack) -> [Text] { rack.pieces.map(piece => piece.batch) }
 
 spec fn promises_of(holds: [Hold]) -> [Promise] {
-  holds.map(hold => Promise { name: hold.name, demand: hold.demand, has_rope: false })
+  holds.map(hold => Promise {
+    name: hold.name,
+    demand: hold.demand,
+    has_rope: hold.place != :nowhere,
+  })
 }
 
-// The holds are for the same orders, wherever they've moved to.
+// The holds are for the same orders, wherever they've moved to, and none has lost its rope.
 spec fn are_kept(before: [Hold], after: [Hold]) -> Bool {
   after.size == before.size and every at, hold in before {
-    after[at].name == hold.name and after[at].demand == hold.demand
+    after[at].name == hold.name
+      and after[at].demand == hold.demand
+      and (hold.place == :nowhere or after[at].place != :nowhere)
   }
 }
 
@@ -153,7 +174,15 @@ fn Counter.cut(edit self, at: Size) {
   @events.push(:supplied(@rack.cut(at).map(cut => [cut])))
 }
 
+// The piece has been measured, and it still has room for all that's promised from it.
+spec fn is_harmless(rack: Rack, bench: Bench, piece: Size, shortfall: Int) -> Bool {
+  promised = load(rack.holds, piece, rack.trim)
+  bench.missing(piece) == 0
+    and (promised == 0 or promised <= rack.pieces[piece].length - shortfall + rack.trim)
+}
+
 fn Counter.write_down(edit self, piece: Size, shortfall: Length) {
+  proved require is_harmless(@rack, @bench, piece, shortfall)
   claim is_quiet(old self, self) and are_kept(old @rack.holds, @rack.holds)
 
   @rack.write_down(piece, shortfall)
@@ -167,6 +196,7 @@ fn Counter.admit(edit self, name: Str, demand: Demand) -> Size {
   claim if fails { are_kept(old @rack.holds, @rack.holds) }
   claim if succeeds {
     result == (old @rack.holds).size
+      and @rack.holds[result].place != :nowhere
       and are_kept(old @rack.holds + [Hold { name, demand, place: :nowhere }], @rack.holds)
   }
 
@@ -193,6 +223,7 @@ fn Counter.admit(edit self, name: Str, demand: Demand) -> Size {
 
 // Makes sure that a reservation has rope that's really there.
 fn Counter.secure(edit self, at: Size) {
+  claim if fails { (old @rack.holds)[at].place == :nowhere }
   claim is_quiet(old self, self) and are_kept(old @rack.holds, @rack.holds)
 
   loop {
@@ -258,6 +289,8 @@ fn includes(larger: Demand, smaller: Demand) -> Bool {
 // Returns false if a piece turned out short, in which case that's written down and nothing is
 // placed. The pieces are run out first, so that no sound reservation moves onto a short reel.
 fn Counter.try_to_place(edit self, at: Size) -> Bool {
+  claim if fails { (old @rack.holds)[at].place == :nowhere }
+  claim if succeeds and result { @rack.holds[at].place != :nowhere }
   claim is_quiet(old self, self) and are_kept(old @rack.holds, @rack.holds)
 
   places = @propose(at)
@@ -272,6 +305,8 @@ fn Counter.try_to_place(edit self, at: Size) -> Bool {
 
 // A place for every hold, which gives this one rope.
 fn Counter.propose(self, at: Size) -> List<Place> {
+  claim if succeeds { result.size == @rack.holds.size and result[at] != :nowhere }
+
   hold = @rack.holds[at]
   if hold.place != :nowhere { return @rack.places() }
   if choice.best_place(@rack, hold.demand) is some(place) { return @rack.places_with(at, place) }
@@ -301,26 +336,73 @@ fn lack(rack: Rack, demand: Demand) -> Refusal? {
 
 // Runs out the pieces of this hold and of each that would move. Returns the first that's short.
 fn Counter.run_out(edit self, places: [Place], at: Size) -> (Size, Length)? {
+  proved require places.size == @rack.holds.size
+  claim if result is some((piece, shortfall)) { is_harmless(@rack, @bench, piece, shortfall) }
+  claim if result is none {
+    every piece in 0..@rack.pieces.size { is_ready(old self, places, piece) }
+  }
+
+  claim if result is none { identical(self, old self) }
+
   for other, place in places {
+    invariant identical(self, old self)
+    invariant every piece in 0..@rack.pieces.size {
+      is_ready(old self, places, piece)
+        or every done in 0..other { not moves_onto(@rack, places, done, piece) }
+    }
+
     if other != at and place == @rack.holds[other].place { continue }
-    for piece in place.pieces() {
+    for half, piece in place.pieces() {
+      invariant identical(self, old self)
+      invariant every done in place.pieces()[..half] { is_ready(old self, places, done) }
+
       if run_out_piece(edit @bench, @rack, places, piece) is some(shortfall) {
         return (piece, shortfall)
       }
     }
   }
 
+  prove every piece in 0..@rack.pieces.size { is_ready(old self, places, piece) } by {
+    load_grows_only_by_moves(@rack, places, piece)
+  }
+
   none
+}
+
+// The piece has been run out far enough for the proposed places.
+spec fn is_ready(counter: Counter, places: [Place], piece: Size) -> Bool {
+  is_run_out(counter.rack, counter.bench, piece, load_with(counter.rack, places, piece))
+}
+
+spec fn moves_onto(rack: Rack, places: [Place], at: Int, piece: Size) -> Bool {
+  places[at] != rack.holds[at].place and places[at].is_on(piece)
+}
+
+proof fn load_grows_only_by_moves(rack: Rack, places: [Place], piece: Size) {
+  require places.size == rack.holds.size
+  claim if every at in 0..places.size { not moves_onto(rack, places, at, piece) } {
+    0 <= load_with(rack, places, piece) <= load(rack.holds, piece, rack.trim)
+  }
 }
 
 // Unrolls a piece past all that it would be promised for, and far enough to see that the rest is
 // worth keeping.
 fn run_out_piece(edit bench: Bench, rack: Rack, places: [Place], piece: Size) -> Length? {
+  proved require places.size == rack.holds.size
+
   distance = promised(rack, places, piece) + rack.shortest_offcut
   bench.run_out(piece, rack.pieces[piece].length, distance)
 }
 
+spec fn load_with(rack: Rack, places: [Place], piece: Size) -> Int {
+  range_list(0, places.size)
+    .sum(at => share(Hold { ..rack.holds[at], place: places[at] }, piece, rack.trim))
+}
+
 fn promised(rack: Rack, places: [Place], piece: Size) -> Int {
+  proved require places.size == rack.holds.size
+  claim result == load_with(rack, places, piece)
+
   var total = 0
   for at, place in places {
     if place.is_on(piece) {

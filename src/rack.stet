@@ -38,7 +38,7 @@ spec fn suits(place: Place, demand: Demand, pieces: [Piece]) -> Bool {
   }
 }
 
-spec fn share(hold: Hold, piece: Int, trim: Int) -> Int {
+pub spec fn share(hold: Hold, piece: Int, trim: Int) -> Int {
   each_length = hold.demand.length + trim
   match hold.place {
     :nowhere => 0
@@ -48,7 +48,7 @@ spec fn share(hold: Hold, piece: Int, trim: Int) -> Int {
   }
 }
 
-spec fn load(holds: [Hold], piece: Int, trim: Int) -> Int {
+pub spec fn load(holds: [Hold], piece: Int, trim: Int) -> Int {
   holds.sum(hold => share(hold, piece, trim))
 }
 
@@ -316,6 +316,8 @@ pub fn Rack.write_down(edit self, piece: Size, shortfall: Length) {
   claim every at, hold in old @holds {
     @holds[at] == hold or load(@holds, piece, @trim) + share(hold, piece, @trim) > capacity
   }
+
+  claim if load(old @holds, piece, @trim) <= capacity { @holds == old @holds }
 
   // Nor do they lose it to a newer reservation.
   claim every at, hold in old @holds {

@@ -27,6 +27,11 @@ pub fn usual_step_limit(rack: Rack) -> Int { 200_000 + 50 * (rack.pieces.size + 
 
 // Looks for a place for the newcomer, which has none, and for every hold that has one now.
 pub fn make_room(rack: Rack, newcomer: Size, step_limit: Int) -> Outcome {
+  require newcomer < rack.holds.size
+  claim if result is :found(places) {
+    places.size == rack.holds.size and places[newcomer] != :nowhere
+  }
+
   var search = Search(rack, newcomer)
   if not search.might_fit() { return :impossible }
 
@@ -45,6 +50,8 @@ pub fn make_room(rack: Rack, newcomer: Size, step_limit: Int) -> Outcome {
 }
 
 fn Search.new(rack: Rack, newcomer: Size) -> Search {
+  claim if newcomer < rack.holds.size { result.slots.any(slot => slot.hold == newcomer) }
+
   var slots = List<Slot>(), expected = List.filled(rack.pieces.size, 0)
   for at, hold in rack.holds {
     need = rack.need(hold.demand)
@@ -145,6 +152,9 @@ fn Search.take_back(edit self) -> Size? {
 }
 
 fn Search.places(self, rack: Rack) -> List<Place> {
+  claim result.size == rack.holds.size
+  claim every slot in @slots { slot.hold < result.size and result[slot.hold] != :nowhere }
+
   var places = List.filled(rack.holds.size, Place.nowhere)
   for at, slot in @slots {
     places[slot.hold] = if slot.is_second_half {
