@@ -1,11 +1,12 @@
 // Runs the same orders through both sides, each on its own copy of the stock records, and audits
 // the books. Nothing is proved about C, so its figures are checked on every run.
 import ./book { Book, Rope, Totals }
-import ./events { Event }
-import ./new_way { Opening }
+import ./events { Event, Opening }
+import ./new_way
 import ./old_way
 import ./orders { Order, read_orders }
 import ./rack { Rack }
+import ./service { are_all_served }
 
 // The events for each order, and the totals for each rope.
 pub data Side { outcomes: List<List<Event>>, totals: List<Totals> }
@@ -28,13 +29,18 @@ pub fn compare(records: Str, order_lines: Str) -> Comparison {
       and adds_up(result.new_side.totals, result.measured)
   }
 
+  claim if succeeds {
+    result.new_side.outcomes.size == result.orders.size
+      and are_all_served(result.stock, result.opening, result.orders, result.new_side.outcomes)
+  }
+
   var old_book = Book.open(records), new_book = Book.open(records)
   stock = old_book.ropes()
   orders = read_orders(order_lines, stock)
   measured = measured_stock(stock, orders)
 
   old_outcomes = old_way.follow(edit old_book, orders)
-  run = new_way.follow(edit new_book, orders)
+  run = new_way.follow(edit new_book, stock, orders)
   for at, rope in new_book.ropes() {
     if not agree(run.racks[at], rope, new_book.totals(at)) { fail Unbalanced { rope: rope.name } }
   }

@@ -11,6 +11,9 @@ pub type Event =
   | released(name: Text)
   | found_short(piece: Size, shortfall: Length)
 
+// What was done about a reservation in the opening records.
+pub data Opening { rope: Size, event: Event }
+
 pub table Refusal | message: Str {
   not_enough      | "there isn't enough rope"
   no_long_piece   | "no piece is long enough"

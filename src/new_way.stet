@@ -2,15 +2,15 @@
 import ./bench { Bench, benches_for }
 import ./book { Book, Demand, Rope }
 import ./choice
-import ./events { Event, Refusal, post }
+import ./events { Event, Opening, Refusal, post }
 import ./length { Length }
 import ./orders { Action, Order }
 import ./rack { Hold, Place, Rack, load, share }
 import ./rearrange
-import ./service { Promise, is_as_ordered, is_served, replies }
-
-// What was done about a reservation in the opening records.
-pub data Opening { rope: Size, event: Event }
+import ./service {
+  Promise, are_all_served, is_as_ordered, is_served, opening_promises, promises_after, replies,
+  says_no_rope, standing,
+}
 
 // `outcomes` has each order's events.
 pub data Run { opening: List<Opening>, outcomes: List<List<Event>>, racks: List<Rack> }
@@ -35,21 +35,25 @@ spec fn is_run_out(rack: Rack, bench: Bench, piece: Size, promised: Int) -> Bool
     or promised + rack.shortest_offcut <= rack.pieces[piece].length - bench.missing(piece)
 }
 
-pub fn follow(edit book: Book, orders: [Order]) -> Run {
-  stock = book.ropes()
-  var counters = List<Counter>(), opening = List<Opening>(), outcomes = List<List<Event>>()
-  for rope, bench in benches_for(orders, stock.size) {
-    var counter = Counter(stock[rope], bench)
-    for event in replace(edit counter.events, []) {
-      post(edit book, rope, event)
-      opening.push(Opening { rope, event })
+// `stock` is what the book holds at the start.
+pub fn follow(edit book: Book, stock: [Rope], orders: [Order]) -> Run {
+  claim result.outcomes.size == orders.size
+  claim are_all_served(stock, result.opening, orders, result.outcomes)
+
+  var (counters, opening) = take_over(edit book, stock, orders)
+  var outcomes = List<List<Event>>()
+  for at, order in orders {
+    invariant outcomes.size == at and are_all_served(stock, opening, orders, outcomes)
+    invariant counters.size == stock.size and every rope, counter in counters {
+      first = opening_promises(stock, opening, rope)
+      is_open(counter, stock[rope])
+        and are_honored(standing(first, rope, orders, outcomes), counter.rack.holds)
     }
 
-    counters.push(counter)
-  }
-
-  for order in orders {
-    outcome = counters[order.rope].serve(order.action)
+    edit counter = counters[order.rope]
+    spec first = opening_promises(stock, opening, order.rope)
+    spec promises = standing(first, order.rope, orders, outcomes)
+    outcome = counter.serve(order.action, proof_only(promises))
     for event in outcome { post(edit book, order.rope, event) }
     outcomes.push(outcome)
   }
@@ -57,11 +61,48 @@ pub fn follow(edit book: Book, orders: [Order]) -> Run {
   Run { opening, outcomes, racks: counters.map(counter => counter.rack) }
 }
 
+// The counter has this rope's batches, and no events left over.
+spec fn is_open(counter: Counter, rope: Rope) -> Bool {
+  counter.events.is_empty() and batches_of(counter.rack) == rope.pieces.map(piece => piece.batch)
+}
+
+// Opens a counter for each rope.
+fn take_over(edit book: Book, stock: [Rope], orders: [Order]) -> (List<Counter>, List<Opening>) {
+  claim result.0.size == stock.size and every rope, counter in result.0 {
+    is_open(counter, stock[rope])
+      and are_honored(opening_promises(stock, result.1, rope), counter.rack.holds)
+  }
+
+  var counters = List<Counter>(), opening = List<Opening>()
+  for rope, bench in benches_for(orders, stock.size) {
+    invariant counters.size == rope and every done, counter in counters {
+      is_open(counter, stock[done])
+        and are_honored(opening_promises(stock, opening, done), counter.rack.holds)
+    }
+
+    var counter = Counter(stock[rope], bench)
+    events = replace(edit counter.events, [])
+    for event in events { post(edit book, rope, event) }
+    opening.append(events.map(event => Opening { rope, event }))
+    counters.push(counter)
+  }
+
+  (counters, opening)
+}
+
 // Takes over the reservations in the records. Nobody has run out the pieces that they're tagged
 // with, so that comes first, or a sale could take the rope that one of them turns out to need.
 fn Counter.new(rope: Rope, take bench: Bench) -> Counter {
+  claim batches_of(result.rack) == rope.pieces.map(piece => piece.batch)
+  claim are_reservations_of(rope, result.rack.holds)
+  claim every hold in result.rack.holds {
+    hold.place != :nowhere or result.events.any(event => says_no_rope(event, hold.name))
+  }
+
   var rack = rack_as_tagged(rope), events = List<Event>()
   for piece in 0..rack.pieces.size {
+    invariant batches_of(rack) == rope.pieces.map(each => each.batch)
+      and are_reservations_of(rope, rack.holds)
     invariant every done in 0..piece {
       is_run_out(rack, bench, done, load(rack.holds, done, rack.trim))
     }
@@ -76,6 +117,10 @@ fn Counter.new(rope: Rope, take bench: Bench) -> Counter {
   var counter = Counter { rack, bench, events }
   counter.house_waiting()
   for at, hold in counter.rack.holds {
+    invariant every done in counter.rack.holds[..at] {
+      done.place != :nowhere or counter.events.any(event => says_no_rope(event, done.name))
+    }
+
     pieces = hold.place.pieces()
     if pieces.is_empty() or pieces != rope.reservations[at].pieces {
       counter.events.push(:moved(hold.name, pieces))
@@ -88,8 +133,15 @@ fn Counter.new(rope: Rope, take bench: Bench) -> Counter {
 // A reservation keeps the pieces that it's tagged with if they'll do. The old module doesn't tag
 // reservations, and may have cut into one that was tagged.
 fn rack_as_tagged(rope: Rope) -> Rack {
+  claim batches_of(result) == rope.pieces.map(piece => piece.batch)
+  claim are_reservations_of(rope, result.holds)
+
   var rack = Rack(rope)
-  for reservation in rope.reservations {
+  for done, reservation in rope.reservations {
+    invariant rack.holds.size == done and every at, hold in rack.holds {
+      hold.name == rope.reservations[at].name and hold.demand == rope.reservations[at].demand
+    }
+
     at = rack.add(reservation.name, reservation.demand)
     if not reservation.pieces.is_empty() {
       _ = rack.arrange(rack.places_with(at, Place.from_pieces(reservation.pieces)))
@@ -101,12 +153,19 @@ fn rack_as_tagged(rope: Rope) -> Rack {
 
 spec fn batches_of(rack: Rack) -> [Text] { rack.pieces.map(piece => piece.batch) }
 
-spec fn promises_of(holds: [Hold]) -> [Promise] {
-  holds.map(hold => Promise {
-    name: hold.name,
-    demand: hold.demand,
-    has_rope: hold.place != :nowhere,
-  })
+spec fn are_reservations_of(rope: Rope, holds: [Hold]) -> Bool {
+  holds.size == rope.reservations.size and every at, hold in holds {
+    hold.name == rope.reservations[at].name and hold.demand == rope.reservations[at].demand
+  }
+}
+
+// There's a hold for each promise, and it has rope if its customer was told so.
+spec fn are_honored(promises: [Promise], holds: [Hold]) -> Bool {
+  holds.size == promises.size and every at, promise in promises {
+    holds[at].name == promise.name
+      and holds[at].demand == promise.demand
+      and (holds[at].place != :nowhere or not promise.has_rope)
+  }
 }
 
 // The holds are for the same orders, wherever they've moved to, and none has lost its rope.
@@ -125,10 +184,11 @@ spec fn is_quiet(before: Counter, after: Counter) -> Bool {
 }
 
 // Follows one order, and returns all that it led to.
-fn Counter.serve(edit self, action: Action) -> List<Event> {
-  proved require @events.is_empty()
+fn Counter.serve(edit self, action: Action, promises: ProofOnly<List<Promise>>) -> List<Event> {
+  proved require @events.is_empty() and are_honored(promises, @rack.holds)
   claim @events.is_empty() and batches_of(@rack) == batches_of(old @rack)
-  claim is_served(action, replies(result), promises_of(old @rack.holds), batches_of(@rack))
+  claim is_served(action, replies(result), promises, batches_of(@rack))
+  claim are_honored(promises_after(promises, replies(result)), @rack.holds)
 
   @act(action) catch reason { @events.push(:refused(reason)) }
   replace(edit @events, [])

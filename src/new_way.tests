@@ -6,7 +6,8 @@ import ./samples { single }
 // Returns the run, and the records afterward.
 fn run(records: Str, orders: Str) -> (Run, Text) {
   var book = Book.open("ROPE A 0.05 2\n{records}")
-  done = follow(edit book, read_orders(orders, book.ropes()))
+  stock = book.ropes()
+  done = follow(edit book, stock, read_orders(orders, stock))
   (done, book.text().trim_prefix("ROPE A 0.05 2.00\n"))
 }
 

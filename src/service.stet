@@ -1,8 +1,8 @@
 // What customers are owed, in terms of their orders and of the events that they're told about.
 // Only claims use this, and it knows nothing of how the new choice works.
-import ./book { Cut, Demand }
-import ./events { Event }
-import ./orders { Action }
+import ./book { Cut, Demand, Rope }
+import ./events { Event, Opening }
+import ./orders { Action, Order }
 
 // A reservation that's on the books.
 pub spec data Promise { name: Text, demand: Demand, has_rope: Bool }
@@ -55,5 +55,63 @@ pub spec fn is_served(
       reply is [:released(who)] and who == name
     }
     :short(_, _) => reply.is_empty()
+  }
+}
+
+// A reservation in the stock file has rope, unless the opening says that it hasn't.
+pub spec fn opening_promises(stock: [Rope], opening: [Opening], rope: Size) -> [Promise] {
+  stock[rope].reservations.map(each => Promise {
+    name: each.name,
+    demand: each.demand,
+    has_rope: not opening.any(told => told.rope == rope and says_no_rope(told.event, each.name)),
+  })
+}
+
+pub spec fn says_no_rope(event: Event, name: Str) -> Bool {
+  event is :moved(who, pieces) and who == name and pieces.is_empty()
+}
+
+// A reservation that's accepted has rope, and it stands until its customer is told that it's ended.
+pub spec fn promises_after(promises: [Promise], reply: [Event]) -> [Promise] {
+  match reply.last() {
+    some(:reserved(name, demand, _)) => promises + [Promise { name, demand, has_rope: true }]
+    some(:released(name)) => if position_of(name, promises) is some(at) {
+      promises.without(at)
+    } else {
+      promises
+    }
+    else => promises
+  }
+}
+
+// One rope's reservations, after the orders that have an outcome so far.
+pub spec fn standing(
+  first: [Promise],
+  rope: Size,
+  orders: [Order],
+  outcomes: [List<Event>],
+) -> [Promise] {
+  outcome = outcomes.last() else return first
+  at = outcomes.size - 1
+  before = standing(first, rope, orders, outcomes[..at])
+  if orders.get(at)?.rope == rope { promises_after(before, replies(outcome)) } else { before }
+}
+
+// Each order with an outcome was served, given the stock file and what was promised before it.
+pub spec fn are_all_served(
+  stock: [Rope],
+  opening: [Opening],
+  orders: [Order],
+  outcomes: [List<Event>],
+) -> Bool {
+  outcomes.size <= orders.size and every at, outcome in outcomes {
+    rope = orders[at].rope
+    rope < stock.size
+      and is_served(
+        orders[at].action,
+        replies(outcome),
+        standing(opening_promises(stock, opening, rope), rope, orders, outcomes[..at]),
+        stock[rope].pieces.map(piece => piece.batch),
+      )
   }
 }
