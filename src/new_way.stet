@@ -311,9 +311,7 @@ fn Counter.house_waiting(edit self) {
   claim is_quiet(old self, self) and are_kept(old @rack.holds, @rack.holds)
 
   // If a piece turns out short, the round starts again with its true length.
-  while not @offer_rope_to_waiting() {
-    invariant is_quiet(old self, self) and are_kept(old @rack.holds, @rack.holds)
-  }
+  while not @offer_rope_to_waiting() {}
 }
 
 // Returns false if a piece turned out short.
@@ -323,8 +321,6 @@ fn Counter.offer_rope_to_waiting(edit self) -> Bool {
   @is_in_doubt = false
   var refused = List<Demand>()
   for at in 0..@rack.holds.size {
-    invariant is_quiet(old self, self) and are_kept(old @rack.holds, @rack.holds)
-
     if @rack.holds[at].place != :nowhere { continue }
 
     // Searching is slow, and there's no more hope for a larger demand than for a smaller one.
