@@ -1,4 +1,6 @@
 // Follows orders with the new choice. Each rope's rack decides, and the C module keeps the records.
+part proofs/new_way
+
 import ./bench { Bench, benches_for }
 import ./book { Book, Demand, Rope }
 import ./choice
@@ -59,11 +61,6 @@ pub fn follow(edit book: Book, stock: [Rope], orders: [Order]) -> Run {
   }
 
   Run { opening, outcomes, racks: counters.map(counter => counter.rack) }
-}
-
-// The counter has this rope's batches, and no events left over.
-spec fn is_open(counter: Counter, rope: Rope) -> Bool {
-  counter.events.is_empty() and batches_of(counter.rack) == rope.pieces.map(piece => piece.batch)
 }
 
 // Opens a counter for each rope.
@@ -151,39 +148,7 @@ fn rack_as_tagged(rope: Rope) -> Rack {
   rack
 }
 
-spec fn batches_of(rack: Rack) -> [Text] { rack.pieces.map(piece => piece.batch) }
-
-spec fn are_reservations_of(rope: Rope, holds: [Hold]) -> Bool {
-  holds.size == rope.reservations.size and every at, hold in holds {
-    hold.name == rope.reservations[at].name and hold.demand == rope.reservations[at].demand
-  }
-}
-
-// There's a hold for each promise, and it has rope if its customer was told so.
-spec fn are_honored(promises: [Promise], holds: [Hold]) -> Bool {
-  holds.size == promises.size and every at, promise in promises {
-    holds[at].name == promise.name
-      and holds[at].demand == promise.demand
-      and (holds[at].place != :nowhere or not promise.has_rope)
-  }
-}
-
-// The holds are for the same orders, wherever they've moved to, and none has lost its rope.
-spec fn are_kept(before: [Hold], after: [Hold]) -> Bool {
-  after.size == before.size and every at, hold in before {
-    after[at].name == hold.name
-      and after[at].demand == hold.demand
-      and (hold.place == :nowhere or after[at].place != :nowhere)
-  }
-}
-
-// The counter has only been finding rope, and hasn't replied to anyone.
-spec fn is_quiet(before: Counter, after: Counter) -> Bool {
-  replies(after.events) == replies(before.events)
-    and batches_of(after.rack) == batches_of(before.rack)
-}
-
-// Follows one order, and returns all that it led to.
+// Follows one order, and returns all that it led to. `promises` is what customers have been told.
 fn Counter.serve(edit self, action: Action, promises: ProofOnly<List<Promise>>) -> List<Event> {
   proved require @events.is_empty() and are_honored(promises, @rack.holds)
   claim @events.is_empty() and batches_of(@rack) == batches_of(old @rack)
@@ -232,13 +197,6 @@ fn Counter.cut(edit self, at: Size) {
     and is_as_ordered(lengths, (old @rack.holds)[at].demand, batches_of(@rack))
 
   @events.push(:supplied(@rack.cut(at).map(cut => [cut])))
-}
-
-// The piece has been measured, and it still has room for all that's promised from it.
-spec fn is_harmless(rack: Rack, bench: Bench, piece: Size, shortfall: Int) -> Bool {
-  promised = load(rack.holds, piece, rack.trim)
-  bench.missing(piece) == 0
-    and (promised == 0 or promised <= rack.pieces[piece].length - shortfall + rack.trim)
 }
 
 fn Counter.write_down(edit self, piece: Size, shortfall: Length) {
@@ -425,22 +383,6 @@ fn Counter.run_out(edit self, places: [Place], at: Size) -> (Size, Length)? {
   none
 }
 
-// The piece has been run out far enough for the proposed places.
-spec fn is_ready(counter: Counter, places: [Place], piece: Size) -> Bool {
-  is_run_out(counter.rack, counter.bench, piece, load_with(counter.rack, places, piece))
-}
-
-spec fn moves_onto(rack: Rack, places: [Place], at: Int, piece: Size) -> Bool {
-  places[at] != rack.holds[at].place and places[at].is_on(piece)
-}
-
-proof fn load_grows_only_by_moves(rack: Rack, places: [Place], piece: Size) {
-  require places.size == rack.holds.size
-  claim if every at in 0..places.size { not moves_onto(rack, places, at, piece) } {
-    0 <= load_with(rack, places, piece) <= load(rack.holds, piece, rack.trim)
-  }
-}
-
 // Unrolls a piece past all that it would be promised for, and far enough to see that the rest is
 // worth keeping.
 fn run_out_piece(edit bench: Bench, rack: Rack, places: [Place], piece: Size) -> Length? {
@@ -448,11 +390,6 @@ fn run_out_piece(edit bench: Bench, rack: Rack, places: [Place], piece: Size) ->
 
   distance = promised(rack, places, piece) + rack.shortest_offcut
   bench.run_out(piece, rack.pieces[piece].length, distance)
-}
-
-spec fn load_with(rack: Rack, places: [Place], piece: Size) -> Int {
-  range_list(0, places.size)
-    .sum(at => share(Hold { ..rack.holds[at], place: places[at] }, piece, rack.trim))
 }
 
 fn promised(rack: Rack, places: [Place], piece: Size) -> Int {

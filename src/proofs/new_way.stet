@@ -1,0 +1,69 @@
+// The terms in which a counter's methods describe their steps. The rules that they add up to are in
+// service.stet.
+part of new_way
+
+spec fn batches_of(rack: Rack) -> [Text] { rack.pieces.map(piece => piece.batch) }
+
+// The counter has this rope's batches, and no events left over.
+spec fn is_open(counter: Counter, rope: Rope) -> Bool {
+  counter.events.is_empty() and batches_of(counter.rack) == rope.pieces.map(piece => piece.batch)
+}
+
+spec fn are_reservations_of(rope: Rope, holds: [Hold]) -> Bool {
+  holds.size == rope.reservations.size and every at, hold in holds {
+    hold.name == rope.reservations[at].name and hold.demand == rope.reservations[at].demand
+  }
+}
+
+// There's a hold for each promise, and it has rope if its customer was told so.
+spec fn are_honored(promises: [Promise], holds: [Hold]) -> Bool {
+  holds.size == promises.size and every at, promise in promises {
+    holds[at].name == promise.name
+      and holds[at].demand == promise.demand
+      and (holds[at].place != :nowhere or not promise.has_rope)
+  }
+}
+
+// The holds are for the same orders, wherever they've moved to, and none has lost its rope.
+spec fn are_kept(before: [Hold], after: [Hold]) -> Bool {
+  after.size == before.size and every at, hold in before {
+    after[at].name == hold.name
+      and after[at].demand == hold.demand
+      and (hold.place == :nowhere or after[at].place != :nowhere)
+  }
+}
+
+// The counter has only been finding rope, and hasn't replied to anyone.
+spec fn is_quiet(before: Counter, after: Counter) -> Bool {
+  replies(after.events) == replies(before.events)
+    and batches_of(after.rack) == batches_of(before.rack)
+}
+
+// The piece has been measured, and it still has room for all that's promised from it.
+spec fn is_harmless(rack: Rack, bench: Bench, piece: Size, shortfall: Int) -> Bool {
+  promised = load(rack.holds, piece, rack.trim)
+  bench.missing(piece) == 0
+    and (promised == 0 or promised <= rack.pieces[piece].length - shortfall + rack.trim)
+}
+
+// What the piece's load would be, if the holds had the proposed places.
+spec fn load_with(rack: Rack, places: [Place], piece: Size) -> Int {
+  range_list(0, places.size)
+    .sum(at => share(Hold { ..rack.holds[at], place: places[at] }, piece, rack.trim))
+}
+
+// The piece has been run out far enough for the proposed places.
+spec fn is_ready(counter: Counter, places: [Place], piece: Size) -> Bool {
+  is_run_out(counter.rack, counter.bench, piece, load_with(counter.rack, places, piece))
+}
+
+spec fn moves_onto(rack: Rack, places: [Place], at: Int, piece: Size) -> Bool {
+  places[at] != rack.holds[at].place and places[at].is_on(piece)
+}
+
+proof fn load_grows_only_by_moves(rack: Rack, places: [Place], piece: Size) {
+  require places.size == rack.holds.size
+  claim if every at in 0..places.size { not moves_onto(rack, places, at, piece) } {
+    0 <= load_with(rack, places, piece) <= load(rack.holds, piece, rack.trim)
+  }
+}
