@@ -89,6 +89,14 @@ test "cuts, shortfalls and reservations are booked" {
     """
 }
 
+test "a reel becomes an offcut once it's under 20 m" {
+  var book = Book.open("ROPE A 0 0\nREEL R A B 21")
+  book.cut(0, Cut { piece: 0, length: 100 })
+  expect book.ropes()[0].pieces[0].is_reel
+  book.cut(0, Cut { piece: 0, length: 1 })
+  expect not book.ropes()[0].pieces[0].is_reel
+}
+
 test "what's written reads back the same" {
   book = Book.open("{records}\nROPE SISAL 0 0\nREEL S1 SISAL B1 21474836.47")
   expect Book.open(book.text()).ropes() == book.ropes()
@@ -97,6 +105,13 @@ test "what's written reads back the same" {
 test "the old choice takes the first reel, and passes over an offcut that fits exactly" {
   expect Book.open(records).old_choice(0, Demand { length: 1250, is_pair: false })
     == [[Cut { piece: 0, length: 1250, trim: 5 }]]
+}
+
+test "the old choice takes a reel that's just long enough, and keeps an offcut that is" {
+  book = Book.open("ROPE A 0.05 2\nREEL R A B 30\nREEL S A B 100")
+  (length, trim, stub) = each((3000, 0, 0), (2796, 5, 199), (2795, 5, 0))
+  expect book.old_choice(0, Demand { length, is_pair: false })
+    == [[Cut { piece: 0, length, trim, stub }]]
 }
 
 test "the old choice makes up a length from pieces, until the rope runs out" {

@@ -19,6 +19,7 @@ test "each refusal says what's lacking, and leaves the records alone" {
   stock = "REEL R A B1 30.00\nREEL S A B2 25.00\nRESERVED GULL A 26.00 R\n"
   (order, reason) = each(
     ("sell X A 55.01", Refusal.not_enough),
+    ("sell X A 2x27.51", Refusal.not_enough),
     ("sell X A 30.01", Refusal.no_long_piece),
     ("reserve X A 2x15", Refusal.no_whole_batch),
     ("reserve X A 25.01", Refusal.reserved),
@@ -27,6 +28,11 @@ test "each refusal says what's lacking, and leaves the records alone" {
 
   (done, records) = run(stock, order)
   expect done.outcomes == [[:refused(reason)]] and records == stock
+}
+
+test "a pair that would just use up a reserved reel is refused for the reservation's sake" {
+  (done, _) = run("REEL R A B 30.05\nRESERVED GULL A 1 R", "sell X A 2x15")
+  expect done.outcomes == [[:refused(:reserved)]]
 }
 
 test "the opening reservations keep good tags, and get new ones otherwise" {
@@ -109,6 +115,13 @@ test "a reservation that has lost its rope waits for a cancellation" {
   expect done.opening.map(each => each.event) == [:found_short(0, 1000), :moved("GULL", [])]
   expect done.outcomes == [[], [:refused(:reserved)], [:released("TERN"), :moved("GULL", [1])]]
   expect records == "REEL R A B 40.00\nREEL S A B 50.00\nRESERVED GULL A 45.00 S\n"
+}
+
+test "rope that comes free goes to the reservation that has waited longest" {
+  (done, _) =
+    run("REEL R A B 50\nRESERVED AUK A 50 R\nRESERVED GULL A 45\nRESERVED TERN A 30", "cancel AUK")
+
+  expect done.outcomes == [[:released("AUK"), :moved("GULL", [0])]]
 }
 
 test "a reservation with no rope doesn't take it from one that still fits a short reel" {

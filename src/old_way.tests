@@ -49,3 +49,11 @@ test "a reel that runs out is written down, and the module chooses again" {
   ]
   expect records == "REEL R A B 40.00\nREEL S A B 53.95\n"
 }
+
+test "a reel is run out far enough to see that the rest is worth keeping" {
+  (outcomes, _) = run("REEL R A B 50", "sell X A 39\nshort R 10")
+  expect outcomes == [
+    [:found_short(0, 1000), :supplied([[Cut { piece: 0, length: 3900, trim: 5, stub: 95 }]])],
+    [],
+  ]
+}

@@ -24,6 +24,12 @@ test "a reserved pair moves to another batch together, or not at all" {
   expect room_for(rack, single(6000)) == :impossible
 }
 
+test "pieces of the same length in different batches are each tried" {
+  var rack = rack_of("B1 60, B2 20, B3 20, B3 20")
+  expect try_hold(edit rack, pair(2000), :two(0, 0))
+  expect room_for(rack, single(6000)) == :found([:two(2, 3), :one(0)])
+}
+
 test "room is found whenever any arrangement has it" (seed: u64) {
   var rng = random.new(seed)
   lengths = List.filled_by(4, _ => 1 + rng.below(20))
