@@ -1,8 +1,8 @@
 import random
-import ./book { Cut, Demand }
+import ./book { Books, Cut, Demand }
 import ./length { meters }
 import ./orders { Action }
-import ./samples { can_pack }
+import ./samples { can_pack, single, try_hold }
 
 test "books that don't add up are refused" {
   book = Book.open("ROPE A 0 0\nREEL R A B 10")
@@ -21,6 +21,23 @@ test "records that differ from the rack are noticed" {
   }
 
   expect not agree(rack, book.ropes()[0], book.totals(0))
+}
+
+test "records with the right lengths are noticed if a cut or a tag was booked wrongly" {
+  var book = Book.open("ROPE A 0 0\nREEL R A B 10\nREEL S A B 10"), rack = Rack(book.ropes()[0])
+  expect try_hold(edit rack, single(100), :one(0)) and try_hold(edit rack, single(200), :one(0))
+  _ = rack.cut(1)
+
+  (trim, tag) = each((0, 0), (1, 0), (0, 1))
+  book.cut(0, Cut { piece: 0, length: 200 - trim, trim })
+  book.reserve(0, "H0", single(100))
+  book.tag(0, "H0", [tag])
+  expect agree(rack, book.ropes()[0], book.totals(0)) == (trim == 0 and tag == 0)
+}
+
+test "a run stops if the C module's totals add up, but aren't the rack's" {
+  Books.totals.answer_next(Totals { sold: 1, scrapped: 0, remaining: 999 })
+  expect compare("ROPE A 0 0\nREEL R A B 10", "") fails Unbalanced { rope: "A" }
 }
 
 // One rope of a small, busy shop, whose lengths are counted in a few centimeters so that ties and

@@ -2,6 +2,7 @@
 import server/scenarios {
   CommandResult, check_all_or_nothing, check_concurrent, read_file, run_command, write_file,
 }
+import ./book { Books, Totals }
 
 const example_stock: [u8] = embed "../example/stock.txt"
 const example_orders: [u8] = embed "../example/orders.txt"
@@ -75,6 +76,20 @@ test "bad input stops the run before anything is printed" with scenarios {
     expect run_command("stock x")
       == CommandResult { exit_code: 2, stderr: "ropecut: \"x\": no such file or folder\n" }
     expect run_command("stock").exit_code == 2
+  })
+}
+
+test "books that don't add up are neither reported nor saved" with scenarios {
+  with_example(() => {
+    // With no orders, the audit is the first to ask for any totals.
+    write_file("orders", "")
+    Books.totals.answer_next(Totals { sold: 1, scrapped: 0, remaining: 19_800 })
+    expect run_command("stock orders --save next") == CommandResult {
+      exit_code: 4,
+      stderr: "ropecut: the C module's books for POLY12 are wrong\n",
+    }
+
+    expect read_file("next") is none
   })
 }
 
