@@ -7,12 +7,14 @@
 - **When is a reel found to be short?** The two sides cut different reels, so "R1 has 40 m left"
   would be true for only one of them. The orders say instead that R1 holds so much less than its
   record. That's true from the start, and each side learns it at that line, or sooner if it reaches
-  the end of the rope.
+  the end of the rope. The new side runs out the pieces that the stock file's reservations name
+  before it takes any order, so it may learn of those first thing.
 - **What if a short reel leaves no rope for a reservation?** The spec only forbids a *cut* from
   spoiling one. The reservation stays on the books and is reported as having no rope. It never takes
   rope from another reservation. If it can't fit, it doesn't hold up other orders. If the search
   reached its limit without finding out, new orders for that rope are refused until that's settled.
   Other reservations can still be collected meanwhile, though that may rule out a way to fit it in.
+  The search is tried again after each collection.
 
 ## Rules that must always hold
 1. Each length that I order comes from one continuous piece.
@@ -34,8 +36,8 @@
   after each cancellation or shortfall.
 - A collection that's refused leaves the reservation on the books.
 - A reservation in the stock file keeps the pieces that it names if they satisfy the rules by their
-  recorded lengths. Otherwise it's given others. The pieces that it keeps are run out before the
-  first order, so a shortfall that affects it is reported under RESERVATIONS TAKEN OVER.
+  recorded lengths. Otherwise it's given others. A shortfall that affects it is reported under
+  RESERVATIONS TAKEN OVER.
 - Each sale and reservation needs a name that no other in the run has, and a piece can have only one
   `short` line. A bad line, or an unknown rope, piece or reservation, stops the run before it starts.
 - A piece that turns out long is corrected in the stock file. There's no order for that.

@@ -49,18 +49,42 @@ the pieces that the stock file's reservations name, before the first order. A sh
 one of those reservations without rope at the start, but after that nobody loses theirs.
 
 ## What's proved
-These are proved of the new choice's own books (src/rack.stet), by the lengths known at the time:
-- Each length is cut whole from one piece, and both lengths of a pair come from one batch.
+The proofs are about the new choice, in runs that finish. They start from the stock and orders as
+they were read, and stop at the events that the report and the C module's records are made from.
+
+Of every order in a run (src/service.stet has the exact terms):
+- A sale or a collection is either refused or cut just as it was ordered. Each length is whole, from
+  one piece, and both lengths of a pair come from one batch.
+- A reservation that's accepted is supplied when it's collected, whatever is sold or found short in
+  between. So is one from the stock file, unless it's reported to have no rope at the start.
+
+Of the real rope (src/new_way.stet):
+- Every piece really holds all that's promised from it, even if it has a shortfall that hasn't been
+  found yet. That's by the shortfalls that the bench was given, and giving it the `short` lines is
+  only tested.
+
+Of the books (src/rack.stet):
 - Sold, scrapped and remaining rope add up exactly to the measured stock.
 - Every piece has room for all the reservations that are held on it, with their trims. A cut leaves
   every other reservation where it was, and moving reservations never leaves one without a piece.
+- A cut comes from the pieces that were set aside for it, and books a whole trim if it leaves any
+  rope. Its leftover is scrapped just when that's too short to keep and isn't reserved.
+- Writing down a short piece takes no rope from a reservation that still fits on it, and none loses
+  its place there to a newer one.
 
 **Checked on every run:** the C module's totals for both sides add up to the measured stock, and its
-records for the new side match the proved books.
+closing records for the new side match the proved books. Each place that the choice or the search
+proposes is checked before it's used, and a bad one would stop the program.
 
-**Only tested:** that running out a piece protects reservations from a shortfall that nobody knows
-of yet; that the choice makes the least scrap for the order in hand; that room is found when there
-is any; reading the files; the report; and all of the C code.
+**Only tested:**
+- That a sale or a reservation is accepted when there's room for it, and that a waiting reservation
+  gets rope in its turn. The proofs would allow refusing them. Small random shops are compared with
+  a search of every arrangement.
+- That the choice makes the least scrap for the order in hand, and then the tightest fit. It's
+  compared with every other place, on racks with and without reservations.
+- That new orders wait while it's unknown whether a reservation would fit.
+- Reading the files, the reasons for refusals, the report, the saved stock, the old side, that both
+  sides get the same stock and orders, and all of the C code.
 
 The search for room has a limit, which a nearly full rope with dozens of reservations can reach. The
 order is then refused, and the report says why. 100,000 orders against 10,000 reels of 500 ropes take
