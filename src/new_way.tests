@@ -132,6 +132,15 @@ test "a reservation with no rope doesn't take it from one that still fits a shor
     == "REEL R A B 40.00\nRESERVED AUK A 39.00\nRESERVED GULL A 45.00\nRESERVED TERN A 4.00 R\n"
 }
 
+test "a pair that can't keep its pieces doesn't cost a newer reservation its rope" {
+  (done, _) = run(
+    "REEL R A B 50\nREEL S A B 30\nRESERVED AUK A 35\nRESERVED GULL A 2x25 R S\nRESERVED TERN A 20 R",
+    "short R 10\nshort S 20\ncollect TERN",
+  )
+
+  expect done.outcomes[2].last_items(2) == [one_cut(0, 2000, 5), :released("TERN")]
+}
+
 // Twelve reels with 70 m reserved on each. There's no room for 45 m more, but the search would have
 // to try every way of swapping them to find that out.
 fn crowded_reels(shortest: Int = 100) -> Text {
