@@ -1,5 +1,5 @@
 import random
-import ./book { Books, Cut, Demand }
+import ./book { Books, Cut, Demand, Reservation }
 import ./length { meters }
 import ./orders { Action }
 import ./samples { can_pack, single, try_hold }
@@ -191,6 +191,35 @@ fn Shop.check_waiting(self, had_rope: [Text]) {
   }
 }
 
+// The stock file's reservations whose tags are good by the real rope, beside older ones like that.
+fn Shop.well_tagged(self) -> List<Reservation> {
+  var left = copy @real, kept = List<Reservation>()
+  for each in @rope.reservations {
+    var trial = copy left
+    for piece in each.pieces { trial[piece] -= Int(each.demand.length) + @rope.trim }
+    batches = Set.of(each.pieces.map(piece => @rope.pieces[piece].batch))
+    if batches.size == 1 and trial.all(length => length >= -Int(@rope.trim)) {
+      left = trial
+      kept.push(each)
+    }
+  }
+
+  kept
+}
+
+// A reservation whose rope is really there keeps some, and only moves to make room for another.
+fn Shop.take_over(edit self, opening: [Event]) {
+  for event in opening { @apply(event) }
+  kept = @well_tagged()
+  sound = @sound_promises()
+  expect kept.all(each => sound.has(each.name))
+  if sound.size == kept.size {
+    expect kept.all(each => @promises.get(each.name) == (each.demand, each.pieces))
+  }
+
+  @check_waiting(kept.map(each => each.name))
+}
+
 fn Shop.totals(self) -> Totals {
   Totals { sold: @sold, scrapped: @scrapped, remaining: @real.sum() }
 }
@@ -217,8 +246,7 @@ fn names_of(pieces: [Size], rope: Rope) -> List<Text> {
 
 fn check_new_side(comparison: Comparison, rope: Size) {
   var shop = Shop(comparison, rope)
-  for event in opening_events(comparison, rope) { shop.apply(event) }
-  shop.check_waiting(shop.sound_promises())
+  shop.take_over(opening_events(comparison, rope))
   for (action, outcome) in history(comparison, comparison.new_side, rope) {
     // No promise rests on rope that isn't there, even one that came from the stock file.
     sound = shop.sound_promises()
@@ -306,6 +334,34 @@ test "the rules hold for the real rope, however short the reels turn out" (seed:
     check_new_side(comparison, rope)
     check_old_side(comparison, rope)
   }
+}
+
+// Three reels that are promised many times over, and that mostly turn out short.
+fn overbooked_rope(edit rng: random.Rng, rope: Str) -> (List<Text>, List<Text>) {
+  var records: List<Text> = ["ROPE {rope} {meters(rng.below(3))} {meters(rng.below(6))}"]
+  var shorts = List<Text>()
+  for piece in 0..3 {
+    records.push("REEL {rope}P{piece} {rope} B {meters(20 + rng.below(20))}")
+    if rng.below(4) > 0 {
+      shorts.push("short {rope}P{piece} {meters(1 + rng.below(20))}")
+    }
+  }
+
+  for number in 0..6 {
+    count = 1 + rng.below(2)
+    size = "{if count == 2 { "2x" } else { "" }}{meters(5 + rng.below(20))}"
+    tags = List.filled_by(count * min(rng.below(4), 1), _ => "{rope}P{rng.below(3)}")
+    records.push("RESERVED {rope}S{number} {rope} {size} {tags.join(" ")}")
+  }
+
+  (records, shorts)
+}
+
+test "the real rope decides which of the stock file's reservations keep theirs" (seed: u64) {
+  var rng = random.new(seed)
+  ropes = List.filled_by(5, at => overbooked_rope(edit rng, "K{at}"))
+  comparison = random_shop(edit rng, ropes)
+  for rope in 0..ropes.size { check_new_side(comparison, rope) }
 }
 
 test "each rope fares just as it would in a shop of its own" (seed: u64) {
