@@ -31,13 +31,12 @@
   of a stub that they would leave, in preference to a sound reel.
 - A reel is rebooked as an offcut once a cut or a shortfall leaves it under 20 m. Only the old choice
   treats the two differently.
-- On a short piece, each reservation keeps its rope if it fits beside the older ones that kept
-  theirs. The others get rope elsewhere, oldest first and ahead of any new order, and are tried again
-  after each cancellation or shortfall.
-- A collection that's refused leaves the reservation on the books.
 - A reservation in the stock file keeps the pieces that it names if they satisfy the rules by their
-  recorded lengths. Otherwise it's given others. A shortfall that affects it is reported under
-  RESERVATIONS TAKEN OVER.
+  real lengths, beside the older reservations that kept theirs. A shortfall that affects it is
+  reported under RESERVATIONS TAKEN OVER.
+- The stock file's other reservations get rope elsewhere, oldest first and ahead of any new order,
+  and are tried again after each cancellation or shortfall.
+- A collection that's refused leaves the reservation on the books.
 - Each sale and reservation needs a name that no other in the run has, and a piece can have only one
   `short` line. A bad line, or an unknown rope, piece or reservation, stops the run before it starts.
 - A piece that turns out long is corrected in the stock file. There's no order for that.

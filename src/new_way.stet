@@ -96,22 +96,19 @@ fn Counter.new(rope: Rope, take bench: Bench) -> Counter {
     hold.place != :nowhere or result.events.any(event => says_no_rope(event, hold.name))
   }
 
-  var rack = rack_as_tagged(rope), events = List<Event>()
-  for piece in 0..rack.pieces.size {
-    invariant batches_of(rack) == rope.pieces.map(each => each.batch)
-      and are_reservations_of(rope, rack.holds)
-    invariant every done in 0..piece {
-      is_run_out(rack, bench, done, load(rack.holds, done, rack.trim))
+  var counter = Counter { rack: Rack(rope), bench }
+  for done, reservation in rope.reservations {
+    invariant batches_of(counter.rack) == rope.pieces.map(piece => piece.batch)
+    invariant counter.rack.holds.size == done and every at, hold in counter.rack.holds {
+      hold.name == rope.reservations[at].name and hold.demand == rope.reservations[at].demand
     }
 
-    if not rack.holds.any(hold => hold.place.is_on(piece)) { continue }
-    if run_out_piece(edit bench, rack, rack.places(), piece) is some(shortfall) {
-      rack.write_down(piece, shortfall)
-      events.push(:found_short(piece, shortfall))
+    at = counter.rack.add(reservation.name, reservation.demand)
+    if not reservation.pieces.is_empty() {
+      counter.try_tags(at, Place.from_pieces(reservation.pieces))
     }
   }
 
-  var counter = Counter { rack, bench, events }
   counter.house_waiting()
   for at, hold in counter.rack.holds {
     invariant every done in counter.rack.holds[..at] {
@@ -127,25 +124,14 @@ fn Counter.new(rope: Rope, take bench: Bench) -> Counter {
   counter
 }
 
-// A reservation keeps the pieces that it's tagged with if they'll do. The old module doesn't tag
-// reservations, and may have cut into one that was tagged.
-fn rack_as_tagged(rope: Rope) -> Rack {
-  claim batches_of(result) == rope.pieces.map(piece => piece.batch)
-  claim are_reservations_of(rope, result.holds)
+// A reservation keeps the pieces that it's tagged with if they'll really do. The old module doesn't
+// tag reservations, and may have cut into one that was tagged.
+fn Counter.try_tags(edit self, at: Size, tags: Place) {
+  claim is_quiet(old self, self) and are_kept(old @rack.holds, @rack.holds)
 
-  var rack = Rack(rope)
-  for done, reservation in rope.reservations {
-    invariant rack.holds.size == done and every at, hold in rack.holds {
-      hold.name == rope.reservations[at].name and hold.demand == rope.reservations[at].demand
-    }
-
-    at = rack.add(reservation.name, reservation.demand)
-    if not reservation.pieces.is_empty() {
-      _ = rack.arrange(rack.places_with(at, Place.from_pieces(reservation.pieces)))
-    }
-  }
-
-  rack
+  places = @rack.places_with(at, tags)
+  while @run_out(places, at) is some((piece, shortfall)) { @write_down(piece, shortfall) }
+  _ = @rack.arrange(places)
 }
 
 // Follows one order, and returns all that it led to. `promises` is what customers have been told.
