@@ -69,8 +69,7 @@ Of the books (src/rack.stet):
   every other reservation where it was, and moving reservations never leaves one without a piece.
 - A cut comes from the pieces that were set aside for it, and books a whole trim if it leaves any
   rope. Its leftover is scrapped just when that's too short to keep and isn't reserved.
-- Writing down a short piece takes no rope from a reservation that still fits on it, and none loses
-  its place there to a newer one.
+- Writing down a short piece leaves every reservation where it was.
 
 **Checked on every run:** the C module's totals for both sides add up to the measured stock, and its
 closing records for the new side match the proved books. Each place that the choice or the search
@@ -80,6 +79,8 @@ proposes is checked before it's used, and a bad one would stop the program.
 - That a sale or a reservation is accepted when there's room for it, and that a waiting reservation
   gets rope in its turn. The proofs would allow refusing them. Small random shops are compared with
   a search of every arrangement.
+- Which of the stock file's reservations have rope at the start. The proofs would allow reporting
+  that none has. Small overbooked shops are compared with the real rope.
 - That the choice makes the least scrap for the order in hand, and then the tightest fit. It's
   compared with every other place, on racks with and without reservations.
 - That new orders wait while it's unknown whether a reservation would fit.

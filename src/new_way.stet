@@ -7,7 +7,7 @@ import ./choice
 import ./events { Event, Opening, Refusal, post }
 import ./length { Length }
 import ./orders { Action, Order }
-import ./rack { Hold, Place, Rack, load, share }
+import ./rack { Hold, Place, Rack, is_unreserved, load, share }
 import ./rearrange
 import ./service {
   Promise, are_all_served, is_as_ordered, is_served, opening_promises, promises_after, replies,
@@ -165,9 +165,8 @@ fn Counter.act(edit self, action: Action) {
       @rehouse(@rack.places())
     }
     :short(piece, _) => if @bench.measure(piece) is some(shortfall) {
-      before = @rack.places()
       @write_down(piece, shortfall)
-      @rehouse(before)
+      @rehouse(@rack.places())
     }
   }
 }

@@ -132,6 +132,22 @@ test "a reservation with no rope doesn't take it from one that still fits a shor
     == "REEL R A B 40.00\nRESERVED AUK A 39.00\nRESERVED GULL A 45.00\nRESERVED TERN A 4.00 R\n"
 }
 
+test "on a short reel, the oldest reservations keep their rope" {
+  (shortfall, without_rope) = each(("9.90", 0), ("30", 1), ("50", 2))
+  (done, _) = run(
+    "REEL R A B 50\nREEL S A B 9\nRESERVED AUK A 20 R\nRESERVED GULL A 2x10 R R\nRESERVED TERN A 5 S",
+    "short R {shortfall}",
+  )
+
+  places: List<List<Place>> = [
+    [:one(0), :two(0, 0), :one(1)],
+    [:one(0), :nowhere, :one(1)],
+    [:nowhere, :nowhere, :one(1)],
+  ]
+
+  expect done.racks[0].places() == places[without_rope]
+}
+
 test "a pair that can't keep its pieces doesn't cost a newer reservation its rope" {
   (done, _) = run(
     "REEL R A B 50\nREEL S A B 30\nRESERVED AUK A 35\nRESERVED GULL A 2x25 R S\nRESERVED TERN A 20 R",

@@ -291,53 +291,25 @@ fn Rack.cut_length(edit self, piece: Size, length: Length, is_last: Bool) -> Cut
   Cut { piece, length, trim, stub }
 }
 
-// Corrects the length of a piece that has turned out short. Its holds take the room that's left,
-// oldest first, and any that doesn't fit loses its place.
+// Corrects the length of a piece that has turned out short. A piece is run out before anything is
+// promised from it, so the shortfall never reaches reserved rope.
 pub fn Rack.write_down(edit self, piece: Size, shortfall: Length) {
   require piece < @pieces.size and shortfall <= @pieces[piece].length
+  proved require is_unreserved(self, piece, shortfall)
   claim @pieces.size == (old @pieces).size
   claim every at, before in old @pieces {
     @pieces[at].batch == before.batch
       and @pieces[at].length == before.length - if at == piece { shortfall } else { 0 }
   }
 
-  claim @measured == old @measured - shortfall
-  claim @sold == old @sold and @scrapped == old @scrapped
-
-  // No reservation is forgotten, and those on other pieces aren't disturbed.
-  claim @holds.size == (old @holds).size
-  claim every at, hold in old @holds {
-    @holds[at] == hold
-      or (hold.place.is_on(piece) and @holds[at] == Hold { ..hold, place: :nowhere })
-  }
-
-  // Nobody loses their rope while the piece still has room for them.
-  spec capacity = old @pieces[piece].length - shortfall + old @trim
-  claim every at, hold in old @holds {
-    @holds[at] == hold or load(@holds, piece, @trim) + share(hold, piece, @trim) > capacity
-  }
-
-  claim if load(old @holds, piece, @trim) <= capacity { @holds == old @holds }
-
-  // Nor do they lose it to a newer reservation.
-  claim every at, hold in old @holds {
-    @holds[at] == hold or load(@holds[..at], piece, @trim) + share(hold, piece, @trim) > capacity
-  }
-
-  var room = Int(@pieces[piece].length) - shortfall + @trim
-  for at in 0..@holds.size {
-    invariant room >= 0 and room == capacity - load(@holds[..at], piece, @trim)
-    invariant every done in 0..at {
-      @holds[done] == (old @holds)[done]
-        or load(@holds[..done], piece, @trim) + share((old @holds)[done], piece, @trim) > capacity
-    }
-
-    hold = @holds[at]
-    if not hold.place.is_on(piece) { continue }
-    need = (Int(hold.demand.length) + @trim) * if hold.place == :two(piece, piece) { 2 } else { 1 }
-    if need <= room { room -= need } else { @holds[at].place = :nowhere }
-  }
+  claim identical(self, Rack { ..old self, pieces: @pieces, measured: old @measured - shortfall })
 
   @pieces[piece].length -= shortfall
   @measured -= shortfall
+}
+
+// The piece would have room for all that's promised from it, even without this much.
+pub spec fn is_unreserved(rack: Rack, piece: Size, length: Int) -> Bool {
+  promised = load(rack.holds, piece, rack.trim)
+  promised == 0 or promised <= rack.pieces[piece].length - length + rack.trim
 }

@@ -47,24 +47,10 @@ test "half of a short pair isn't scrapped before it's cut" {
   expect rack.cut(0) == [Cut { piece: 0, length: 100, trim: 5 }, Cut { piece: 0, length: 100 }]
 }
 
-test "on a short reel, the oldest reservations keep their rope" {
+test "a shortfall comes off the measured stock, and leaves the reservations where they are" {
   var rack = rack_of("B1 50, B1 10")
-  expect try_hold(edit rack, single(2000), :one(0))
-  expect try_hold(edit rack, pair(1000), :two(0, 0))
-  expect try_hold(edit rack, single(500), :one(1))
-
+  expect try_hold(edit rack, single(2000), :one(0)) and try_hold(edit rack, pair(1000), :two(0, 0))
   rack.write_down(0, 990)
-  expect rack.holds.map(hold => hold.place) == [:one(0), :two(0, 0), :one(1)]
-  rack.write_down(0, 2010)
-  expect rack.holds.map(hold => hold.place) == [:one(0), :nowhere, :one(1)]
-  rack.write_down(0, 2000)
-  expect rack.holds.map(hold => hold.place) == [:nowhere, :nowhere, :one(1)]
-  expect rack.measured == 1000
-}
-
-test "a reservation that still fits keeps its rope, though an older one loses it" {
-  var rack = rack_of("B1 50")
-  expect try_hold(edit rack, single(4500), :one(0)) and try_hold(edit rack, single(400), :one(0))
-  rack.write_down(0, 1000)
-  expect rack.holds.map(hold => hold.place) == [:nowhere, :one(0)]
+  expect rack.places() == [:one(0), :two(0, 0)] and rack.rooms() == [0, 1005]
+  expect rack.measured == 5010
 }

@@ -41,9 +41,7 @@ spec fn is_quiet(before: Counter, after: Counter) -> Bool {
 
 // The piece has been measured, and it still has room for all that's promised from it.
 spec fn is_harmless(rack: Rack, bench: Bench, piece: Size, shortfall: Int) -> Bool {
-  promised = load(rack.holds, piece, rack.trim)
-  bench.missing(piece) == 0
-    and (promised == 0 or promised <= rack.pieces[piece].length - shortfall + rack.trim)
+  bench.missing(piece) == 0 and is_unreserved(rack, piece, shortfall)
 }
 
 // What the piece's load would be, if the holds had the proposed places.
