@@ -157,6 +157,26 @@ test "a pair that can't keep its pieces doesn't cost a newer reservation its rop
   expect done.outcomes[2].last_items(2) == [one_cut(0, 2000, 5), :released("TERN")]
 }
 
+test "no collection spoils a reservation, on six reels that hold all twelve" {
+  reels = [32, 64, 76, 49, 57, 34]
+  reserved = [31, 31, 19, 21, 15, 27, 29, 15, 28, 28, 33, 29]
+  var records = "", orders = ""
+  for at, length in reels { records.add("REEL R{at} A B {length}\n") }
+  for at, length in reserved {
+    records.add("RESERVED H{at} A {length}\n")
+    orders.add("collect H{at}\n")
+  }
+
+  (done, _) = run(records, orders)
+  expect done.racks[0].holds.map(hold => hold.name) == []
+}
+
+test "a reservation that plainly can't fit on seven reels doesn't stop the sale of an offcut" {
+  reels = List.filled_by(7, at => "REEL R{at} A B {100 + at}\nRESERVED H{at} A 70 R{at}\n").join("")
+  (done, _) = run("{reels}OFFCUT X A B 5\nRESERVED GULL A 45", "sell TERN A 5")
+  expect done.outcomes == [[one_cut(7, 500, 0)]]
+}
+
 // Twelve reels with 70 m reserved on each. There's no room for 45 m more, but the search would have
 // to try every way of swapping them to find that out.
 fn crowded_reels(shortest: Int = 100) -> Text {
