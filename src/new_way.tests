@@ -1,3 +1,4 @@
+import random
 import ./book { Cut }
 import ./length { meters }
 import ./orders { read_orders }
@@ -169,6 +170,44 @@ test "no collection spoils a reservation, on six reels that hold all twelve" {
 
   (done, _) = run(records, orders)
   expect done.racks[0].holds.map(hold => hold.name) == []
+}
+
+// Each reel is made a meter longer than some of the reservations, so they're known to fit. They
+// have no tags, as the old module leaves them. The seeds are fixed, because the search has a limit,
+// and a rare shop may reach it.
+test "everyone is supplied from a nearly full rope, in whatever order they come" {
+  var rng = random.new(each(0..200)), records = "", sizes = List<Text>()
+  for at in 0..6 {
+    var length = 1
+    for _ in 0..1 + rng.below(3) {
+      (each_length, is_pair) = (10 + rng.below(31), rng.below(8) == 0)
+      sizes.push(if is_pair { "2x{each_length}" } else { "{each_length}" })
+      length += if is_pair { 2 * each_length } else { each_length }
+    }
+
+    records.add("REEL R{at} A B{rng.below(2)} {length}\n")
+  }
+
+  rng.shuffle(edit sizes)
+  for at, size in sizes { records.add("RESERVED H{at} A {size}\n") }
+  var collections = List.filled_by(sizes.size, at => "collect H{at}")
+  rng.shuffle(edit collections)
+
+  (done, _) = run(records, collections.join("\n"))
+  expect done.racks[0].holds.map(hold => hold.name) == []
+}
+
+// No reel holds two of these reservations, and there's one more of them than there are reels.
+test "one reservation too many never holds up a sale" (seed: u64) {
+  var rng = random.new(seed), records = "RESERVED GULL A {45 + rng.below(10)}\n"
+  for at in 0..1 + rng.below(40) {
+    records.add(
+      "REEL R{at} A B {95 + rng.below(20)}\nRESERVED H{at} A {70 + rng.below(20)} R{at}\n"
+    )
+  }
+
+  (done, _) = run(records, "sell TERN A 1")
+  expect done.outcomes[0] is [:supplied(_)]
 }
 
 test "a reservation that plainly can't fit on seven reels doesn't stop the sale of an offcut" {
