@@ -78,7 +78,7 @@ proposes is checked before it's used, and a bad one would stop the program.
 **Only tested:**
 - That a sale or a reservation is accepted when there's room for it, and that a waiting reservation
   gets rope in its turn. The proofs would allow refusing them. Small random shops are compared with
-  a search of every arrangement.
+  a search of every arrangement, and nearly full ones of six reels have to supply everyone.
 - Which of the stock file's reservations have rope at the start. The proofs would allow reporting
   that none has. Small overbooked shops are compared with the real rope.
 - That the choice makes the least scrap for the order in hand, and then the tightest fit. It's
@@ -87,7 +87,12 @@ proposes is checked before it's used, and a bad one would stop the program.
 - Reading the files, the reasons for refusals, the report, the saved stock, the old side, that both
   sides get the same stock and orders, and all of the C code.
 
-The search for room has a limit, which a nearly full rope with dozens of reservations can reach. The
-order is then refused, and the report says why. 100,000 orders against 10,000 reels of 500 ropes take
-about 2 seconds. An order takes about a millisecond if its rope has thousands of pieces and
-reservations.
+The search for room has a limit. The order is then refused, and the report says why. NOTES.md says
+what happens if it's a reservation from the stock file. In trials with 98% of the rope reserved, the
+limit was never reached on 8 reels, but it was in one shop in 20 on 12 reels, and one in 3 on 50.
+With 95% reserved, that fell to one in 100 on 50 reels.
+
+100,000 orders against 10,000 reels of 500 ropes take about 3 seconds. An order takes a few
+milliseconds if its rope has thousands of pieces and reservations, and each search that reaches the
+limit takes about 10. Taking over one rope's reservations grows with the square of their number, to
+about 5 seconds for 12,000.

@@ -216,10 +216,17 @@ test "a reservation that plainly can't fit on seven reels doesn't stop the sale 
   expect done.outcomes == [[one_cut(7, 500, 0)]]
 }
 
-// Twelve reels with 70 m reserved on each. There's no room for 45 m more, but the search would have
+// Twenty reels with about 70 m reserved on each, and one with a pair. There's no room for 45 m
+// more, but only because the ends of the twenty are from different batches. The search would have
 // to try every way of swapping them to find that out.
-fn crowded_reels(shortest: Int = 100) -> Text {
-  List.filled_by(12, at => "REEL R{at} A B {shortest + at}\nRESERVED H{at} A 70 R{at}\n").join("")
+fn crowded_reels() -> Text {
+  var records = ""
+  for at in 0..20 {
+    records.add("REEL R{at} A B{at} {meters(10_000 + 50 * at)}\n")
+    records.add("RESERVED H{at} A {meters(7000 + at)} R{at}\n")
+  }
+
+  "{records}REEL S A B 47\nRESERVED PAIR A 2x21 S S\n"
 }
 
 test "no new order is taken while the search can't tell whether a reservation would fit" {
@@ -230,25 +237,21 @@ test "no new order is taken while the search can't tell whether a reservation wo
 }
 
 test "collections go on during a doubt, and new orders are taken once they've settled it" {
-  collections = List.filled_by(8, at => "collect H{at + 1}\n").join("")
+  collections = List.filled_by(16, at => "collect H{at + 1}\n").join("")
   (done, _) =
     run("{crowded_reels()}RESERVED GULL A 45", "collect H0\nreserve X A 5\n{collections}sell Y A 5")
 
   expect done.outcomes[..2] == [[one_cut(0, 7000, 5), :released("H0")], [:refused(:in_doubt)]]
-  for at in 1..=8 {
-    expect done.outcomes[at + 1] == [one_cut(at, 7000, 5), :released("H{at}")]
+  for at in 1..=16 {
+    expect done.outcomes[at + 1] == [one_cut(at, 7000 + at, 5), :released("H{at}")]
   }
 
-  expect done.outcomes[10] == [one_cut(0, 500, 5)]
+  expect done.outcomes[18] == [one_cut(0, 500, 5)]
 }
 
 test "a shortfall can settle a doubt too" {
-  (done, _) = run(
-    "{crowded_reels(shortest: 75)}REEL S A B 100\nRESERVED TERN A 70 S\nRESERVED GULL A 45",
-    "sell X A 1\nshort S 20\nsell Y A 1",
-  )
-
-  expect done.outcomes == [[:refused(:in_doubt)], [:found_short(12, 2000)], [one_cut(0, 100, 5)]]
+  (done, _) = run("{crowded_reels()}RESERVED GULL A 45", "sell X A 5\nshort S 2.50\nsell Y A 5")
+  expect done.outcomes == [[:refused(:in_doubt)], [:found_short(20, 250)], [one_cut(0, 500, 5)]]
 }
 
 test "an order that the search gives up on is refused, and doesn't hold up the next" {

@@ -1,10 +1,10 @@
 // Makes room for an order by moving reservations to other pieces.
 //
 // This is bin packing, so it's a search with backtracking, and a limit on its work. Each
-// reservation tries its own piece first, so that few of them move.
+// reservation tries its own piece first, so that few of them move. If that gets nowhere, the whole
+// rack is packed afresh.
 import ./rack { Place, Rack }
-
-pub type Outcome = found(List<Place>) | impossible | gave_up
+import ./repack { Outcome, repack }
 
 // One length to place. The halves of a pair are neighbors in the search.
 data Slot { hold: Size, need: Int, home: Size?, is_second_half: Bool }
@@ -23,7 +23,7 @@ data Rank { is_away: Bool, displaces_others: Bool, misfit: Int, room: Int, batch
 Rank is Ordered
 
 // This is a few milliseconds of search, on top of some passes over the whole rack.
-pub fn usual_step_limit(rack: Rack) -> Int { 200_000 + 50 * (rack.pieces.size + rack.holds.size) }
+pub fn usual_step_limit(rack: Rack) -> Int { 200_000 + 200 * (rack.pieces.size + rack.holds.size) }
 
 // Looks for a place for the newcomer, which has none, and for every hold that has one now.
 pub fn make_room(rack: Rack, newcomer: Size, step_limit: Int) -> Outcome {
@@ -37,7 +37,8 @@ pub fn make_room(rack: Rack, newcomer: Size, step_limit: Int) -> Outcome {
 
   var rejected: Size? = none
   while search.chosen.size < search.slots.size {
-    if search.steps >= step_limit { return :gave_up }
+    // Repacking's steps are about ten times as quick.
+    if search.steps >= step_limit { return repack(rack, newcomer, 10 * step_limit) }
     if search.next_piece(rack, after: rejected) is some(piece) {
       search.choose(piece)
       rejected = none
@@ -73,11 +74,13 @@ fn Search.new(rack: Rack, newcomer: Size) -> Search {
   Search { slots, rooms: rack.pieces.map(piece => Int(piece.length) + rack.trim), expected }
 }
 
-// A quick test that settles most hopeless cases. Lengths of a given size or more can only come from
-// pieces of that size or more, which need enough rope for them, and enough whole lengths.
-fn Search.might_fit(self) -> Bool {
-  needs = @slots.map(slot => slot.need).sorted().reversed()
+// A quick test that settles most hopeless cases, for the slots that have no piece yet. Lengths of a
+// given size or more can only come from pieces of that size or more, which need enough rope for
+// them, and enough whole lengths.
+fn Search.might_fit(edit self) -> Bool {
+  needs = @slots[@chosen.size..].map(slot => slot.need).sorted().reversed()
   rooms = @rooms.sorted().reversed()
+  @steps += needs.size + rooms.size
   var total_need = 0, total_room = 0, long_enough = 0
   for at, need in needs {
     total_need += need
@@ -87,11 +90,12 @@ fn Search.might_fit(self) -> Bool {
     }
 
     if total_need > total_room { return false }
+
+    // Counting is slow, and there's no need if there'd be enough with each piece a length short.
     is_last_of_size = needs.get(at + 1) != need
-    if is_last_of_size
-        and at >= long_enough
-        and rooms[..long_enough].sum(room => room / need) <= at {
-      return false
+    if is_last_of_size and long_enough <= at and total_room < (at + 1 + long_enough) * need {
+      @steps += long_enough
+      if rooms[..long_enough].sum(room => room / need) <= at { return false }
     }
   }
 
@@ -102,6 +106,9 @@ fn Search.might_fit(self) -> Bool {
 fn Search.next_piece(edit self, rack: Rack, after: Size?) -> Size? {
   @steps += 1
   if after is none and @slots[@chosen.size].home is some(home) and @fits(rack, home) { return home }
+
+  // Without this, a bad early choice is only undone after every way of going on from it has failed.
+  if not @might_fit() { return none }
 
   @steps += @rooms.size
   var best: Size? = none
