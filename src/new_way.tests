@@ -68,6 +68,15 @@ test "a reservation is made, moved out of a sale's way, and collected" {
   expect records == "OFFCUT R A B 9.95\n"
 }
 
+test "a reservation isn't moved to where it leaves a stub, if another piece would do" {
+  (done, _) = run(
+    "REEL R A B 60\nREEL S A B 21.90\nREEL T A B 25\nRESERVED GULL A 20 R",
+    "sell X A 50\ncollect GULL",
+  )
+
+  expect done.outcomes[1] == [one_cut(2, 2000, 5), :released("GULL")]
+}
+
 test "a sale doesn't take reserved rope from a reel that nobody knew was short" {
   (done, _) = run("REEL R A B 100\nRESERVED GULL A 50 R", "sell X A 45\ncollect GULL\nshort R 10")
   expect done.outcomes
