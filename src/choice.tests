@@ -1,5 +1,5 @@
 import random
-import ./samples { pair, rack_of, single, try_hold }
+import ./samples { every_place, pair, rack_of, random_demand, scrap_in_the_end, single, try_hold }
 
 test "fifty meters in three pieces is no use" {
   expect best_place(rack_of("B1 20, B1 18, B1 12"), single(5000)) is none
@@ -68,13 +68,6 @@ test "no other place makes less scrap" (samples: Samples, meters: Short, is_pair
   expect not scraps.is_empty() and scrap_from(rack, demand, place) == scraps.min()
 }
 
-// All the scrap that there will have been, once everything on the rack has been cut.
-fn scrap_in_the_end(take rack: Rack) -> Int {
-  var trial = rack
-  while not trial.holds.is_empty() { _ = trial.cut(0) }
-  trial.scrapped
-}
-
 // The scrap in the end, and then the room that's left on the place's pieces. Returns none if the
 // rack refuses the place.
 fn outcome_of(take rack: Rack, demand: Demand, place: Place) -> (Int, Int)? {
@@ -82,23 +75,6 @@ fn outcome_of(take rack: Rack, demand: Demand, place: Place) -> (Int, Int)? {
   if not try_hold(edit trial, demand, place) { return none }
   rooms = trial.rooms()
   (scrap_in_the_end(trial), Set.of(place.pieces()).keys().sum(piece => rooms[piece]))
-}
-
-fn every_place(rack: Rack, demand: Demand) -> List<Place> {
-  var places = List<Place>()
-  for a in 0..rack.pieces.size {
-    if not demand.is_pair { places.push(:one(a)) }
-    for b in 0..rack.pieces.size {
-      if demand.is_pair { places.push(:two(a, b)) }
-    }
-  }
-
-  places
-}
-
-// Half meters, some less a trim or so, make exact fits and leftovers near the limit common.
-fn random_demand(edit rng: random.Rng) -> Demand {
-  Demand { length: 50 * (1 + rng.below(10)) - 5 * rng.below(3), is_pair: rng.below(2) == 0 }
 }
 
 test "among reservations, no other place makes less scrap, or as little and fits tighter" (

@@ -1,6 +1,8 @@
 import random
 import ./book { Demand }
-import ./samples { can_pack, pair, rack_of, single, try_hold }
+import ./samples {
+  can_pack, every_place, pair, rack_of, random_demand, scrap_in_the_end, single, try_hold,
+}
 
 fn room_for(take rack: Rack, demand: Demand, step_limit: Int = 1_000_000) -> Outcome {
   var trial = rack
@@ -57,4 +59,39 @@ test "one long length too many is ruled out without a search" {
   var rack = rack_of(List.filled_by(12, at => "B1 {100 + at}").join(","))
   for at in 0..12 { expect try_hold(edit rack, single(6000), :one(at)) }
   expect room_for(rack, single(6000), step_limit: 0) == :impossible
+}
+
+// Each hold that has been given a new place couldn't have kept its old one, and wouldn't make less
+// scrap in any other, given where the rest are.
+fn check_moves(before: [Place], rack: Rack) {
+  for at, hold in rack.holds {
+    if hold.place == before[at] { continue }
+    for place in every_place(rack, hold.demand) {
+      var trial = copy rack
+      if not trial.arrange(rack.places_with(at, place)) { continue }
+      expect place != before[at]
+      expect scrap_in_the_end(trial) >= scrap_in_the_end(rack)
+    }
+  }
+}
+
+// The small limit makes the search fall back on repacking.
+test "making room moves nobody for nothing, and wastes no rope on those that it moves" (seed: u64) {
+  var rng = random.new(seed)
+  var rack = rack_of(List.filled_by(5, _ => "B{rng.below(2)} {1 + rng.below(14)}").join(","))
+  for _ in 0..10 {
+    // A reservation from the stock file can be anywhere.
+    demand = random_demand(edit rng)
+    anywhere = every_place(rack, demand)
+    if try_hold(edit rack, demand, anywhere[rng.below(anywhere.size)]) { continue }
+
+    before = rack.places()
+    step_limit = if rng.below(2) == 0 { 30 } else { 1_000_000 }
+    if make_room(rack, before.size - 1, step_limit) is :found(places) {
+      expect rack.arrange(places)
+      check_moves(before, rack)
+    } else {
+      rack.remove(before.size - 1)
+    }
+  }
 }

@@ -1,4 +1,5 @@
 // Helpers that several modules' tests share.
+import random
 import ./book { Book, Demand }
 import ./length { OrderedLength }
 import ./rack { Place, Rack }
@@ -41,4 +42,28 @@ pub fn can_pack<Batch: Equal>(
   }
 
   false
+}
+
+// All the scrap that there will have been, once everything on the rack has been cut.
+pub fn scrap_in_the_end(take rack: Rack) -> Int {
+  var trial = rack
+  while not trial.holds.is_empty() { _ = trial.cut(0) }
+  trial.scrapped
+}
+
+pub fn every_place(rack: Rack, demand: Demand) -> List<Place> {
+  var places = List<Place>()
+  for a in 0..rack.pieces.size {
+    if not demand.is_pair { places.push(:one(a)) }
+    for b in 0..rack.pieces.size {
+      if demand.is_pair { places.push(:two(a, b)) }
+    }
+  }
+
+  places
+}
+
+// Half meters, some less a trim or so, make exact fits and leftovers near the limit common.
+pub fn random_demand(edit rng: random.Rng) -> Demand {
+  Demand { length: 50 * (1 + rng.below(10)) - 5 * rng.below(3), is_pair: rng.below(2) == 0 }
 }
