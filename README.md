@@ -44,6 +44,9 @@ that's long enough, or else makes up the length from the longest pieces.
 
 **The new choice** takes the piece that makes the least scrap, and then the tightest fit. Each
 reservation is held on a particular piece, and is moved if that's the only way to fit an order in.
+The first arrangement that fits is then taken, and improved until neither the order nor a moved
+reservation could make less scrap by going elsewhere alone. Another arrangement might make less.
+
 Before rope is cut or promised, its piece is run out past everything that's promised from it. So are
 the pieces that the stock file's reservations name, before the first order. A short reel can leave
 one of those reservations without rope at the start, but after that nobody loses theirs.
@@ -82,7 +85,8 @@ proposes is checked before it's used, and a bad one would stop the program.
 - Which of the stock file's reservations have rope at the start. The proofs would allow reporting
   that none has. Small overbooked shops are compared with the real rope.
 - That the choice makes the least scrap for the order in hand, and then the tightest fit. It's
-  compared with every other place, on racks with and without reservations.
+  compared with every other place, on racks with and without reservations. So is each move, which
+  mustn't be needless either.
 - That new orders wait while it's unknown whether a reservation would fit.
 - Reading the files, the reasons for refusals, the report, the saved stock, the old side, that both
   sides get the same stock and orders, and all of the C code.

@@ -3,6 +3,7 @@
 // This is bin packing, so it's a search with backtracking, and a limit on its work. Each
 // reservation tries its own piece first, so that few of them move. If that gets nowhere, the whole
 // rack is packed afresh.
+import ./choice
 import ./rack { Place, Rack }
 import ./repack { Outcome, repack }
 
@@ -32,13 +33,25 @@ pub fn make_room(rack: Rack, newcomer: Size, step_limit: Int) -> Outcome {
     places.size == rack.holds.size and places[newcomer] != :nowhere
   }
 
+  var outcome = move_lengths(rack, newcomer, step_limit)
+
+  // Repacking's steps are about ten times as quick.
+  if outcome == :gave_up { outcome = repack(rack, newcomer, 10 * step_limit) }
+  if outcome is :found(places) { :found(choice.improve(rack, places)) } else { outcome }
+}
+
+fn move_lengths(rack: Rack, newcomer: Size, step_limit: Int) -> Outcome {
+  require newcomer < rack.holds.size
+  claim if result is :found(places) {
+    places.size == rack.holds.size and places[newcomer] != :nowhere
+  }
+
   var search = Search(rack, newcomer)
   if not search.might_fit() { return :impossible }
 
   var rejected: Size? = none
   while search.chosen.size < search.slots.size {
-    // Repacking's steps are about ten times as quick.
-    if search.steps >= step_limit { return repack(rack, newcomer, 10 * step_limit) }
+    if search.steps >= step_limit { return :gave_up }
     if search.next_piece(rack, after: rejected) is some(piece) {
       search.choose(piece)
       rejected = none
