@@ -61,6 +61,13 @@ test "a bad order is refused with its line" {
   panic("it was accepted")
 }
 
+test "orders aren't swallowed by a comment when the lines end in a bare CR" {
+  expect read_with_stock("# Monday\rsell AUK SISAL 5\rshort S1 20\r") fails BadOrder {
+    line: 1,
+    problem: :control_character,
+  }
+}
+
 test "damaged orders don't cause a panic" (position: u16, inserted: Text) {
   at = Int(position) % sample.size
   _ = read_with_stock("{sample[..at]}{inserted}{sample[at + 1..]}") catch BadOrder(_) { return }
