@@ -68,6 +68,23 @@ test "orders aren't swallowed by a comment when the lines end in a bare CR" {
   }
 }
 
+test "the two files skip the same lines, and neither hides anything behind a control character" {
+  byte = u8(each(0..128))
+  text = each("{Char(byte)}", "#{Char(byte)}#", " {Char(byte)}# Monday")
+  is_skipped_in_stock = {
+    _ = Book.open("{text}\n")
+    true
+  } catch _ {
+    false
+  }
+
+  is_skipped_in_orders = read_with_stock("{text}\n").is_empty() catch _ { false }
+  expect is_skipped_in_orders == is_skipped_in_stock
+  if text.starts_with("#") {
+    expect is_skipped_in_orders == (byte is '\t' | '\n' | ' '..='~')
+  }
+}
+
 test "damaged orders don't cause a panic" (position: u16, inserted: Text) {
   at = Int(position) % sample.size
   _ = read_with_stock("{sample[..at]}{inserted}{sample[at + 1..]}") catch BadOrder(_) { return }
