@@ -39,6 +39,8 @@
 - A collection that's refused leaves the reservation on the books.
 - Each sale and reservation needs a name that no other in the run has, and a piece can have only one
   `short` line. A bad line, or an unknown rope, piece or reservation, stops the run before it starts.
+- Lines end in LF or CR LF. Any other ASCII control character but a tab makes a bad line, even in a
+  comment.
 - A piece that turns out long is corrected in the stock file. There's no order for that.
 - The saved stock has no comments and no used-up pieces.
 - In the summary, an order that's both in pieces and from mixed batches counts as in pieces. A

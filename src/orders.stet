@@ -43,6 +43,12 @@ pub fn read_orders(text: Str, stock: [Rope]) -> List<Order> {
   var names = Names.in_stock(stock), orders = List<Order>()
   for index, content in text.lines() {
     line = index + 1
+
+    // This goes for comments too, or one could hide the orders after a bare CR.
+    if content.bytes.any(byte => (byte < ' ' and byte != '\t') or byte == 0x7f) {
+      fail BadOrder { line, problem: :control_character }
+    }
+
     if content.is_blank() or content.trim().starts_with("#") { continue }
     (rope, action) = names.read_line(content) catch problem { fail BadOrder { line, problem } }
     orders.push(Order { line, text: content.words().list().join(" "), rope, action })
@@ -66,10 +72,6 @@ fn Names.in_stock(stock: [Rope]) -> Names {
 }
 
 fn Names.read_line(edit self, line: Str) -> (Size, Action) {
-  if line.bytes.any(byte => (byte < ' ' and byte != '\t') or byte == 0x7f) {
-    fail Problem.control_character
-  }
-
   match line.words().list() {
     ["sell", name, rope_name, size] => {
       rope = @rope_for_new_order(name, rope_name)
