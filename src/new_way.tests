@@ -258,6 +258,17 @@ test "collections go on during a doubt, and new orders are taken once they've se
   expect done.outcomes[18] == [one_cut(0, 500, 5)]
 }
 
+// A run only gets here if the search gave up on the reservation before, and succeeds this time.
+test "a reservation that first finds rope at its collection reports the moves that made room" {
+  rope =
+    copy Book.open("ROPE A 0.05 2\nREEL R A B 60\nREEL S A B 25\nRESERVED TERN A 20 R").ropes()[0]
+  var counter = Counter(rope, benches_for([], 1)[0])
+  _ = counter.rack.add("GULL", single(5000))
+  counter.act(:collect("GULL"))
+  expect counter.events
+    == [:moved("TERN", [1]), :moved("GULL", [0]), one_cut(0, 5000, 5), :released("GULL")]
+}
+
 test "a shortfall can settle a doubt too" {
   (done, _) = run("{crowded_reels()}RESERVED GULL A 45", "sell X A 5\nshort S 2.50\nsell Y A 5")
   expect done.outcomes == [[:refused(:in_doubt)], [:found_short(20, 250)], [one_cut(0, 500, 5)]]
