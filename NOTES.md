@@ -9,12 +9,19 @@
   record. That's true from the start, and each side learns it at that line, or sooner if it reaches
   the end of the rope. The new side runs out the pieces that the stock file's reservations name
   before it takes any order, so it may learn of those first thing.
-- **What if a short reel leaves no rope for a reservation?** The spec only forbids a *cut* from
-  spoiling one. The reservation stays on the books and is reported as having no rope. It never takes
-  rope from another reservation. If it can't fit, it doesn't hold up other orders. If the search
-  reached its limit without finding out, new orders for that rope are refused until that's settled.
-  Other reservations can still be collected meanwhile, though that may rule out a way to fit it in.
-  The search is tried again after each collection.
+- **What if there's no rope for a reservation in the stock file?** A short reel can cause that, and
+  so can the old module's totals. The spec only forbids a *cut* from spoiling one. The reservation
+  stays on the books and is reported as having no rope. It never takes rope from another
+  reservation. If it can't fit, it doesn't hold up other orders, even those that use rope it could
+  have had after a cancellation. Say that a 50 m reel has 20 m reserved, and 45 m is waiting. A sale
+  of 10 m goes through, so the 45 m is still refused once the 20 m is canceled. The alternative is
+  to sell none of a rope while anyone is waiting for it.
+- **What if the search can't tell whether that reservation would fit?** Here rule 4 can be broken.
+  New orders for that rope are refused, and the search is tried again after each collection. But
+  other reservations can still be collected or given rope meanwhile, and that may rule out the only
+  way to fit it in. README.md says how full a rope has to be. Naming its pieces in the stock file
+  avoids the search. The alternatives are to turn away customers whose rope is there, to stop the
+  run, or to search with no limit, which may never end.
 
 ## Rules that must always hold
 1. Each length that I order comes from one continuous piece.
@@ -42,7 +49,8 @@
 - Lines end in LF or CR LF. Any other ASCII control character but a tab makes a bad line, even in a
   comment.
 - A piece that turns out long is corrected in the stock file. There's no order for that.
-- The saved stock has no comments and no used-up pieces.
+- The saved stock has no comments and no used-up pieces. It's written before the report, and stays
+  if the report can't be. Running again without `--save` gives the same report.
 - In the summary, an order that's both in pieces and from mixed batches counts as in pieces. A
   reservation is "let down" each time that its collection is refused or has either fault.
 - No length can be over 21,474,836.47 m, which is the most that the C module's records hold.
