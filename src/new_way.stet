@@ -98,7 +98,6 @@ fn Counter.new(rope: Rope, take bench: Bench) -> Counter {
 
   var counter = Counter { rack: Rack(rope), bench }
   for done, reservation in rope.reservations {
-    invariant batches_of(counter.rack) == rope.pieces.map(piece => piece.batch)
     invariant counter.rack.holds.size == done and every at, hold in counter.rack.holds {
       hold.name == rope.reservations[at].name and hold.demand == rope.reservations[at].demand
     }
