@@ -26,3 +26,46 @@ test "each side's refusals are in their own rows and column" {
     "Reservations let down 1 1",
   ]
 }
+
+// Eight reels of one rope, with a reservation for each of these lengths. They're named from H0 on,
+// and the first ones are tagged with the reels that have these numbers.
+fn eight_reels(tags: [Int]) -> Text {
+  stock_of(
+    "65.75 75.95 89.08 57.72 36.46 53.63 65.75 58.68",
+    [34, 25, 23, 11, 5, 11, 37, 24, 35, 29, 40, 8, 23, 9, 30, 18, 35, 28, 5, 30, 37],
+    tags,
+  )
+}
+
+fn stock_of(reels: Str, reserved: [Int], tags: [Int]) -> Text {
+  var records = "ROPE POLY12 0.05 2\n"
+  for at, length in reels.words().list() { records.add("REEL R{at} POLY12 B41 {length}\n") }
+  for at, length in reserved {
+    records.add("RESERVED H{at} POLY12 {length} {tags.get(at).map(reel => "R{reel}") else ""}\n")
+  }
+
+  records
+}
+
+// The report as far as its summary.
+fn story(records: Str, orders: Str) -> Text {
+  report(compare(records, orders)).cut_text("\n\nSUMMARY").0
+}
+
+test "all 21 reservations fit on the eight reels, and are supplied if they're tagged" {
+  records = eight_reels([3, 0, 7, 2, 1, 2, 2, 1, 7, 2, 0, 4, 5, 1, 6, 3, 6, 4, 3, 5, 1])
+  expect story(records, "collect H0\ncollect H20") == """
+    ORDERS
+    Line 1: collect H0
+      old  cut 34.00 from R0, scrap 0.05
+      new  cut 34.00 from R3, scrap 0.05
+    Line 2: collect H20
+      old  cut 37.00 from R1, scrap 0.05
+      new  cut 37.00 from R1, scrap 0.05
+    """
+}
+
+test "a reservation that the search gives up on isn't said to have no rope" {
+  expect story(eight_reels([]), "").lines().last()
+    == "  new  UNSURE of rope for reservation H20: the search reached its limit"
+}
