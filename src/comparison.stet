@@ -23,7 +23,8 @@ pub data Comparison {
 
 pub data Unbalanced { rope: Text }
 
-pub fn compare(records: Str, order_lines: Str) -> Comparison {
+// `step_limit` replaces the usual limit on the new side's search.
+pub fn compare(records: Str, order_lines: Str, step_limit: Int? = none) -> Comparison {
   claim if succeeds {
     adds_up(result.old_side.totals, result.measured)
       and adds_up(result.new_side.totals, result.measured)
@@ -40,7 +41,7 @@ pub fn compare(records: Str, order_lines: Str) -> Comparison {
   measured = measured_stock(stock, orders)
 
   old_outcomes = old_way.follow(edit old_book, orders)
-  run = new_way.follow(edit new_book, stock, orders)
+  run = new_way.follow(edit new_book, stock, orders, step_limit)
   for at, rope in new_book.ropes() {
     if not agree(run.racks[at], rope, new_book.totals(at)) { fail Unbalanced { rope: rope.name } }
   }

@@ -377,3 +377,54 @@ test "each rope fares just as it would in a shop of its own" (seed: u64) {
     expect history(together, together.new_side, rope) == history(alone, alone.new_side, 0)
   }
 }
+
+// Four reels with about as much reserved as they hold. Most reservations are untagged or badly
+// tagged, so they depend on the search, and most orders are collections.
+fn crowded_rope(edit rng: random.Rng) -> (Text, Text) {
+  var records = "ROPE K {meters(rng.below(2))} {meters(rng.below(4))}\n", lines = List<Text>()
+  for piece in 0..4 {
+    records.add("REEL P{piece} K B{rng.below(4) / 3} {meters(20 + rng.below(25))}\n")
+    if rng.below(4) == 0 { lines.push("short P{piece} {meters(1 + rng.below(10))}") }
+  }
+
+  for number in 0..8 {
+    size = if rng.below(12) == 0 { meters(30 + rng.below(20)) } else { random_size(edit rng) }
+    is_tagged = not size.starts_with("2x") and rng.below(3) == 0
+    records.add("RESERVED S{number} K {size} {if is_tagged { "P{rng.below(4)}" } else { "" }}\n")
+    lines.push("{if rng.below(5) == 0 { "cancel" } else { "collect" }} S{number}")
+  }
+
+  for number in 0..4 {
+    lines.push(
+      "{if number == 0 { "reserve" } else { "sell" }} N{number} K {meters(1 + rng.below(8))}"
+    )
+  }
+
+  rng.shuffle(edit lines)
+  (records, lines.join("\n"))
+}
+
+// No reservation that was last said to have no rope could be fitted beside those that have some.
+fn Shop.check_no_rope(self) {
+  sound = @sound_promises()
+  for _, (demand, pieces) in @promises {
+    if pieces.is_empty() { expect not @has_room(demand, sound) }
+  }
+}
+
+// Checks what the owner is told about the reservations that have no rope.
+fn check_news(comparison: Comparison) {
+  var shop = Shop(comparison, 0)
+  for event in opening_events(comparison, 0) { shop.apply(event) }
+  shop.check_no_rope()
+  for (_, outcome) in history(comparison, comparison.new_side, 0) {
+    for event in outcome { shop.apply(event) }
+    shop.check_no_rope()
+  }
+}
+
+test "the owner is told the truth, however soon the search gives up" (seed: u64) {
+  var rng = random.new(seed)
+  (records, lines) = crowded_rope(edit rng)
+  for step_limit in [0, 5, 15, 40] { check_news(compare(records, lines, step_limit)) }
+}

@@ -20,6 +20,7 @@ pub data Run { opening: List<Opening>, outcomes: List<List<Event>>, racks: List<
 type Counter {
   rack: Rack,
   bench: Bench,
+  step_limit: Int?,  // for each search, if it isn't the usual one
   events: List<Event> = [],
   // A reservation has no rope, and the search couldn't tell whether there's room for it. A new
   // order might take the rope that it needs, so none is accepted.
@@ -37,12 +38,13 @@ spec fn is_run_out(rack: Rack, bench: Bench, piece: Size, promised: Int) -> Bool
     or promised + rack.shortest_offcut <= rack.pieces[piece].length - bench.missing(piece)
 }
 
-// `stock` is what the book holds at the start.
-pub fn follow(edit book: Book, stock: [Rope], orders: [Order]) -> Run {
+// `stock` is what the book holds at the start. Tests give a `step_limit`, so that the search gives
+// up even in a small shop.
+pub fn follow(edit book: Book, stock: [Rope], orders: [Order], step_limit: Int? = none) -> Run {
   claim result.outcomes.size == orders.size
   claim are_all_served(stock, result.opening, orders, result.outcomes)
 
-  var (counters, opening) = take_over(edit book, stock, orders)
+  var (counters, opening) = take_over(edit book, stock, orders, step_limit)
   var outcomes = List<List<Event>>()
   for at, order in orders {
     invariant outcomes.size == at and are_all_served(stock, opening, orders, outcomes)
@@ -64,7 +66,12 @@ pub fn follow(edit book: Book, stock: [Rope], orders: [Order]) -> Run {
 }
 
 // Opens a counter for each rope.
-fn take_over(edit book: Book, stock: [Rope], orders: [Order]) -> (List<Counter>, List<Opening>) {
+fn take_over(
+  edit book: Book,
+  stock: [Rope],
+  orders: [Order],
+  step_limit: Int?,
+) -> (List<Counter>, List<Opening>) {
   claim result.0.size == stock.size and every rope, counter in result.0 {
     is_open(counter, stock[rope])
       and are_honored(opening_promises(stock, result.1, rope), counter.rack.holds)
@@ -77,7 +84,7 @@ fn take_over(edit book: Book, stock: [Rope], orders: [Order]) -> (List<Counter>,
         and are_honored(opening_promises(stock, opening, done), counter.rack.holds)
     }
 
-    var counter = Counter(stock[rope], bench)
+    var counter = Counter(stock[rope], bench, step_limit)
     events = replace(edit counter.events, [])
     for event in events { post(edit book, rope, event) }
     opening.append(events.map(event => Opening { rope, event }))
@@ -89,14 +96,14 @@ fn take_over(edit book: Book, stock: [Rope], orders: [Order]) -> (List<Counter>,
 
 // Takes over the reservations in the records. Nobody has run out the pieces that they're tagged
 // with, so that comes first, or a sale could take the rope that one of them turns out to need.
-fn Counter.new(rope: Rope, take bench: Bench) -> Counter {
+fn Counter.new(rope: Rope, take bench: Bench, step_limit: Int? = none) -> Counter {
   claim batches_of(result.rack) == rope.pieces.map(piece => piece.batch)
   claim are_reservations_of(rope, result.rack.holds)
   claim every hold in result.rack.holds {
     hold.place != :nowhere or result.events.any(event => says_no_rope(event, hold.name))
   }
 
-  var counter = Counter { rack: Rack(rope), bench }
+  var counter = Counter { rack: Rack(rope), bench, step_limit }
   for done, reservation in rope.reservations {
     invariant counter.rack.holds.size == done and every at, hold in counter.rack.holds {
       hold.name == rope.reservations[at].name and hold.demand == rope.reservations[at].demand
@@ -309,7 +316,7 @@ fn Counter.propose(self, at: Size) -> List<Place> {
   if hold.place != :nowhere { return @rack.places() }
   if choice.best_place(@rack, hold.demand) is some(place) { return @rack.places_with(at, place) }
   if lack(@rack, hold.demand) is some(reason) { fail reason }
-  match rearrange.make_room(@rack, at, rearrange.usual_step_limit(@rack)) {
+  match rearrange.make_room(@rack, at, @step_limit else rearrange.usual_step_limit(@rack)) {
     :found(places) => places
     :impossible => fail Refusal.reserved
     :gave_up => fail Refusal.gave_up
