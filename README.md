@@ -51,6 +51,15 @@ Before rope is cut or promised, its piece is run out past everything that's prom
 the pieces that the stock file's reservations name, before the first order. A short reel can leave
 one of those reservations without rope at the start, but after that nobody loses theirs.
 
+## Reservations without rope
+Only a reservation from the stock file can be without rope. The report says which kind it is at the
+start, and again under any order that changes that.
+
+| The report says | Means |
+|-|-|
+| `NO ROPE for reservation H20` | It certainly can't be fitted beside the reservations that have rope. Other orders go on |
+| `UNSURE of rope for reservation H20: the search reached its limit` | It may fit. New sales and reservations of that rope are refused meanwhile |
+
 ## What's proved
 The proofs are about the new choice, in runs that finish. They start from the stock and orders as
 they were read, and stop at the events that the report and the C module's records are made from.

@@ -114,7 +114,9 @@ fn opening_events(comparison: Comparison, rope: Size) -> List<Event> {
 type Shop {
   rope: Rope,
   real: List<Int>,
+  booked: List<Int>,  // more than the real length, until a shortfall is found
   promises: Map<Text, (Demand, List<Size>)>,  // oldest first
+  unsure: Set<Text> = Set(),
   sold: Int = 0,
   scrapped: Int = 0,
 }
@@ -131,6 +133,7 @@ fn Shop.new(comparison: Comparison, number: Size) -> Shop {
   Shop {
     rope,
     real,
+    booked: rope.pieces.map(piece => Int(piece.length)),
     promises: Map.of(rope.reservations, each => (each.name, (each.demand, each.pieces))),
   }
 }
@@ -140,15 +143,27 @@ fn Shop.apply(edit self, event: Event) {
     :supplied(lengths) => for cut in lengths.join([]) {
       // A cut that leaves rope behind has to pay its whole trim.
       @real[cut.piece] -= Int(cut.length) + cut.trim + cut.stub
+      @booked[cut.piece] -= Int(cut.length) + cut.trim + cut.stub
       expect @real[cut.piece] >= 0
       expect cut.trim == @rope.trim or (@real[cut.piece] == 0 and cut.stub == 0)
       @sold += cut.length
       @scrapped += Int(cut.trim) + cut.stub
     }
     :reserved(name, demand, pieces) => @promises[name] = (demand, pieces)
-    :moved(name, pieces) => @promises[name] = (@demand_of(name), pieces)
-    :released(name) => @promises.retain((other, _) => other != name)
-    :refused(_) | :found_short(_, _) => {}
+    :moved(name, pieces) => {
+      @promises[name] = (@demand_of(name), pieces)
+      @unsure.retain(other => other != name)
+    }
+    :unsure(name) => {
+      @promises[name] = (@demand_of(name), [])
+      @unsure.add(name)
+    }
+    :released(name) => {
+      @promises.retain((other, _) => other != name)
+      @unsure.retain(other => other != name)
+    }
+    :found_short(piece, shortfall) => @booked[piece] -= shortfall
+    :refused(_) => {}
   }
 }
 
@@ -185,6 +200,7 @@ fn Shop.has_room(self, demand: Demand, names: [Text]) -> Bool {
 // A reservation only goes without rope if there's no room for it beside those that had rope
 // already, and the older ones that have just been given some.
 fn Shop.check_waiting(self, had_rope: [Text]) {
+  expect @unsure.is_empty()
   var ahead = had_rope.filter(name => @promises.has(name))
   for name, (demand, pieces) in @promises {
     if pieces.is_empty() { expect not @has_room(demand, ahead) } else { ahead.push_unique(name) }
@@ -405,11 +421,21 @@ fn crowded_rope(edit rng: random.Rng) -> (Text, Text) {
 }
 
 // No reservation that was last said to have no rope could be fitted beside those that have some.
+// One that's unsure could at least be met if nothing else were reserved, as far as anyone knows.
 fn Shop.check_no_rope(self) {
   sound = @sound_promises()
-  for _, (demand, pieces) in @promises {
-    if pieces.is_empty() { expect not @has_room(demand, sound) }
+  for name, (demand, pieces) in @promises {
+    if @unsure.has(name) {
+      expect can_pack(@booked, @rope.pieces.map(piece => copy piece.batch), @rope.trim, [demand])
+    } else if pieces.is_empty() {
+      expect not @has_room(demand, sound)
+    }
   }
+}
+
+// The reservations that have no rope, oldest first.
+fn Shop.waiting(self) -> List<Text> {
+  @promises.filter_map((name, promise) => if promise.1.is_empty() { some(copy name) } else { none })
 }
 
 // Checks what the owner is told about the reservations that have no rope.
@@ -417,10 +443,24 @@ fn check_news(comparison: Comparison) {
   var shop = Shop(comparison, 0)
   for event in opening_events(comparison, 0) { shop.apply(event) }
   shop.check_no_rope()
-  for (_, outcome) in history(comparison, comparison.new_side, 0) {
-    for event in outcome { shop.apply(event) }
+  for (action, outcome) in history(comparison, comparison.new_side, 0) {
+    for event in outcome {
+      // Nothing is repeated, and nobody loses their rope.
+      if event is :unsure(name) {
+        expect shop.waiting().has(name) and not shop.unsure.has(name)
+      }
+
+      if event is :moved(name, pieces) and pieces.is_empty() { expect shop.unsure.has(name) }
+      shop.apply(event)
+    }
+
     shop.check_no_rope()
+    if action is :sell(_, _) | :reserve(_, _) {
+      expect outcome.has(:refused(:in_doubt)) == not shop.unsure.is_empty()
+    }
   }
+
+  shop.check_saved(Book.open(comparison.new_records).ropes()[0])
 }
 
 test "the owner is told the truth, however soon the search gives up" (seed: u64) {

@@ -7,7 +7,8 @@ pub type Event =
   | supplied(lengths: List<List<Cut>>)  // the cuts that make up each length
   | refused(Refusal)
   | reserved(name: Text, demand: Demand, pieces: List<Size>)
-  | moved(name: Text, pieces: List<Size>)  // with no pieces, the reservation has no rope
+  | moved(name: Text, pieces: List<Size>)  // with no pieces, there's certainly no room for it
+  | unsure(name: Text)  // it has no rope, and the search couldn't tell whether there's room
   | released(name: Text)
   | found_short(piece: Size, shortfall: Length)
 
@@ -35,6 +36,7 @@ pub fn post(edit book: Book, rope: Size, event: Event) {
       book.tag(rope, name, pieces)
     }
     :moved(name, pieces) => book.tag(rope, name, pieces)
+    :unsure(name) => book.tag(rope, name, [])
     :released(name) => book.release(rope, name)
     :found_short(piece, shortfall) => book.write_down(rope, piece, shortfall)
   }

@@ -22,9 +22,9 @@ type Counter {
   bench: Bench,
   step_limit: Int?,  // for each search, if it isn't the usual one
   events: List<Event> = [],
-  // A reservation has no rope, and the search couldn't tell whether there's room for it. A new
-  // order might take the rope that it needs, so none is accepted.
-  is_in_doubt: Bool = false,
+  // The reservations without rope for which the search couldn't tell whether there's room, oldest
+  // first. A new order might take the rope that one needs, so none is accepted while there are any.
+  unsure: Set<Text> = Set(),
 }
   // No promise rests on rope that isn't there, however short the reels turn out to be.
   claim every piece in 0..@rack.pieces.size {
@@ -123,7 +123,7 @@ fn Counter.new(rope: Rope, take bench: Bench, step_limit: Int? = none) -> Counte
 
     pieces = hold.place.pieces()
     if pieces.is_empty() or pieces != rope.reservations[at].pieces {
-      counter.events.push(:moved(hold.name, pieces))
+      counter.events.push(counter.news_of(hold))
     }
   }
 
@@ -163,7 +163,7 @@ fn Counter.act(edit self, action: Action) {
       @secure(at)
       @cut(at)
       @events.push(:released(name))
-      if @is_in_doubt { @rehouse(@rack.places()) }
+      if not @unsure.is_empty() { @rehouse(@rack.places()) }
     }
     :cancel(name) => {
       @rack.remove(@find(name))
@@ -212,7 +212,7 @@ fn Counter.admit(edit self, name: Str, demand: Demand) -> Size {
   loop {
     invariant is_quiet(old self, self) and are_kept(old @rack.holds, @rack.holds)
 
-    if @is_in_doubt { fail Refusal.in_doubt }
+    if not @unsure.is_empty() { fail Refusal.in_doubt }
     before = @rack.places()
     at = @rack.add(name, demand)
     is_placed = @try_to_place(at) catch reason {
@@ -221,7 +221,7 @@ fn Counter.admit(edit self, name: Str, demand: Demand) -> Size {
     }
 
     if is_placed {
-      @note_moves(before)
+      @note_changes(before, @unsure)
       return at
     }
 
@@ -240,7 +240,7 @@ fn Counter.secure(edit self, at: Size) {
 
     before = @rack.places()
     if @try_to_place(at) {
-      @note_moves(before)
+      @note_changes(before, @unsure)
       return
     }
 
@@ -251,8 +251,9 @@ fn Counter.secure(edit self, at: Size) {
 fn Counter.rehouse(edit self, before: [Place]) {
   claim is_quiet(old self, self) and are_kept(old @rack.holds, @rack.holds)
 
+  were_unsure = @unsure
   @house_waiting()
-  @note_moves(before)
+  @note_changes(before, were_unsure)
 }
 
 // Finds rope for the holds that have none, oldest first, as far as that's possible.
@@ -267,17 +268,28 @@ fn Counter.house_waiting(edit self) {
 fn Counter.offer_rope_to_waiting(edit self) -> Bool {
   claim is_quiet(old self, self) and are_kept(old @rack.holds, @rack.holds)
 
-  @is_in_doubt = false
-  var refused = List<Demand>()
+  @unsure = Set()
+  var hopeless = List<Demand>(), doubtful = List<Demand>()
   for at in 0..@rack.holds.size {
     if @rack.holds[at].place != :nowhere { continue }
 
     // Searching is slow, and there's no more hope for a larger demand than for a smaller one.
-    demand = @rack.holds[at].demand
-    if refused.any(smaller => includes(demand, smaller)) { continue }
+    hold = @rack.holds[at]
+    demand = hold.demand
+    if hopeless.any(smaller => includes(demand, smaller)) { continue }
+    if doubtful.any(smaller => includes(demand, smaller)) {
+      if lack(@rack, demand) is none { @unsure.add(hold.name) } else { hopeless.push(demand) }
+      continue
+    }
+
     is_placed = @try_to_place(at) catch reason {
-      if reason == :gave_up { @is_in_doubt = true }
-      refused.push(demand)
+      if reason == :gave_up {
+        @unsure.add(hold.name)
+        doubtful.push(demand)
+      } else {
+        hopeless.push(demand)
+      }
+
       continue
     }
 
@@ -397,11 +409,18 @@ fn promised(rack: Rack, places: [Place], piece: Size) -> Int {
   total
 }
 
-fn Counter.note_moves(edit self, before: [Place]) {
+// Reports each hold that has moved, or that has gone from one kind of waiting to the other.
+fn Counter.note_changes(edit self, before: [Place], were_unsure: Set<Text>) {
   claim replies(@events) == replies(old @events)
 
   for at, place in before {
     hold = @rack.holds[at]
-    if hold.place != place { @events.push(:moved(hold.name, hold.place.pieces())) }
+    is_new_kind = place == :nowhere and @unsure.has(hold.name) != were_unsure.has(hold.name)
+    if hold.place != place or is_new_kind { @events.push(@news_of(hold)) }
   }
+}
+
+fn Counter.news_of(self, hold: Hold) -> Event {
+  if hold.place == :nowhere and @unsure.has(hold.name) { return :unsure(hold.name) }
+  :moved(hold.name, hold.place.pieces())
 }

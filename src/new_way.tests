@@ -240,7 +240,7 @@ fn crowded_reels() -> Text {
 
 test "no new order is taken while the search can't tell whether a reservation would fit" {
   (done, _) = run("{crowded_reels()}RESERVED GULL A 45", "sell X A 5\ncancel H0\nsell Y A 5")
-  expect done.opening.map(each => each.event) == [:moved("GULL", [])]
+  expect done.opening.map(each => each.event) == [:unsure("GULL")]
   expect done.outcomes
     == [[:refused(:in_doubt)], [:released("H0"), :moved("GULL", [0])], [one_cut(1, 500, 5)]]
 }
@@ -252,7 +252,8 @@ test "collections go on during a doubt, and new orders are taken once they've se
 
   expect done.outcomes[..2] == [[one_cut(0, 7000, 5), :released("H0")], [:refused(:in_doubt)]]
   for at in 1..=16 {
-    expect done.outcomes[at + 1] == [one_cut(at, 7000 + at, 5), :released("H{at}")]
+    news: List<Event> = if at == 8 { [:moved("GULL", [])] } else { [] }
+    expect done.outcomes[at + 1] == [one_cut(at, 7000 + at, 5), :released("H{at}")] + news
   }
 
   expect done.outcomes[18] == [one_cut(0, 500, 5)]
@@ -271,7 +272,8 @@ test "a reservation that first finds rope at its collection reports the moves th
 
 test "a shortfall can settle a doubt too" {
   (done, _) = run("{crowded_reels()}RESERVED GULL A 45", "sell X A 5\nshort S 2.50\nsell Y A 5")
-  expect done.outcomes == [[:refused(:in_doubt)], [:found_short(20, 250)], [one_cut(0, 500, 5)]]
+  expect done.outcomes
+    == [[:refused(:in_doubt)], [:found_short(20, 250), :moved("GULL", [])], [one_cut(0, 500, 5)]]
 }
 
 test "an order that the search gives up on is refused, and doesn't hold up the next" {
@@ -292,4 +294,23 @@ test "a reservation that doesn't fit doesn't keep a smaller one waiting" {
 
   expect done.opening.map(each => each.event)
     == [:moved("PAIR", []), :moved("LONG", []), :moved("LONGER", []), :moved("FITS", [0])]
+}
+
+test "a larger reservation shares a smaller one's doubt, unless it's known not to fit" {
+  (size, is_unsure) = each(("109.50", true), ("109.51", false), ("2x50", true), ("2x55", false))
+  (done, _) = run("{crowded_reels()}RESERVED GULL A 45\nRESERVED TERN A {size}", "")
+  expect done.opening.map(each => each.event)
+    == [:unsure("GULL"), if is_unsure { :unsure("TERN") } else { :moved("TERN", []) }]
+}
+
+test "a reservation is ruled out with a smaller one, even if the smallest is unsure" {
+  (done, _) = run("{crowded_reels()}RESERVED AUK A 60\nRESERVED GULL A 45\nRESERVED TERN A 61", "")
+  expect done.opening.map(each => each.event)
+    == [:moved("AUK", []), :unsure("GULL"), :moved("TERN", [])]
+}
+
+test "an unsure reservation is saved without the tag that wouldn't do" {
+  (done, records) = run("{crowded_reels()}RESERVED GULL A 45 R0", "")
+  expect done.opening.map(each => each.event) == [:unsure("GULL")]
+  expect records.ends_with("RESERVED GULL A 45.00\n")
 }

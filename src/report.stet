@@ -52,6 +52,7 @@ fn describe(event: Event, rope: Rope) -> Text {
     :reserved(_, _, pieces) => "reserved on {piece_names(pieces, rope)}"
     :moved(name, pieces) if pieces.is_empty() => "NO ROPE for reservation {name}"
     :moved(name, pieces) => "reservation {name} is now on {piece_names(pieces, rope)}"
+    :unsure(name) => "UNSURE of rope for reservation {name}: the search reached its limit"
     :released(_) => "canceled"
     :found_short(piece, shortfall) => "found {rope.pieces[piece].name} {meters(shortfall)} short"
   }

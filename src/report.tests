@@ -69,3 +69,47 @@ test "a reservation that the search gives up on isn't said to have no rope" {
   expect story(eight_reels([]), "").lines().last()
     == "  new  UNSURE of rope for reservation H20: the search reached its limit"
 }
+
+// Where the first twenty are put if none is tagged, which leaves H20 unsure.
+const first_twenty: List<Int> = [4, 5, 5, 3, 3, 3, 7, 3, 0, 6, 1, 7, 0, 7, 1, 2, 2, 6, 0, 2]
+
+test "cancellations take a reservation from no rope to unsure, and then to a reel" {
+  records = "{eight_reels(first_twenty)}RESERVED Auk POLY12 5.50 R2"
+  expect story(records, "cancel Auk\ncancel H0\ncollect H2") == """
+    RESERVATIONS TAKEN OVER
+      new  NO ROPE for reservation H20
+
+    ORDERS
+    Line 1: cancel Auk
+      old  canceled
+      new  canceled
+           UNSURE of rope for reservation H20: the search reached its limit
+    Line 2: cancel H0
+      old  canceled
+      new  canceled
+           reservation H9 is now on R4
+           reservation H20 is now on R6
+    Line 3: collect H2
+      old  cut 23.00 from R0, scrap 0.05
+      new  cut 23.00 from R5, scrap 0.05
+    """
+}
+
+test "a reservation that certainly has no rope doesn't hold up a sale" {
+  records = "ROPE A 0.05 2\nREEL R1 A B41 50\nRESERVED Gull A 20 R1\nRESERVED Petrel A 45"
+  expect story(records, "sell Tern A 10\ncancel Gull\ncollect Petrel") == """
+    RESERVATIONS TAKEN OVER
+      new  NO ROPE for reservation Petrel
+
+    ORDERS
+    Line 1: sell Tern A 10
+      old  refused: the rope is needed for reservations
+      new  cut 10.00 from R1, scrap 0.05
+    Line 2: cancel Gull
+      old  canceled
+      new  canceled
+    Line 3: collect Petrel
+      old  cut 45.00 from R1, scrap 0.05
+      new  refused: there isn't enough rope
+    """
+}

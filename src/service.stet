@@ -9,7 +9,7 @@ pub spec data Promise { name: Text, demand: Demand, has_rope: Bool }
 
 // What the customer gets, without the news of other reservations and short pieces.
 pub spec fn replies(events: [Event]) -> [Event] {
-  events.filter(event => not (event is :moved(_, _) | :found_short(_, _)))
+  events.filter(event => not (event is :moved(_, _) | :unsure(_) | :found_short(_, _)))
 }
 
 // Each length is one whole cut of the length that was ordered, and a pair is from one batch.
@@ -58,7 +58,7 @@ pub spec fn is_served(
   }
 }
 
-// A reservation in the stock file has rope, unless the opening says that it hasn't.
+// A reservation in the stock file has rope, unless the opening says NO ROPE or UNSURE of it.
 pub spec fn opening_promises(stock: [Rope], opening: [Opening], rope: Size) -> [Promise] {
   stock[rope].reservations.map(each => Promise {
     name: each.name,
@@ -68,7 +68,11 @@ pub spec fn opening_promises(stock: [Rope], opening: [Opening], rope: Size) -> [
 }
 
 pub spec fn says_no_rope(event: Event, name: Str) -> Bool {
-  event is :moved(who, pieces) and who == name and pieces.is_empty()
+  match event {
+    :moved(who, pieces) => who == name and pieces.is_empty()
+    :unsure(who) => who == name
+    else => false
+  }
 }
 
 // A reservation that's accepted has rope, and it stands until its customer is told that it's ended.
