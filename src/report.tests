@@ -113,3 +113,59 @@ test "a reservation that certainly has no rope doesn't hold up a sale" {
       new  refused: there isn't enough rope
     """
 }
+
+test "the cut that leaves a reservation no room comes with a warning" {
+  expect report(compare(eight_reels([]), "collect H0\ncollect H20")) == """
+    RESERVATIONS TAKEN OVER
+      new  reservation H0 is now on R4
+      new  reservation H1 is now on R5
+      new  reservation H2 is now on R5
+      new  reservation H3 is now on R3
+      new  reservation H4 is now on R3
+      new  reservation H5 is now on R3
+      new  reservation H6 is now on R7
+      new  reservation H7 is now on R3
+      new  reservation H8 is now on R0
+      new  reservation H9 is now on R6
+      new  reservation H10 is now on R1
+      new  reservation H11 is now on R7
+      new  reservation H12 is now on R0
+      new  reservation H13 is now on R7
+      new  reservation H14 is now on R1
+      new  reservation H15 is now on R2
+      new  reservation H16 is now on R2
+      new  reservation H17 is now on R6
+      new  reservation H18 is now on R0
+      new  reservation H19 is now on R2
+      new  UNSURE of rope for reservation H20: the search reached its limit
+
+    ORDERS
+    Line 1: collect H0
+      old  cut 34.00 from R0, scrap 0.05
+      new  cut 34.00 from R4, scrap 0.05
+           CHECK: this cut may take rope that reservation H20 needs
+           NO ROPE for reservation H20
+    Line 2: collect H20
+      old  cut 37.00 from R1, scrap 0.05
+      new  refused: the rope is needed for reservations
+
+    SUMMARY                           Old    New
+    Orders supplied as asked            2      1
+    Orders supplied in pieces           0      0
+    Pairs from mixed batches            0      0
+    Sales refused                       0      0
+    Reservations refused                0      0
+    Collections refused                 0      1
+    Reservations let down               0      1
+    Cuts                                2      1
+    Meters sold as asked            71.00  34.00
+    Meters sold in pieces or mixed   0.00   0.00
+    Meters scrapped as trim          0.10   0.05
+    Meters scrapped as stubs         0.00   0.00
+
+    BALANCE        Sold  Scrapped  Remaining  Measured
+    POLY12   old  71.00      0.10     431.92    503.02
+    POLY12   new  34.00      0.05     468.97    503.02
+
+    """
+}
