@@ -163,7 +163,7 @@ fn Shop.apply(edit self, event: Event) {
       @unsure.retain(other => other != name)
     }
     :found_short(piece, shortfall) => @booked[piece] -= shortfall
-    :refused(_) => {}
+    :refused(_) | :at_risk(_) => {}
   }
 }
 
@@ -438,13 +438,40 @@ fn Shop.waiting(self) -> List<Text> {
   @promises.filter_map((name, promise) => if promise.1.is_empty() { some(copy name) } else { none })
 }
 
+// The reservations without rope that the real rope has room for.
+fn Shop.hopeful(self) -> List<Text> {
+  sound = @sound_promises()
+  @waiting().filter(name => @has_room(@demand_of(name), sound))
+}
+
+// The names in the warnings that these events begin with. There must be no others.
+fn warnings_in(events: [Event]) -> List<Text> {
+  names = events.filter_map(event => if event is :at_risk(name) { some(copy name) } else { none })
+  expect events[..names.size].all(event => event is :at_risk(_))
+  names
+}
+
+// A cut warns of everyone whose room it takes. In fact it warns of just those who are unsure.
+fn Shop.check_cut(self, action: Action, cut: Event, warnings: [Text]) {
+  var after = copy self
+  after.apply(cut)
+  if action is :collect(name) { after.apply(:released(name)) }
+  still_hopeful = after.hopeful()
+  expect @hopeful().all(name => still_hopeful.has(name) or warnings.has(name))
+  expect warnings == @waiting().filter(name => @unsure.has(name))
+}
+
 // Checks what the owner is told about the reservations that have no rope.
 fn check_news(comparison: Comparison) {
   var shop = Shop(comparison, 0)
   for event in opening_events(comparison, 0) { shop.apply(event) }
   shop.check_no_rope()
   for (action, outcome) in history(comparison, comparison.new_side, 0) {
-    for event in outcome {
+    for at, event in outcome {
+      if event is :supplied(_) {
+        shop.check_cut(action, event, warnings_in(outcome[at + 1..]))
+      }
+
       // Nothing is repeated, and nobody loses their rope.
       if event is :unsure(name) {
         expect shop.waiting().has(name) and not shop.unsure.has(name)
@@ -455,6 +482,10 @@ fn check_news(comparison: Comparison) {
     }
 
     shop.check_no_rope()
+    if not outcome.any(event => event is :supplied(_)) {
+      expect not outcome.any(event => event is :at_risk(_))
+    }
+
     if action is :sell(_, _) | :reserve(_, _) {
       expect outcome.has(:refused(:in_doubt)) == not shop.unsure.is_empty()
     }

@@ -9,6 +9,7 @@ pub type Event =
   | reserved(name: Text, demand: Demand, pieces: List<Size>)
   | moved(name: Text, pieces: List<Size>)  // with no pieces, there's certainly no room for it
   | unsure(name: Text)  // it has no rope, and the search couldn't tell whether there's room
+  | at_risk(name: Text)  // the cut just before may take rope that this reservation needs
   | released(name: Text)
   | found_short(piece: Size, shortfall: Length)
 
@@ -30,7 +31,7 @@ pub fn post(edit book: Book, rope: Size, event: Event) {
     :supplied(lengths) => for cuts in lengths {
       for cut in cuts { book.cut(rope, cut) }
     }
-    :refused(_) => {}
+    :refused(_) | :at_risk(_) => {}
     :reserved(name, demand, pieces) => {
       book.reserve(rope, name, demand)
       book.tag(rope, name, pieces)

@@ -53,6 +53,7 @@ fn describe(event: Event, rope: Rope) -> Text {
     :moved(name, pieces) if pieces.is_empty() => "NO ROPE for reservation {name}"
     :moved(name, pieces) => "reservation {name} is now on {piece_names(pieces, rope)}"
     :unsure(name) => "UNSURE of rope for reservation {name}: the search reached its limit"
+    :at_risk(name) => "CHECK: this cut may take rope that reservation {name} needs"
     :released(_) => "canceled"
     :found_short(piece, shortfall) => "found {rope.pieces[piece].name} {meters(shortfall)} short"
   }

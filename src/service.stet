@@ -9,7 +9,9 @@ pub spec data Promise { name: Text, demand: Demand, has_rope: Bool }
 
 // What the customer gets, without the news of other reservations and short pieces.
 pub spec fn replies(events: [Event]) -> [Event] {
-  events.filter(event => not (event is :moved(_, _) | :unsure(_) | :found_short(_, _)))
+  events.filter(
+    event => not (event is :moved(_, _) | :unsure(_) | :at_risk(_) | :found_short(_, _))
+  )
 }
 
 // Each length is one whole cut of the length that was ordered, and a pair is from one batch.

@@ -37,7 +37,8 @@ pub fn Tally.new(comparison: Comparison, side: Side) -> Tally {
         // That reservation's refusal has been counted already, or it's been collected or canceled.
         :refused(:no_reservation) => {}
         :refused(_) => tally.add_refusal(order.action)
-        :reserved(_, _, _) | :moved(_, _) | :unsure(_) | :released(_) | :found_short(_, _) => {}
+        :reserved(_, _, _) | :released(_) | :found_short(_, _) => {}
+        :moved(_, _) | :unsure(_) | :at_risk(_) => {}
       }
     }
   }
