@@ -60,6 +60,11 @@ start, and again under any order that changes that.
 | `NO ROPE for reservation H20` | It certainly can't be fitted beside the reservations that have rope. Other orders go on |
 | `UNSURE of rope for reservation H20: the search reached its limit` | It may fit. New sales and reservations of that rope are refused meanwhile |
 
+That's the one limit on "nobody else's cut spoils my reservation". Collections go on while a
+reservation is unsure, and one of them may take the room that it needs. So each such cut is followed
+by `CHECK: this cut may take rope that reservation H20 needs`. Before anyone cuts, name the
+reservations' pieces in the stock file, which needs no search, or order a reel.
+
 ## What's proved
 The proofs are about the new choice, in runs that finish. They start from the stock and orders as
 they were read, and stop at the events that the report and the C module's records are made from.

@@ -181,13 +181,19 @@ fn Counter.find(self, name: Str) -> Size {
   @rack.holds.find_where(hold => hold.name == name) else fail Refusal.no_reservation
 }
 
+// Every cut comes through here, and warns of each other reservation that's unsure.
 fn Counter.cut(edit self, at: Size) {
   claim @rack.holds == (old @rack.holds).without(at) and batches_of(@rack) == batches_of(old @rack)
-  claim @events.last() is some(event) and replies(@events) == replies(old @events) + [event]
-  claim @events.last() is some(:supplied(lengths))
+  claim replies(@events).last() is some(event)
+    and replies(@events) == replies(old @events) + [event]
+  claim replies(@events).last() is some(:supplied(lengths))
     and is_as_ordered(lengths, (old @rack.holds)[at].demand, batches_of(@rack))
 
+  name = @rack.holds[at].name
   @events.push(:supplied(@rack.cut(at).map(cut => [cut])))
+  for other in @unsure {
+    if other != name { @events.push(:at_risk(other)) }
+  }
 }
 
 fn Counter.write_down(edit self, piece: Size, shortfall: Length) {

@@ -250,10 +250,13 @@ test "collections go on during a doubt, and new orders are taken once they've se
   (done, _) =
     run("{crowded_reels()}RESERVED GULL A 45", "collect H0\nreserve X A 5\n{collections}sell Y A 5")
 
-  expect done.outcomes[..2] == [[one_cut(0, 7000, 5), :released("H0")], [:refused(:in_doubt)]]
+  expect done.outcomes[..2]
+    == [[one_cut(0, 7000, 5), :at_risk("GULL"), :released("H0")], [:refused(:in_doubt)]]
   for at in 1..=16 {
-    news: List<Event> = if at == 8 { [:moved("GULL", [])] } else { [] }
-    expect done.outcomes[at + 1] == [one_cut(at, 7000 + at, 5), :released("H{at}")] + news
+    var expected: List<Event> = [one_cut(at, 7000 + at, 5), :released("H{at}")]
+    if at <= 8 { expected.insert(1, :at_risk("GULL")) }
+    if at == 8 { expected.push(:moved("GULL", [])) }
+    expect done.outcomes[at + 1] == expected
   }
 
   expect done.outcomes[18] == [one_cut(0, 500, 5)]

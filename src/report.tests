@@ -169,3 +169,103 @@ test "the cut that leaves a reservation no room comes with a warning" {
 
     """
 }
+
+test "a cut has its warning even if the reservation then finds rope, and a refusal has none" {
+  orders = "sell Tern POLY12 1\ncollect H20\ncollect H1\ncollect H20"
+  expect story(eight_reels(first_twenty), orders) == """
+    RESERVATIONS TAKEN OVER
+      new  UNSURE of rope for reservation H20: the search reached its limit
+
+    ORDERS
+    Line 1: sell Tern POLY12 1
+      old  cut 1.00 from R0, scrap 0.05
+      new  refused: a reservation that has no rope may need this
+    Line 2: collect H20
+      old  cut 37.00 from R0, scrap 0.05
+      new  refused: the search for room among the reservations reached its limit
+    Line 3: collect H1
+      old  cut 25.00 from R0, scrap 0.05
+      new  cut 25.00 from R5, scrap 0.05
+           CHECK: this cut may take rope that reservation H20 needs
+           reservation H0 is now on R2
+           reservation H2 is now on R4
+           reservation H4 is now on R4
+           reservation H5 is now on R1
+           reservation H6 is now on R3
+           reservation H7 is now on R2
+           reservation H8 is now on R6
+           reservation H9 is now on R1
+           reservation H10 is now on R7
+           reservation H11 is now on R4
+           reservation H13 is now on R3
+           reservation H14 is now on R6
+           reservation H15 is now on R7
+           reservation H16 is now on R1
+           reservation H17 is now on R5
+           reservation H20 is now on R0
+    Line 4: collect H20
+      old  refused: there's no such reservation
+      new  cut 37.00 from R0, scrap 0.05
+    """
+}
+
+test "a cut warns of each unsure reservation of its own rope, and of no other" {
+  records = eight_reels(first_twenty) + """
+    RESERVED H21 POLY12 100
+    RESERVED H22 POLY12 37
+    ROPE MANILA18 0.10 3
+    REEL M1 MANILA18 M7 60
+    RESERVED Skua MANILA18 20 M1
+    """
+
+  expect story(records, "collect Skua\ncollect H0\ncollect H4") == """
+    RESERVATIONS TAKEN OVER
+      new  UNSURE of rope for reservation H20: the search reached its limit
+      new  NO ROPE for reservation H21
+      new  UNSURE of rope for reservation H22: the search reached its limit
+
+    ORDERS
+    Line 1: collect Skua
+      old  cut 20.00 from M1, scrap 0.10
+      new  cut 20.00 from M1, scrap 0.10
+    Line 2: collect H0
+      old  cut 34.00 from R0, scrap 0.05
+      new  cut 34.00 from R4, scrap 0.05
+           CHECK: this cut may take rope that reservation H20 needs
+           CHECK: this cut may take rope that reservation H22 needs
+           NO ROPE for reservation H20
+           NO ROPE for reservation H22
+    Line 3: collect H4
+      old  cut 5.00 from R0, scrap 0.05
+      new  cut 5.00 from R3, scrap 0.05
+    """
+}
+
+test "each cut has its warning, but UNSURE isn't repeated" {
+  records = stock_of(
+    "46.00 78.69 62.32 31.72 71.55 72.62 67.52 118.52 43.96 24.58 34.83 92.00",
+    [
+      8, 19, 40, 24, 8, 21, 10, 7, 28, 30, 17, 14, 17, 33, 30, 36, 10, 23, 9, 33, 10, 31, 38, 12,
+      12, 17, 7, 40, 7, 12, 12, 29, 26, 33, 25,
+    ],
+    [
+      9, 3, 8, 10, 10, 0, 3, 9, 2, 2, 0, 6, 6, 6, 4, 4, 5, 5, 11, 1, 7, 1, 11, 1, 5, 11, 9, 7, 0,
+      11, 11, 7, 5, 7,
+    ],
+  )
+
+  expect story(records, "collect H13\ncollect H30") == """
+    RESERVATIONS TAKEN OVER
+      new  UNSURE of rope for reservation H34: the search reached its limit
+
+    ORDERS
+    Line 1: collect H13
+      old  cut 33.00 from R0, scrap 0.05
+      new  cut 33.00 from R6, scrap 0.05
+           CHECK: this cut may take rope that reservation H34 needs
+    Line 2: collect H30
+      old  cut 12.00 from R1, scrap 0.05
+      new  cut 12.00 from R11, scrap 0.05
+           CHECK: this cut may take rope that reservation H34 needs
+    """
+}

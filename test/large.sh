@@ -25,7 +25,7 @@ grep -q '^  old .*IN PIECES' report
 
 # An outcome's later lines are indented, and don't repeat its side.
 awk '/^[^ ]/ { side = "" } /^  (old|new) / { side = $1 } side == "new"' report > new_side
-if grep -E 'IN PIECES|MIXED BATCHES|NO ROPE|UNSURE' new_side; then exit 1; fi
+if grep -E 'IN PIECES|MIXED BATCHES|NO ROPE|UNSURE|CHECK' new_side; then exit 1; fi
 
 # What the new side's cuts took, and what's in the saved stock, add up to the measured stock.
 awk '
