@@ -245,12 +245,27 @@ fn Counter.secure(edit self, at: Size) {
     invariant is_quiet(old self, self) and are_kept(old @rack.holds, @rack.holds)
 
     before = @rack.places()
-    if @try_to_place(at) {
+    is_placed = @try_to_place(at) catch reason {
+      if reason != :gave_up { @rule_out(@rack.holds[at].name) }
+      fail reason
+    }
+
+    if is_placed {
       @note_changes(before, @unsure)
       return
     }
 
     @rehouse(before)
+  }
+}
+
+// A reservation's own collection has shown that there's no room for it. If it's the only unsure
+// one, it stays so until the next round, since a refused collection mustn't change which new orders
+// are accepted.
+fn Counter.rule_out(edit self, name: Str) {
+  if @unsure.size > 1 and @unsure.has(name) {
+    @unsure.retain(other => other != name)
+    @events.push(:moved(name, []))
   }
 }
 

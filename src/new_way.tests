@@ -317,3 +317,26 @@ test "an unsure reservation is saved without the tag that wouldn't do" {
   expect done.opening.map(each => each.event) == [:unsure("GULL")]
   expect records.ends_with("RESERVED GULL A 45.00\n")
 }
+
+test "a refused collection can show that an unsure reservation has no room" {
+  (done, _) = run(
+    "{crowded_reels()}RESERVED GULL A 45\nRESERVED TERN A 60",
+    "collect TERN\ncollect TERN\ncollect GULL\nsell X A 5",
+  )
+
+  expect done.opening.map(each => each.event) == [:unsure("GULL"), :unsure("TERN")]
+  expect done.outcomes == [
+    [:moved("TERN", []), :refused(:reserved)],
+    [:refused(:reserved)],
+    [:refused(:gave_up)],
+    [:refused(:in_doubt)],
+  ]
+}
+
+// After the search has given up on GULL, newer reservations take exactly the rest of each reel.
+test "a refused collection doesn't let in the new orders that were waiting on it" {
+  newer = List.filled_by(20, at => "RESERVED N{at} A {meters(2995 + 49 * at)}\n").join("")
+  (done, _) = run("{crowded_reels()}RESERVED GULL A 45\n{newer}", "collect GULL\nsell X A 1")
+  expect done.opening[0].event == :unsure("GULL")
+  expect done.outcomes == [[:refused(:reserved)], [:refused(:in_doubt)]]
+}
