@@ -1,36 +1,21 @@
 # Notes
 
-## Open questions about the spec
-- **Do the rules bind the old module too?** Taken as no. It's the thing being replaced, so it may
-  make up a length from several pieces or mix batches, and the report marks each time that it does.
-  Its books still have to add up.
-- **When is a reel found to be short?** The two sides cut different reels, so "R1 has 40 m left"
-  would be true for only one of them. The orders say instead that R1 holds so much less than its
-  record. That's true from the start, and each side learns it at that line, or sooner if it reaches
-  the end of the rope. The new side runs out the pieces that the stock file's reservations name
-  before it takes any order, so it may learn of those first thing.
-- **What if there's no rope for a reservation in the stock file?** A short reel can cause that, and
-  so can the old module's totals. The spec only forbids a *cut* from spoiling one. The reservation
-  stays on the books and is reported as having no rope. It never takes rope from another
-  reservation. If it can't fit, it doesn't hold up other orders, even those that use rope it could
-  have had after a cancellation. Say that a 50 m reel has 20 m reserved, and 45 m is waiting. A sale
-  of 10 m goes through, so the 45 m is still refused once the 20 m is canceled. The alternative is
-  to sell none of a rope while anyone is waiting for it.
-- **What if the search can't tell whether that reservation would fit?** Here rule 4 can be broken.
-  New orders for that rope are refused, and the search is tried again after each collection. But
-  other reservations can still be collected or given rope meanwhile, and that may rule out the only
-  way to fit it in. README.md says how full a rope has to be. Naming its pieces in the stock file
-  avoids the search. The alternatives are to turn away customers whose rope is there, to stop the
-  run, or to search with no limit, which may never end.
-
 ## Rules that must always hold
 1. Each length that I order comes from one continuous piece.
 2. Both lengths of my matched pair come from the same production batch, or I get neither.
 3. What's sold, what's scrapped and what remains add up exactly to the measured stock.
-4. Nobody else's cut spoils my reservation.
+4. Nobody else's cut spoils my reservation. The one limit is a reservation that's reported UNSURE,
+   because the search couldn't tell whether it fits. Other collections go on, and may take its room.
 5. The old module and the new choice start from the same stock and follow the same orders.
+6. The report never says NO ROPE of a reservation that could be fitted beside those that have rope.
+7. No cut takes away a reservation's room without a CHECK line under that cut that names it.
+
+The rules don't bind the old module, though its books must add up. It may make up a length from
+several pieces or mix batches, and the report marks each time that it does.
 
 ## Other rules
+- A `short` line means that the piece was that much short from the start. Each side learns it at
+  that line, or sooner if it reaches the end of the rope.
 - A length that uses up its piece needs no trim. If less than a trim is left, only that is wasted.
 - A leftover that's too short to keep isn't scrapped while a reservation is held on it. One that was
   already in the stock, or that a shortfall or a cancellation leaves, stays until it's next cut.
@@ -42,7 +27,22 @@
   real lengths, beside the older reservations that kept theirs. A shortfall that affects it is
   reported under RESERVATIONS TAKEN OVER.
 - The stock file's other reservations get rope elsewhere, oldest first and ahead of any new order,
-  and are tried again after each cancellation or shortfall.
+  and are tried again after each cancellation or shortfall. While one is unsure, they're also tried
+  after each collection that's cut. None ever takes rope from a reservation that has it.
+- A reservation that certainly has no rope stays on the books, and doesn't hold up other orders,
+  even those that use rope it could have had after a cancellation.
+- New sales and reservations of a rope are refused as "may need this" just while one of its
+  reservations is unsure. Newer reservations from the stock file can still be given rope.
+- A reservation isn't searched for if an older one that's no larger has just gone without. It's then
+  NO ROPE if any such one is, or if it couldn't be met with nothing else reserved, and otherwise
+  UNSURE. So trying again can also turn NO ROPE into UNSURE.
+- A change of kind is reported under the order that caused it, where a move would have been.
+- A collection that's cut has a CHECK line for each other unsure reservation of that rope, oldest
+  first, directly after its `cut` line, even if that reservation finds rope straight afterwards.
+- If an unsure reservation's own collection shows that it has no room, NO ROPE comes before the
+  refusal. But a rope's only unsure reservation stays unsure until the next cut, cancellation or
+  shortfall, so that a refused collection never changes which new orders are accepted. Nor does one
+  turn NO ROPE into UNSURE.
 - A collection that's refused leaves the reservation on the books.
 - Each sale and reservation needs a name that no other in the run has, and a piece can have only one
   `short` line. A bad line, or an unknown rope, piece or reservation, stops the run before it starts.

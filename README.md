@@ -73,7 +73,7 @@ Of every order in a run (src/service.stet has the exact terms):
 - A sale or a collection is either refused or cut just as it was ordered. Each length is whole, from
   one piece, and both lengths of a pair come from one batch.
 - A reservation that's accepted is supplied when it's collected, whatever is sold or found short in
-  between. So is one from the stock file, unless it's reported to have no rope at the start.
+  between. So is one from the stock file, unless it's reported as NO ROPE or UNSURE at the start.
 
 Of the real rope (src/new_way.stet):
 - Every piece really holds all that's promised from it, even if it has a shortfall that hasn't been
@@ -101,14 +101,16 @@ proposes is checked before it's used, and a bad one would stop the program.
 - That the choice makes the least scrap for the order in hand, and then the tightest fit. It's
   compared with every other place, on racks with and without reservations. So is each move, which
   mustn't be needless either.
-- That new orders wait while it's unknown whether a reservation would fit.
+- That NO ROPE is only said when there's no room, that a cut which takes a waiting reservation's
+  room has a CHECK line for it, and that new orders wait just while one is unsure. Small crowded
+  shops, with a search that's made to give up early, are compared with every arrangement.
 - Reading the files, the reasons for refusals, the report, the saved stock, the old side, that both
   sides get the same stock and orders, and all of the C code.
 
-The search for room has a limit. The order is then refused, and the report says why. NOTES.md says
-what happens if it's a reservation from the stock file. In trials with 98% of the rope reserved, the
-limit was never reached on 8 reels, but it was in one shop in 20 on 12 reels, and one in 3 on 50.
-With 95% reserved, that fell to one in 100 on 50 reels.
+The search for room has a limit. An order that reaches it is refused, and the report says why. A
+reservation from the stock file becomes UNSURE. That can happen on as few as 8 reels. In trials with
+98% of the rope reserved, it did in one shop in 20 on 12 reels, and one in 3 on 50. With 95%
+reserved, that fell to one in 100 on 50 reels.
 
 100,000 orders against 10,000 reels of 500 ropes take about 3 seconds. An order takes a few
 milliseconds if its rope has thousands of pieces and reservations, and each search that reaches the
