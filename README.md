@@ -116,3 +116,6 @@ reserved, that fell to one in 100 on 50 reels.
 milliseconds if its rope has thousands of pieces and reservations, and each search that reaches the
 limit takes about 10. Taking over one rope's reservations grows with the square of their number, to
 about 5 seconds for 12,000.
+
+Each cut has a line for every unsure reservation of its rope. With 8,000 of those, 500 collections
+make a report of 4 million lines, which takes about 30 seconds and 850 MB.
