@@ -9,9 +9,13 @@
 5. The old module and the new choice start from the same stock and follow the same orders.
 6. The report never says NO ROPE of a reservation that could be fitted beside those that have rope.
 7. No cut takes away a reservation's room without a CHECK line under that cut that names it.
+8. My job is cut or reserved whole, or not at all. If every item has rope, all are supplied when I
+   collect.
+9. A refused job leaves the stock and every reservation as they were, apart from the shortfalls that
+   it found and what follows from them.
 
 The rules don't bind the old module, though its books must add up. It may make up a length from
-several pieces or mix batches, and the report marks each time that it does.
+several pieces, mix batches or cut part of a job, and the report marks each time that it does.
 
 ## Other rules
 - A `short` line means that the piece was that much short from the start. Each side learns it at
@@ -40,11 +44,10 @@ several pieces or mix batches, and the report marks each time that it does.
 - A collection that's cut has a CHECK line for each other unsure reservation of that rope, oldest
   first, directly after its `cut` line, even if that reservation finds rope straight afterwards.
 - If an unsure reservation's own collection shows that it has no room, NO ROPE comes before the
-  refusal. But a rope's only unsure reservation stays unsure until the next cut, cancellation or
-  shortfall, so that a refused collection never changes which new orders are accepted. Nor does one
-  turn NO ROPE into UNSURE.
+  refusal. If it was the rope's only unsure one, new orders then go on. A collection whose search
+  gives up doesn't turn NO ROPE into UNSURE.
 - A collection that's refused leaves the reservation on the books.
-- Each sale and reservation needs a name that no other in the run has, and a piece can have only one
+- Each `sell` and `reserve` line needs a name that's new to the run, and a piece can have only one
   `short` line. A bad line, or an unknown rope, piece or reservation, stops the run before it starts.
 - Lines end in LF or CR LF. Any other ASCII control character but a tab makes a bad line, even in a
   comment.
@@ -54,3 +57,25 @@ several pieces or mix batches, and the report marks each time that it does.
 - In the summary, an order that's both in pieces and from mixed batches counts as in pieces. A
   reservation is "let down" each time that its collection is refused or has either fault.
 - No length can be over 21,474,836.47 m, which is the most that the C module's records hold.
+
+### Jobs
+- The new side places a job's items in turn, each as it would a reservation, so one may move earlier
+  items or other reservations. The first that can't be placed refuses the job.
+- `the rope is needed for reservations` becomes `no room beside the earlier items` if an earlier item
+  has the same rope. That goes for a collection too.
+- After each shortfall that a job finds, that rope's waiting reservations are tried, and the job
+  starts afresh. At a collection, the job's own waiting items take their turns among them.
+- On the new side, `found` lines come first, then moves by rope and oldest first, then the items. A
+  reservation has at most one line there, which says how it ended up. So does an item that first gets
+  rope at its collection, like any reservation.
+- CHECK lines follow each item's cut, and never name an item of the same job. Waiting reservations
+  are only tried again once the whole job is cut or canceled, and that's reported last, rope by rope.
+- A refused collection gives back any rope that it found for earlier items. An unsure item that had
+  no room beside those stays unsure, since it might fit without them (rule 6).
+- On the old side, `found` lines stand unlabeled before their item's line. IN PART goes by what one
+  order cuts, so collecting the rest of a job later is IN PART again.
+- Canceling a job says `canceled` once. A side that holds none of its items answers `collect` or
+  `cancel` with one unlabeled refusal, which counts nowhere in the summary.
+- The summary counts each item as an order, and every item of a job that the new side refuses as
+  refused. If either file has a job, it adds `Jobs supplied as asked` (one order cut every item, with
+  none in pieces or mixed) and `Jobs supplied in part` (the IN PART lines).
