@@ -259,11 +259,9 @@ fn Counter.secure(edit self, at: Size) {
   }
 }
 
-// A reservation's own collection has shown that there's no room for it. If it's the only unsure
-// one, it stays so until the next round, since a refused collection mustn't change which new orders
-// are accepted.
+// A reservation's own collection has shown that there's no room for it.
 fn Counter.rule_out(edit self, name: Str) {
-  if @unsure.size > 1 and @unsure.has(name) {
+  if @unsure.has(name) {
     @unsure.retain(other => other != name)
     @events.push(:moved(name, []))
   }

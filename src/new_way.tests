@@ -334,9 +334,9 @@ test "a refused collection can show that an unsure reservation has no room" {
 }
 
 // After the search has given up on GULL, newer reservations take exactly the rest of each reel.
-test "a refused collection doesn't let in the new orders that were waiting on it" {
+test "new orders go on once a collection has ruled out the only unsure reservation" {
   newer = List.filled_by(20, at => "RESERVED N{at} A {meters(2995 + 49 * at)}\n").join("")
   (done, _) = run("{crowded_reels()}RESERVED GULL A 45\n{newer}", "collect GULL\nsell X A 1")
   expect done.opening[0].event == :unsure("GULL")
-  expect done.outcomes == [[:refused(:reserved)], [:refused(:in_doubt)]]
+  expect done.outcomes == [[:moved("GULL", []), :refused(:reserved)], [one_cut(20, 100, 5)]]
 }
