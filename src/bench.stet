@@ -9,7 +9,7 @@ pub type Bench { unnoticed: Map<Size, Length> }
 pub fn benches_for(orders: [Order], rope_count: Size) -> List<Bench> {
   var benches = List.filled(rope_count, Bench { unnoticed: Map() })
   for order in orders {
-    if order.action is :short(piece, shortfall) { benches[order.rope].unnoticed[piece] = shortfall }
+    if order.action is :short(rope, piece, shortfall) { benches[rope].unnoticed[piece] = shortfall }
   }
 
   benches
@@ -35,7 +35,7 @@ pub fn Bench.run_out(edit self, piece: Size, recorded: Length, distance: Int) ->
 }
 
 test "a shortfall is noticed once, when the rope runs out" {
-  var bench = copy benches_for([Order { line: 1, text: "", rope: 1, action: :short(3, 10) }], 2)[1]
+  var bench = copy benches_for([Order { line: 1, text: "", action: :short(1, 3, 10) }], 2)[1]
   expect bench.run_out(2, recorded: 100, distance: 200) is none
   expect bench.run_out(3, recorded: 100, distance: 90) is none
   expect bench.run_out(3, recorded: 100, distance: 91) == 10

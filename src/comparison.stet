@@ -1,15 +1,15 @@
 // Runs the same orders through both sides, each on its own copy of the stock records, and audits
 // the books. Nothing is proved about C, so its figures are checked on every run.
 import ./book { Book, Rope, Totals }
-import ./events { Event, Opening }
+import ./events { Opening, Outcome }
 import ./new_way
 import ./old_way
 import ./orders { Order, read_orders }
 import ./rack { Rack }
 import ./service { are_all_served }
 
-// The events for each order, and the totals for each rope.
-pub data Side { outcomes: List<List<Event>>, totals: List<Totals> }
+// The outcome of each order, and the totals for each rope.
+pub data Side { outcomes: List<Outcome>, totals: List<Totals> }
 
 pub data Comparison {
   stock: List<Rope>,  // as it was before the orders
@@ -68,7 +68,7 @@ spec fn adds_up(ropes: [Totals], measured: [Int]) -> Bool {
 fn measured_stock(stock: [Rope], orders: [Order]) -> List<Int> {
   var measured: List<Int> = stock.map(rope => rope.pieces.sum(piece => piece.length))
   for order in orders {
-    if order.action is :short(_, shortfall) { measured[order.rope] -= shortfall }
+    if order.action is :short(rope, _, shortfall) { measured[rope] -= shortfall }
   }
 
   measured

@@ -1,7 +1,8 @@
 import random
 import ./book { Books, Cut, Demand, Reservation }
+import ./events { Event }
 import ./length { meters }
-import ./orders { Action }
+import ./orders { Item, Verb }
 import ./samples { can_pack, single, try_hold }
 
 test "books that don't add up are refused" {
@@ -96,11 +97,35 @@ fn random_size(edit rng: random.Rng) -> Text {
   if rng.below(4) == 0 { "2x{meters(1 + rng.below(15))}" } else { meters(1 + rng.below(30)) }
 }
 
+// What an order asks of one rope.
+type Step =
+  | sell(Text, Demand)
+  | reserve(Text, Demand)
+  | collect(Text)
+  | cancel(Text)
+  | short(piece: Size, shortfall: Int)
+
+fn step_for(verb: Verb, item: Item) -> Step {
+  match verb {
+    :sell => :sell(item.name, item.demand)
+    :reserve => :reserve(item.name, item.demand)
+    :collect => :collect(item.name)
+    :cancel => :cancel(item.name)
+  }
+}
+
 // Each order for one rope, with what a side did about it.
-fn history(comparison: Comparison, side: Side, rope: Size) -> List<(Action, List<Event>)> {
-  var steps = List<(Action, List<Event>)>()
+fn history(comparison: Comparison, side: Side, rope: Size) -> List<(Step, List<Event>)> {
+  var steps = List<(Step, List<Event>)>()
   for at, order in comparison.orders {
-    if order.rope == rope { steps.push((order.action, side.outcomes[at])) }
+    for number, answer in side.outcomes[at] {
+      step: Step = match order.action {
+        :request(verb, items) => step_for(verb, items[number])
+        :short(_, piece, shortfall) => :short(piece, shortfall)
+      }
+
+      if answer.rope == rope { steps.push((step, answer.events)) }
+    }
   }
 
   steps
@@ -125,7 +150,7 @@ fn Shop.new(comparison: Comparison, number: Size) -> Shop {
   rope = comparison.stock[number]
   var real: List<Int> = rope.pieces.map(piece => Int(piece.length))
   for order in comparison.orders {
-    if order.rope == number and order.action is :short(piece, shortfall) {
+    if order.action is :short(its_rope, piece, shortfall) and its_rope == number {
       real[piece] -= shortfall
     }
   }
@@ -169,7 +194,7 @@ fn Shop.apply(edit self, event: Event) {
 
 fn Shop.demand_of(self, name: Str) -> Demand { (@promises.get(name) else panic("it's reserved")).0 }
 
-fn Shop.ordered(self, action: Action) -> Demand {
+fn Shop.ordered(self, action: Step) -> Demand {
   match action {
     :sell(_, demand) => demand
     :collect(name) => @demand_of(name)
@@ -452,7 +477,7 @@ fn warnings_in(events: [Event]) -> List<Text> {
 }
 
 // A cut warns of everyone whose room it takes. In fact it warns of just those who are unsure.
-fn Shop.check_cut(self, action: Action, cut: Event, warnings: [Text]) {
+fn Shop.check_cut(self, action: Step, cut: Event, warnings: [Text]) {
   var after = copy self
   after.apply(cut)
   if action is :collect(name) { after.apply(:released(name)) }

@@ -13,6 +13,12 @@ pub type Event =
   | released(name: Text)
   | found_short(piece: Size, shortfall: Length)
 
+// What one item of an order led to.
+pub data Answer { rope: Size, events: List<Event> }
+
+// An order has an answer for each of its items, and a `short` line has one.
+pub type Outcome = List<Answer>
+
 // What was done about a reservation in the opening records.
 pub data Opening { rope: Size, event: Event }
 

@@ -4,18 +4,17 @@ part proofs/new_way
 import ./bench { Bench, benches_for }
 import ./book { Book, Demand, Rope }
 import ./choice
-import ./events { Event, Opening, Refusal, post }
+import ./events { Answer, Event, Opening, Outcome, Refusal, post }
 import ./length { Length }
-import ./orders { Action, Order }
+import ./orders { Action, Item, Order, Verb }
 import ./rack { Hold, Place, Rack, is_unreserved, load, share }
 import ./rearrange
 import ./service {
   Promise, are_all_served, is_as_ordered, is_served, opening_promises, promises_after, replies,
-  says_no_rope, standing,
+  says_no_rope, standing, standing_after, ledger_after, is_answered,
 }
 
-// `outcomes` has each order's events.
-pub data Run { opening: List<Opening>, outcomes: List<List<Event>>, racks: List<Rack> }
+pub data Run { opening: List<Opening>, outcomes: List<Outcome>, racks: List<Rack> }
 
 type Counter {
   rack: Rack,
@@ -45,24 +44,54 @@ pub fn follow(edit book: Book, stock: [Rope], orders: [Order], step_limit: Int? 
   claim are_all_served(stock, result.opening, orders, result.outcomes)
 
   var (counters, opening) = take_over(edit book, stock, orders, step_limit)
-  var outcomes = List<List<Event>>()
+  var outcomes = List<Outcome>()
   for at, order in orders {
     invariant outcomes.size == at and are_all_served(stock, opening, orders, outcomes)
-    invariant counters.size == stock.size and every rope, counter in counters {
-      first = opening_promises(stock, opening, rope)
-      is_open(counter, stock[rope])
-        and are_honored(standing(first, rope, orders, outcomes), counter.rack.holds)
+    invariant are_all_open(counters, stock, ledger_after(stock, opening, outcomes))
+
+    spec ledger = ledger_after(stock, opening, outcomes)
+    outcome = serve_order(edit counters, order.action, proof_only(stock), proof_only(ledger))
+    for answer in outcome {
+      for event in answer.events { post(edit book, answer.rope, event) }
     }
 
-    edit counter = counters[order.rope]
-    spec first = opening_promises(stock, opening, order.rope)
-    spec promises = standing(first, order.rope, orders, outcomes)
-    outcome = counter.serve(order.action, proof_only(promises))
-    for event in outcome { post(edit book, order.rope, event) }
     outcomes.push(outcome)
   }
 
   Run { opening, outcomes, racks: counters.map(counter => counter.rack) }
+}
+
+// `ledger` is what each rope's customers have been told.
+fn serve_order(
+  edit counters: [Counter],
+  action: Action,
+  stock: ProofOnly<List<Rope>>,
+  ledger: ProofOnly<List<List<Promise>>>,
+) -> Outcome {
+  proved require are_all_open(counters, stock, ledger)
+  claim is_answered(action, result, ledger, stock)
+  claim are_all_open(counters, stock, standing_after(ledger, result))
+
+  match action {
+    :request(verb, items) => {
+      var answers = List<Answer>()
+      for item in items {
+        spec promises = standing(ledger[item.rope], item.rope, answers)
+        answers.push(counters[item.rope].serve(verb, item, proof_only(promises)))
+      }
+
+      answers
+    }
+    :short(rope, piece, _) => {
+      edit counter = counters[rope]
+      if counter.bench.measure(piece) is some(shortfall) {
+        counter.write_down(piece, shortfall)
+        counter.rehouse(counter.rack.places())
+      }
+
+      [counter.answer(rope)]
+    }
+  }
 }
 
 // Opens a counter for each rope.
@@ -140,38 +169,40 @@ fn Counter.try_tags(edit self, at: Size, tags: Place) {
   _ = @rack.arrange(places)
 }
 
-// Follows one order, and returns all that it led to. `promises` is what customers have been told.
-fn Counter.serve(edit self, action: Action, promises: ProofOnly<List<Promise>>) -> List<Event> {
+// Follows an order for one item. `promises` is what customers have been told.
+fn Counter.serve(edit self, verb: Verb, item: Item, promises: ProofOnly<List<Promise>>) -> Answer {
   proved require @events.is_empty() and are_honored(promises, @rack.holds)
   claim @events.is_empty() and batches_of(@rack) == batches_of(old @rack)
-  claim is_served(action, replies(result), promises, batches_of(@rack))
-  claim are_honored(promises_after(promises, replies(result)), @rack.holds)
+  claim result.rope == item.rope
+  claim is_served(verb, item, replies(result.events), promises, batches_of(@rack))
+  claim are_honored(promises_after(promises, replies(result.events)), @rack.holds)
 
-  @act(action) catch reason { @events.push(:refused(reason)) }
-  replace(edit @events, [])
+  @act(verb, item) catch reason { @events.push(:refused(reason)) }
+  @answer(item.rope)
 }
 
-fn Counter.act(edit self, action: Action) {
-  match action {
-    :sell(name, demand) => @cut(@admit(name, demand))
-    :reserve(name, demand) => {
+fn Counter.answer(edit self, rope: Size) -> Answer {
+  Answer { rope, events: replace(edit @events, []) }
+}
+
+fn Counter.act(edit self, verb: Verb, item: Item) {
+  Item { name, demand, .. } = item
+  match verb {
+    :sell => @cut(@admit(name, demand))
+    :reserve => {
       at = @admit(name, demand)
       @events.push(:reserved(name, demand, @rack.holds[at].place.pieces()))
     }
-    :collect(name) => {
+    :collect => {
       at = @find(name)
       @secure(at)
       @cut(at)
       @events.push(:released(name))
       if not @unsure.is_empty() { @rehouse(@rack.places()) }
     }
-    :cancel(name) => {
+    :cancel => {
       @rack.remove(@find(name))
       @events.push(:released(name))
-      @rehouse(@rack.places())
-    }
-    :short(piece, _) => if @bench.measure(piece) is some(shortfall) {
-      @write_down(piece, shortfall)
       @rehouse(@rack.places())
     }
   }

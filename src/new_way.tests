@@ -2,13 +2,17 @@ import random
 import ./book { Cut }
 import ./length { meters }
 import ./orders { read_orders }
-import ./samples { single }
+import ./samples { events_of, single }
+
+// A run, with each order's events in one list.
+data Done { opening: List<Opening>, outcomes: List<List<Event>>, racks: List<Rack> }
 
 // Returns the run, and the records afterward.
-fn run(records: Str, orders: Str) -> (Run, Text) {
+fn run(records: Str, orders: Str) -> (Done, Text) {
   var book = Book.open("ROPE A 0.05 2\n{records}")
   stock = book.ropes()
-  done = follow(edit book, stock, read_orders(orders, stock))
+  Run { opening, outcomes, racks } = follow(edit book, stock, read_orders(orders, stock))
+  done = Done { opening, outcomes: events_of(outcomes), racks }
   (done, book.text().trim_prefix("ROPE A 0.05 2.00\n"))
 }
 
@@ -268,7 +272,7 @@ test "a reservation that first finds rope at its collection reports the moves th
     copy Book.open("ROPE A 0.05 2\nREEL R A B 60\nREEL S A B 25\nRESERVED TERN A 20 R").ropes()[0]
   var counter = Counter(rope, benches_for([], 1)[0])
   _ = counter.rack.add("GULL", single(5000))
-  counter.act(:collect("GULL"))
+  counter.act(:collect, Item { name: "GULL", rope: 0, demand: single(5000) })
   expect counter.events
     == [:moved("TERN", [1]), :moved("GULL", [0]), one_cut(0, 5000, 5), :released("GULL")]
 }

@@ -1,49 +1,56 @@
 // Follows orders by the C module's totals, and its choice of where to cut.
 import ./bench { Bench, benches_for }
 import ./book { Book, Cut, Demand }
-import ./events { Event, Refusal, post }
-import ./orders { Action, Order }
+import ./events { Answer, Event, Outcome, Refusal, post }
+import ./orders { Item, Order, Verb }
 
 type Counter { rope: Size, shortest_offcut: Int, bench: Bench, events: List<Event> = [] }
 
-// Returns each order's events, which have been posted to the book.
-pub fn follow(edit book: Book, orders: [Order]) -> List<List<Event>> {
+// Returns each order's outcome, which has been posted to the book.
+pub fn follow(edit book: Book, orders: [Order]) -> List<Outcome> {
   stock = book.ropes()
-  var counters = List<Counter>(), outcomes = List<List<Event>>()
+  var counters = List<Counter>(), outcomes = List<Outcome>()
   for rope, bench in benches_for(orders, stock.size) {
     counters.push(Counter { rope, shortest_offcut: stock[rope].shortest_offcut, bench })
   }
 
   for order in orders {
-    edit counter = counters[order.rope]
-    counter.act(edit book, order.action) catch reason {
-      counter.record(edit book, :refused(reason))
-    }
-
-    outcomes.push(replace(edit counter.events, []))
+    outcomes.push(match order.action {
+      :request(verb, items) => items.map(item => counters[item.rope].serve(edit book, verb, item))
+      :short(rope, piece, _) => [counters[rope].measure(edit book, piece)]
+    })
   }
 
   outcomes
 }
 
-fn Counter.act(edit self, edit book: Book, action: Action) {
-  match action {
-    :sell(_, demand) => @supply(edit book, demand, is_reserved: false)
-    :reserve(name, demand) => {
-      @check_total(book, demand)
-      @record(edit book, :reserved(name, demand, []))
+fn Counter.serve(edit self, edit book: Book, verb: Verb, item: Item) -> Answer {
+  @act(edit book, verb, item) catch reason { @record(edit book, :refused(reason)) }
+  @answer()
+}
+
+fn Counter.measure(edit self, edit book: Book, piece: Size) -> Answer {
+  if @bench.measure(piece) is some(shortfall) { @record(edit book, :found_short(piece, shortfall)) }
+  @answer()
+}
+
+fn Counter.answer(edit self) -> Answer { Answer { rope: @rope, events: replace(edit @events, []) } }
+
+fn Counter.act(edit self, edit book: Book, verb: Verb, item: Item) {
+  match verb {
+    :sell => @supply(edit book, item.demand, is_reserved: false)
+    :reserve => {
+      @check_total(book, item.demand)
+      @record(edit book, :reserved(item.name, item.demand, []))
     }
-    :collect(name) => {
-      demand = book.reservation(@rope, name) else fail Refusal.no_reservation
+    :collect => {
+      demand = book.reservation(@rope, item.name) else fail Refusal.no_reservation
       @supply(edit book, demand, is_reserved: true)
-      @record(edit book, :released(name))
+      @record(edit book, :released(item.name))
     }
-    :cancel(name) => {
-      if book.reservation(@rope, name) is none { fail Refusal.no_reservation }
-      @record(edit book, :released(name))
-    }
-    :short(piece, _) => if @bench.measure(piece) is some(shortfall) {
-      @record(edit book, :found_short(piece, shortfall))
+    :cancel => {
+      if book.reservation(@rope, item.name) is none { fail Refusal.no_reservation }
+      @record(edit book, :released(item.name))
     }
   }
 }

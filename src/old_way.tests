@@ -1,11 +1,11 @@
 import ./orders { read_orders }
-import ./samples { single }
+import ./samples { events_of, single }
 
 // Returns each order's events, and the records afterward.
 fn run(records: Str, orders: Str) -> (List<List<Event>>, Text) {
   var book = Book.open("ROPE A 0.05 2\n{records}")
   outcomes = follow(edit book, read_orders(orders, book.ropes()))
-  (outcomes, book.text().trim_prefix("ROPE A 0.05 2.00\n"))
+  (events_of(outcomes), book.text().trim_prefix("ROPE A 0.05 2.00\n"))
 }
 
 test "a sale is refused only by the totals" {

@@ -2,15 +2,19 @@
 import ./book { Demand, Rope }
 import ./length { Length, OrderedLength, read_meters }
 
-pub type Action =
-  | sell(name: Text, demand: Demand)
-  | reserve(name: Text, demand: Demand)
-  | collect(name: Text)
-  | cancel(name: Text)
-  | short(piece: Size, shortfall: Length)  // the piece holds this much less than its record says
+// One length or pair that a customer wants. `rope` is a position in the stock.
+pub data Item { name: Text, rope: Size, demand: Demand }
 
-// `rope` is a position in the stock, and `text` is the line as the report shows it.
-pub data Order { line: Size, text: Text, rope: Size, action: Action }
+pub type Items = List<Item> where it.size > 0
+pub type Verb = sell | reserve | collect | cancel
+
+pub type Action =
+  | request(verb: Verb, items: Items)
+  // it holds this much less than its record says
+  | short(rope: Size, piece: Size, shortfall: Length)
+
+// `text` is the line as the report shows it.
+pub data Order { line: Size, text: Text, action: Action }
 
 pub data BadOrder { line: Size, problem: Problem }
 
@@ -35,7 +39,7 @@ data StockPiece { rope: Size, position: Size, length: Length, is_short: Bool = f
 type Names {
   ropes: Map<Text, Size> = Map(),
   pieces: Map<Text, StockPiece> = Map(),
-  reservations: Map<Text, Size> = Map(),  // gives the rope
+  reservations: Map<Text, List<Item>> = Map(),
   sales: Set<Text> = Set(),
 }
 
@@ -50,8 +54,8 @@ pub fn read_orders(text: Str, stock: [Rope]) -> List<Order> {
     }
 
     if content.is_blank() or content.trim().starts_with("#") { continue }
-    (rope, action) = names.read_line(content) catch problem { fail BadOrder { line, problem } }
-    orders.push(Order { line, text: content.words().list().join(" "), rope, action })
+    action = names.read_line(content) catch problem { fail BadOrder { line, problem } }
+    orders.push(Order { line, text: content.words().list().join(" "), action })
   }
 
   orders
@@ -65,26 +69,29 @@ fn Names.in_stock(stock: [Rope]) -> Names {
       names.pieces[piece.name] = StockPiece { rope, position, length: piece.length }
     }
 
-    for reservation in record.reservations { names.reservations[reservation.name] = rope }
+    for reservation in record.reservations {
+      item = Item { name: reservation.name, rope, demand: reservation.demand }
+      names.reservations[item.name] = [item]
+    }
   }
 
   names
 }
 
-fn Names.read_line(edit self, line: Str) -> (Size, Action) {
+fn Names.read_line(edit self, line: Str) -> Action {
   match line.words().list() {
-    ["sell", name, rope_name, size] => {
-      rope = @rope_for_new_order(name, rope_name)
+    ["sell", name, rope, size] => {
+      items = @read_items(name, rope, size)
       @sales.add(name)
-      (rope, :sell(name, read_demand(size)))
+      :request(:sell, items)
     }
-    ["reserve", name, rope_name, size] => {
-      rope = @rope_for_new_order(name, rope_name)
-      @reservations[name] = rope
-      (rope, :reserve(name, read_demand(size)))
+    ["reserve", name, rope, size] => {
+      items = @read_items(name, rope, size)
+      @reservations[name] = items
+      :request(:reserve, items)
     }
-    ["collect", name] => (@reserved_rope(name), :collect(name))
-    ["cancel", name] => (@reserved_rope(name), :cancel(name))
+    ["collect", name] => :request(:collect, @reserved_items(name))
+    ["cancel", name] => :request(:cancel, @reserved_items(name))
     ["short", name, amount] => @read_short(name, read_length(amount))
     ["sell" | "reserve", ..] => fail Problem.bad_order
     ["collect" | "cancel", ..] => fail Problem.bad_reference
@@ -93,21 +100,22 @@ fn Names.read_line(edit self, line: Str) -> (Size, Action) {
   }
 }
 
-fn Names.rope_for_new_order(self, name: Str, rope: Str) -> Size {
+fn Names.read_items(self, name: Str, rope_name: Str, size: Str) -> Items {
   if @sales.has(name) or @reservations.has(name) { fail Problem.name_taken }
-  @ropes.get(rope) else fail Problem.unknown_rope
+  rope = @ropes.get(rope_name) else fail Problem.unknown_rope
+  [Item { name, rope, demand: read_demand(size) }]
 }
 
-fn Names.reserved_rope(self, name: Str) -> Size {
+fn Names.reserved_items(self, name: Str) -> Items {
   @reservations.get(name) else fail Problem.unknown_reservation
 }
 
-fn Names.read_short(edit self, name: Str, shortfall: Length) -> (Size, Action) {
+fn Names.read_short(edit self, name: Str, shortfall: Length) -> Action {
   edit piece = @pieces.get(name) else fail Problem.unknown_piece
   if piece.is_short { fail Problem.already_short }
   if shortfall > piece.length { fail Problem.short_by_too_much }
   piece.is_short = true
-  (piece.rope, :short(piece.position, shortfall))
+  :short(piece.rope, piece.position, shortfall)
 }
 
 fn read_demand(word: Str) -> Demand {

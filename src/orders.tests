@@ -1,4 +1,5 @@
 import ./book { Book }
+import ./samples { pair, single }
 
 const records = """
   ROPE POLY12 0.05 2
@@ -22,14 +23,14 @@ fn read_with_stock(text: Str) -> List<Order> { read_orders(text, Book.open(recor
 
 test "each kind of order is read" {
   orders = read_with_stock(sample)
-  expect orders.map(order => (order.line, order.rope)) == [(2, 0), (4, 1), (5, 1), (6, 1), (7, 1)]
+  expect orders.map(order => order.line) == [2, 4, 5, 6, 7]
   expect orders[0].text == "sell AUK POLY12 12.5"
   expect orders.map(order => order.action) == [
-    :sell("AUK", Demand { length: 1250, is_pair: false }),
-    :reserve("TERN", Demand { length: 600, is_pair: true }),
-    :short(1, 5000),
-    :collect("GULL"),
-    :cancel("TERN"),
+    :request(:sell, [Item { name: "AUK", rope: 0, demand: single(1250) }]),
+    :request(:reserve, [Item { name: "TERN", rope: 1, demand: pair(600) }]),
+    :short(1, 1, 5000),
+    :request(:collect, [Item { name: "GULL", rope: 1, demand: single(1000) }]),
+    :request(:cancel, [Item { name: "TERN", rope: 1, demand: pair(600) }]),
   ]
 }
 

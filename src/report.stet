@@ -2,7 +2,7 @@
 import unicode
 import ./book { Cut, Rope, Totals }
 import ./comparison { Comparison }
-import ./events { Event }
+import ./events { Answer, Event }
 import ./length { meters }
 import ./orders { Order }
 import ./tally { Tally, fault_in }
@@ -26,22 +26,26 @@ fn each_order(comparison: Comparison) -> Text {
   if comparison.orders.is_empty() { return "" }
   var text = "ORDERS\n"
   for at, order in comparison.orders {
-    rope = comparison.stock[order.rope]
     text.add("Line {order.line}: {order.text}\n")
-    text.add("  old  {outcome(order, comparison.old_side.outcomes[at], rope)}\n")
-    text.add("  new  {outcome(order, comparison.new_side.outcomes[at], rope)}\n")
+    text.add("  old  {outcome(order, comparison.old_side.outcomes[at], comparison.stock)}\n")
+    text.add("  new  {outcome(order, comparison.new_side.outcomes[at], comparison.stock)}\n")
   }
 
   text
 }
 
-fn outcome(order: Order, events: [Event], rope: Rope) -> Text {
-  // Only a `short` line can have no events.
-  if events.is_empty() { return "already found" }
+fn outcome(order: Order, answers: [Answer], stock: [Rope]) -> Text {
+  var lines = List<Text>()
+  for answer in answers {
+    for event in answer.events {
+      // It goes without saying that collecting a reservation ends it.
+      if event is :released(_) and order.action is :request(:collect, _) { continue }
+      lines.push(describe(event, stock[answer.rope]))
+    }
+  }
 
-  // It goes without saying that collecting a reservation ends it.
-  shown = events.filter(event => not (event is :released(_) and order.action is :collect(_)))
-  shown.map(event => describe(event, rope)).join("\n       ")
+  // Only a `short` line can have no events.
+  if lines.is_empty() { "already found" } else { lines.join("\n       ") }
 }
 
 fn describe(event: Event, rope: Rope) -> Text {

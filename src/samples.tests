@@ -1,11 +1,17 @@
 // Helpers that several modules' tests share.
 import random
 import ./book { Book, Demand }
+import ./events { Event, Outcome }
 import ./length { OrderedLength }
 import ./rack { Place, Rack }
 
 pub fn single(length: OrderedLength) -> Demand { Demand { length, is_pair: false } }
 pub fn pair(length: OrderedLength) -> Demand { Demand { length, is_pair: true } }
+
+// All the events of each order.
+pub fn events_of(outcomes: [Outcome]) -> List<List<Event>> {
+  outcomes.map(outcome => outcome.flat_map(answer => answer.events))
+}
 
 // Takes pieces such as "B1 20, B2 7.50". A cut wastes 5 cm, and a leftover under 2 m is scrap.
 pub fn rack_of(pieces: Str) -> Rack {

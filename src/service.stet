@@ -1,8 +1,8 @@
 // What customers are owed, in terms of their orders and of the events that they're told about.
 // Only claims use this, and it knows nothing of how the new choice works.
 import ./book { Cut, Demand, Rope }
-import ./events { Event, Opening }
-import ./orders { Action, Order }
+import ./events { Answer, Event, Opening, Outcome }
+import ./orders { Action, Item, Order, Verb }
 
 // A reservation that's on the books.
 pub spec data Promise { name: Text, demand: Demand, has_rope: Bool }
@@ -31,37 +31,38 @@ pub spec fn position_of(name: Str, promises: [Promise]) -> Int? {
   promises.find_where(promise => promise.name == name)
 }
 
-// An order gets just what it asks for, or a refusal and nothing else. A reservation that has rope
+// An item gets just what it asks for, or a refusal and nothing else. A reservation that has rope
 // is never refused.
 pub spec fn is_served(
-  action: Action,
+  verb: Verb,
+  item: Item,
   reply: [Event],
   promises: [Promise],
   batches: [Text],
 ) -> Bool {
-  match action {
-    :sell(_, demand) => reply is [:refused(_)]
+  Item { name, demand, .. } = item
+  match verb {
+    :sell => reply is [:refused(_)]
       or (reply is [:supplied(lengths)] and is_as_ordered(lengths, demand, batches))
-    :reserve(name, demand) => reply is [:refused(_)]
+    :reserve => reply is [:refused(_)]
       or (reply is [:reserved(who, what, _)] and who == name and what == demand)
-    :collect(name) => {
+    :collect => {
       at = position_of(name, promises) else return reply is [:refused(:no_reservation)]
       (reply is [:refused(_)] and not promises[at].has_rope)
         or (reply is [:supplied(lengths), :released(who)]
           and who == name
           and is_as_ordered(lengths, promises[at].demand, batches))
     }
-    :cancel(name) => if position_of(name, promises) is none {
+    :cancel => if position_of(name, promises) is none {
       reply is [:refused(:no_reservation)]
     } else {
       reply is [:released(who)] and who == name
     }
-    :short(_, _) => reply.is_empty()
   }
 }
 
 // A reservation in the stock file has rope, unless the opening says NO ROPE or UNSURE of it.
-pub spec fn opening_promises(stock: [Rope], opening: [Opening], rope: Size) -> [Promise] {
+pub spec fn opening_promises(stock: [Rope], opening: [Opening], rope: Int) -> [Promise] {
   stock[rope].reservations.map(each => Promise {
     name: each.name,
     demand: each.demand,
@@ -90,17 +91,63 @@ pub spec fn promises_after(promises: [Promise], reply: [Event]) -> [Promise] {
   }
 }
 
-// One rope's reservations, after the orders that have an outcome so far.
-pub spec fn standing(
-  first: [Promise],
-  rope: Size,
-  orders: [Order],
-  outcomes: [List<Event>],
-) -> [Promise] {
-  outcome = outcomes.last() else return first
-  at = outcomes.size - 1
-  before = standing(first, rope, orders, outcomes[..at])
-  if orders.get(at)?.rope == rope { promises_after(before, replies(outcome)) } else { before }
+// One rope's reservations, after these answers.
+pub spec fn standing(first: [Promise], rope: Int, answers: [Answer]) -> [Promise] {
+  answer = answers.last() else return first
+  before = standing(first, rope, answers[..answers.size - 1])
+  if answer.rope == rope { promises_after(before, replies(answer.events)) } else { before }
+}
+
+// A ledger has each rope's reservations.
+pub spec fn standing_after(ledger: [List<Promise>], answers: [Answer]) -> [List<Promise>] {
+  range_list(0, ledger.size).map(rope => standing(ledger[rope], rope, answers))
+}
+
+pub spec fn ledger_after(
+  stock: [Rope],
+  opening: [Opening],
+  outcomes: [Outcome],
+) -> [List<Promise>] {
+  claim result.size == stock.size
+
+  outcome = outcomes.last()
+    else return range_list(0, stock.size).map(rope => opening_promises(stock, opening, rope))
+
+  standing_after(ledger_after(stock, opening, outcomes[..outcomes.size - 1]), outcome)
+}
+
+// Each item was served from its own rope, given what was promised before it.
+pub spec fn is_each_served(
+  verb: Verb,
+  items: [Item],
+  answers: [Answer],
+  ledger: [List<Promise>],
+  stock: [Rope],
+) -> Bool {
+  answers.size == items.size and every at, item in items {
+    answers[at].rope == item.rope
+      and item.rope < min(stock.size, ledger.size)
+      and is_served(
+        verb,
+        item,
+        replies(answers[at].events),
+        standing(ledger[item.rope], item.rope, answers[..at]),
+        stock[item.rope].pieces.map(piece => piece.batch),
+      )
+  }
+}
+
+pub spec fn is_answered(
+  action: Action,
+  answers: [Answer],
+  ledger: [List<Promise>],
+  stock: [Rope],
+) -> Bool {
+  match action {
+    :request(verb, items) => is_each_served(verb, items, answers, ledger, stock)
+    :short(rope, _, _) =>
+      answers is [answer] and answer.rope == rope and replies(answer.events).is_empty()
+  }
 }
 
 // Each order with an outcome was served, given the stock file and what was promised before it.
@@ -108,16 +155,9 @@ pub spec fn are_all_served(
   stock: [Rope],
   opening: [Opening],
   orders: [Order],
-  outcomes: [List<Event>],
+  outcomes: [Outcome],
 ) -> Bool {
   outcomes.size <= orders.size and every at, outcome in outcomes {
-    rope = orders[at].rope
-    rope < stock.size
-      and is_served(
-        orders[at].action,
-        replies(outcome),
-        standing(opening_promises(stock, opening, rope), rope, orders, outcomes[..at]),
-        stock[rope].pieces.map(piece => piece.batch),
-      )
+    is_answered(orders[at].action, outcome, ledger_after(stock, opening, outcomes[..at]), stock)
   }
 }

@@ -1,7 +1,8 @@
 // Scores one side of a comparison. Both sides are judged by the same code, from their cuts.
 import ./book { Cut, Rope }
 import ./comparison { Comparison, Side }
-import ./orders { Action }
+import ./events { Event }
+import ./orders { Verb }
 
 // Why rope that was handed over is no use to the customer.
 pub type Fault = in_pieces | mixed_batches
@@ -31,22 +32,29 @@ pub fn fault_in(lengths: [List<Cut>], rope: Rope) -> Fault? {
 pub fn Tally.new(comparison: Comparison, side: Side) -> Tally {
   var tally = Tally {}
   for at, order in comparison.orders {
-    for event in side.outcomes[at] {
-      match event {
-        :supplied(lengths) => tally.add_supply(order.action, lengths, comparison.stock[order.rope])
-        // That reservation's refusal has been counted already, or it's been collected or canceled.
-        :refused(:no_reservation) => {}
-        :refused(_) => tally.add_refusal(order.action)
-        :reserved(_, _, _) | :released(_) | :found_short(_, _) => {}
-        :moved(_, _) | :unsure(_) | :at_risk(_) => {}
-      }
+    :request(verb, _) = order.action else continue
+    for answer in side.outcomes[at] {
+      tally.add_item(verb, answer.events, comparison.stock[answer.rope])
     }
   }
 
   tally
 }
 
-fn Tally.add_supply(edit self, action: Action, lengths: [List<Cut>], rope: Rope) {
+fn Tally.add_item(edit self, verb: Verb, events: [Event], rope: Rope) {
+  for event in events {
+    match event {
+      :supplied(lengths) => @add_supply(verb, lengths, rope)
+      // That reservation's refusal has been counted already, or it's been collected or canceled.
+      :refused(:no_reservation) => {}
+      :refused(_) => @add_refusal(verb)
+      :reserved(_, _, _) | :released(_) | :found_short(_, _) => {}
+      :moved(_, _) | :unsure(_) | :at_risk(_) => {}
+    }
+  }
+}
+
+fn Tally.add_supply(edit self, verb: Verb, lengths: [List<Cut>], rope: Rope) {
   fault = fault_in(lengths, rope)
   match fault {
     none => @supplied_well += 1
@@ -54,7 +62,7 @@ fn Tally.add_supply(edit self, action: Action, lengths: [List<Cut>], rope: Rope)
     some(:mixed_batches) => @mixed_batches += 1
   }
 
-  if fault is not none and action is :collect(_) { @reservations_let_down += 1 }
+  if fault is not none and verb == :collect { @reservations_let_down += 1 }
   for cut in lengths.join([]) {
     @cuts += 1
     @sold += cut.length
@@ -64,14 +72,14 @@ fn Tally.add_supply(edit self, action: Action, lengths: [List<Cut>], rope: Rope)
   }
 }
 
-fn Tally.add_refusal(edit self, action: Action) {
-  match action {
-    :sell(_, _) => @sales_refused += 1
-    :reserve(_, _) => @reservations_refused += 1
-    :collect(_) => {
+fn Tally.add_refusal(edit self, verb: Verb) {
+  match verb {
+    :sell => @sales_refused += 1
+    :reserve => @reservations_refused += 1
+    :collect => {
       @collections_refused += 1
       @reservations_let_down += 1
     }
-    :cancel(_) | :short(_, _) => panic("only a request for rope can be refused for lack of it")
+    :cancel => panic("only a request for rope can be refused for lack of it")
   }
 }

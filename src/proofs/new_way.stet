@@ -9,6 +9,13 @@ spec fn is_open(counter: Counter, rope: Rope) -> Bool {
   counter.events.is_empty() and batches_of(counter.rack) == rope.pieces.map(piece => piece.batch)
 }
 
+// Each rope's counter is between orders, and honors that rope's promises.
+spec fn are_all_open(counters: [Counter], stock: [Rope], ledger: [List<Promise>]) -> Bool {
+  counters.size == stock.size and ledger.size == stock.size and every rope, counter in counters {
+    is_open(counter, stock[rope]) and are_honored(ledger[rope], counter.rack.holds)
+  }
+}
+
 spec fn are_reservations_of(rope: Rope, holds: [Hold]) -> Bool {
   holds.size == rope.reservations.size and every at, hold in holds {
     hold.name == rope.reservations[at].name and hold.demand == rope.reservations[at].demand
