@@ -19,7 +19,7 @@ typedef struct {
 } StkPiece;
 
 typedef struct {
-  char *name;
+  char *name; /* one word, or for an item of a job, such as "Gull item 2" */
   int32_t length;
   int count;   /* 1, or 2 for a pair */
   int is_tagged;

@@ -6,6 +6,7 @@
  *   RESERVED name rope length [piece]
  *   RESERVED name rope 2xlength [piece piece]
  *
+ * RESERVED lines that share a name are the items of one job.
  * Blank lines and lines that begin with # are skipped. */
 #define _XOPEN_SOURCE 700
 #include "ropestk.h"
@@ -16,12 +17,14 @@
 #include <string.h>
 
 #define MAX_WORDS 6
+#define ITEM_NAME "%s item %zu"
 #define BAD_LENGTH "expected a length in meters, such as 12.50, up to 21474836.47"
 
 /* An entry in a search tree of the names that have been read. */
 typedef struct {
   const char *text;
   size_t rope, piece;
+  size_t items, numbered; /* the reservations with this name, and how many have their numbers */
 } Name;
 
 typedef struct {
@@ -33,7 +36,7 @@ static int compare_names(const void *a, const void *b) {
   return strcmp(((const Name *)a)->text, ((const Name *)b)->text);
 }
 
-static const Name *find_name(void *const *tree, const char *text) {
+static Name *find_name(void *const *tree, const char *text) {
   Name **found = tfind(&(Name){.text = text}, tree, compare_names);
   return found ? *found : NULL;
 }
@@ -104,7 +107,6 @@ static const char *read_piece(Reader *reader, char **words, int count, int is_re
 
 static const char *read_reservation(Reader *reader, char **words, int count) {
   if (count < 4) return "expected RESERVED NAME ROPE LENGTH";
-  if (find_name(&reader->reservations, words[1])) return "another reservation has that name";
   const Name *owner = find_name(&reader->ropes, words[2]);
   if (!owner) return "no ROPE record above has that name";
   int is_pair = strncmp(words[3], "2x", 2) == 0, lengths = is_pair ? 2 : 1;
@@ -113,7 +115,10 @@ static const char *read_reservation(Reader *reader, char **words, int count) {
   if (length == 0) return "a reserved length can't be zero";
   if (count != 4 && count != 4 + lengths) return "expected a piece for each length, or none";
 
-  add_name(&reader->reservations, (Name){.text = words[1]});
+  Name *job = find_name(&reader->reservations, words[1]);
+  if (job) job->items++;
+  else add_name(&reader->reservations, (Name){.text = words[1], .items = 1});
+
   StkReservation *reservation = stk_reserve(&reader->stock->ropes[owner->rope], words[1], length, lengths);
   for (int i = 4; i < count; i++) {
     const Name *tag = find_name(&reader->pieces, words[i]);
@@ -143,6 +148,23 @@ static const char *read_record(Reader *reader, char *line, size_t size) {
   return "expected ROPE, REEL, OFFCUT or RESERVED";
 }
 
+/* Gives each item of a job its own name, counting through the ropes in order. */
+static void number_items(Reader *reader) {
+  for (size_t r = 0; r < reader->stock->rope_count; r++) {
+    StkRope *rope = &reader->stock->ropes[r];
+    for (size_t i = 0; i < rope->reservation_count; i++) {
+      char **name = &rope->reservations[i].name;
+      Name *job = find_name(&reader->reservations, *name);
+      if (job->items == 1) continue;
+
+      size_t number = ++job->numbered;
+      size_t size = (size_t)snprintf(NULL, 0, ITEM_NAME, job->text, number) + 1;
+      *name = stk_or_abort(realloc(*name, size));
+      snprintf(*name, size, ITEM_NAME, job->text, number);
+    }
+  }
+}
+
 Stock *stk_read(const char *text, size_t size, StkError *error) {
   Reader reader = {.stock = stk_or_abort(calloc(1, sizeof(Stock)))};
   char *copy = stk_or_abort(malloc(size + 1));
@@ -158,6 +180,7 @@ Stock *stk_read(const char *text, size_t size, StkError *error) {
     error->problem = read_record(&reader, line, line_size);
   }
 
+  if (!error->problem) number_items(&reader);
   free_names(&reader.ropes);
   free_names(&reader.pieces);
   free_names(&reader.reservations);
@@ -172,7 +195,9 @@ Stock *stk_read(const char *text, size_t size, StkError *error) {
 
 static void write_reservation(FILE *out, const StkRope *rope, const StkReservation *reservation) {
   const char *count = reservation->count == 2 ? "2x" : "";
-  fprintf(out, "RESERVED %s %s %s" METERS, reservation->name, rope->name, count, IN_METERS(reservation->length));
+  fputs("RESERVED ", out);
+  fwrite(reservation->name, 1, strcspn(reservation->name, " "), out); /* without any item number */
+  fprintf(out, " %s %s" METERS, rope->name, count, IN_METERS(reservation->length));
 
   /* A tag can't name a piece that isn't in the file. */
   int is_tagged = reservation->is_tagged;

@@ -13,6 +13,9 @@ pub fn Demand.total(self) -> Int {
 // `pieces` has the piece that each length is to be cut from, or is empty if that isn't decided.
 pub data Reservation { name: Text, demand: Demand, pieces: List<Size> }
 
+// The name that the files use. An item of a job has its number after that, as in "Gull item 2".
+pub fn Reservation.customer(self) -> Str { @name.cut(' ').0 }
+
 pub data Rope {
   name: Text,
   trim: Length,             // what a cut wastes

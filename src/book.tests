@@ -50,7 +50,6 @@ test "a bad record is refused with its line" {
   expect problem_with("REEL R2 SISAL B1 5") == "8: no ROPE record above has that name"
   expect problem_with("REEL R2\0 POLY12 B1 5") == "8: the line has a control character"
   expect problem_with("RESERVED AUK") == "8: expected RESERVED NAME ROPE LENGTH"
-  expect problem_with("RESERVED GULL POLY12 5") == "8: another reservation has that name"
   expect problem_with("RESERVED AUK SISAL 5") == "8: no ROPE record above has that name"
   expect problem_with("RESERVED AUK POLY12 0") == "8: a reserved length can't be zero"
   expect problem_with("RESERVED AUK POLY12 2x5 R1")
@@ -100,6 +99,25 @@ test "a reel becomes an offcut once it's under 20 m" {
 test "what's written reads back the same" {
   book = Book.open("{records}\nROPE SISAL 0 0\nREEL S1 SISAL B1 21474836.47")
   expect Book.open(book.text()).ropes() == book.ropes()
+}
+
+test "reservations that share a name are numbered by rope, and written back without the numbers" {
+  book = Book.open(
+    "ROPE A 0 0\nROPE B 0 0\nRESERVED Gull B 1\nRESERVED Gull A 3\nRESERVED Auk A 4\nRESERVED Gull A 2"
+  )
+
+  expect book.ropes().map(rope => rope.reservations.map(each => each.name).join(", "))
+    == ["Gull item 1, Auk, Gull item 2", "Gull item 3"]
+  expect book.text() == """
+    ROPE A 0.00 0.00
+    RESERVED Gull A 3.00
+    RESERVED Auk A 4.00
+    RESERVED Gull A 2.00
+
+    ROPE B 0.00 0.00
+    RESERVED Gull B 1.00
+
+    """
 }
 
 test "the old choice takes the first reel, and passes over an offcut that fits exactly" {

@@ -2,9 +2,11 @@
 import ./book { Demand, Rope }
 import ./length { Length, OrderedLength, read_meters }
 
-// One length or pair that a customer wants. `rope` is a position in the stock.
+// One length or pair that a customer wants. `rope` is a position in the stock. In a job, `name` has
+// the item's number, just as the C module gives it to the stock's.
 pub data Item { name: Text, rope: Size, demand: Demand }
 
+// Two or more make a job. They're in the stock's order of ropes, and within a rope as written.
 pub type Items = List<Item> where it.size > 0
 pub type Verb = sell | reserve | collect | cancel
 
@@ -22,6 +24,7 @@ pub table Problem     | message: Str {
   control_character   | "the line has a control character"
   unknown_action      | "expected sell, reserve, collect, cancel or short"
   bad_order           | "expected sell or reserve, and then NAME ROPE LENGTH"
+  incomplete_item     | "expected ROPE LENGTH for each item"
   bad_reference       | "expected collect or cancel, and then NAME"
   bad_short           | "expected short PIECE LENGTH"
   bad_length          | "expected a length in meters, such as 12.50, from 0.01 to 21474836.47"
@@ -71,7 +74,7 @@ fn Names.in_stock(stock: [Rope]) -> Names {
 
     for reservation in record.reservations {
       item = Item { name: reservation.name, rope, demand: reservation.demand }
-      names.reservations[item.name] = [item]
+      names.reservations.get_or_insert(reservation.customer(), []).push(item)
     }
   }
 
@@ -79,14 +82,15 @@ fn Names.in_stock(stock: [Rope]) -> Names {
 }
 
 fn Names.read_line(edit self, line: Str) -> Action {
-  match line.words().list() {
-    ["sell", name, rope, size] => {
-      items = @read_items(name, rope, size)
+  words = line.words().list()
+  match words {
+    ["sell", name, _, _, ..] => {
+      items = @read_items(name, words[2..])
       @sales.add(name)
       :request(:sell, items)
     }
-    ["reserve", name, rope, size] => {
-      items = @read_items(name, rope, size)
+    ["reserve", name, _, _, ..] => {
+      items = @read_items(name, words[2..])
       @reservations[name] = items
       :request(:reserve, items)
     }
@@ -100,10 +104,22 @@ fn Names.read_line(edit self, line: Str) -> Action {
   }
 }
 
-fn Names.read_items(self, name: Str, rope_name: Str, size: Str) -> Items {
+fn Names.read_items(self, name: Str, words: [Str]) -> Items {
+  if words.size % 2 == 1 { fail Problem.incomplete_item }
   if @sales.has(name) or @reservations.has(name) { fail Problem.name_taken }
-  rope = @ropes.get(rope_name) else fail Problem.unknown_rope
-  [Item { name, rope, demand: read_demand(size) }]
+
+  var items = List<Item>()
+  for at in 0..words.size by 2 {
+    rope = @ropes.get(words[at]) else fail Problem.unknown_rope
+    items.push(Item { name, rope, demand: read_demand(words[at + 1]) })
+  }
+
+  if items.size > 1 {
+    items.sort_by(item => item.rope)
+    for at in 0..items.size { items[at].name = "{name} item {at + 1}" }
+  }
+
+  items
 }
 
 fn Names.reserved_items(self, name: Str) -> Items {

@@ -34,11 +34,36 @@ test "each kind of order is read" {
   ]
 }
 
+test "a job's items are numbered alike in both files, by rope and then as written" {
+  items: Items = [
+    Item { name: "AUK item 1", rope: 0, demand: single(900) },
+    Item { name: "AUK item 2", rope: 1, demand: pair(500) },
+    Item { name: "AUK item 3", rope: 1, demand: single(100) },
+  ]
+
+  list = "AUK SISAL 2x5 POLY12 9 SISAL 1"
+  expect read_with_stock("sell {list}")[0].action == :request(:sell, items)
+  expect read_with_stock("reserve {list}\ncollect AUK\ncancel AUK").map(order => order.action)
+    == [:request(:reserve, items), :request(:collect, items), :request(:cancel, items)]
+
+  book = Book.open("{records}\nRESERVED AUK SISAL 2x5\nRESERVED AUK POLY12 9\nRESERVED AUK SISAL 1")
+  expect read_orders("collect AUK", book.ropes())[0].action == :request(:collect, items)
+  expect read_orders("sell AUK SISAL 1", book.ropes()) fails BadOrder {
+    line: 1,
+    problem: :name_taken,
+  }
+}
+
 test "a bad order is refused with its line" {
   (added, problem) = each(
     ("sell A\0 SISAL 1", Problem.control_character),
     ("lend A SISAL 1", Problem.unknown_action),
     ("sell A SISAL", Problem.bad_order),
+    ("sell A SISAL 1 POLY12", Problem.incomplete_item),
+    ("reserve A SISAL 1 2", Problem.incomplete_item),
+    ("sell A SISAL 1 HEMP 1", Problem.unknown_rope),
+    ("sell A SISAL 1 POLY12 SISAL", Problem.bad_length),
+    ("collect GULL item 1", Problem.bad_reference),
     ("collect", Problem.bad_reference),
     ("short S1", Problem.bad_short),
     ("sell A SISAL 0", Problem.bad_length),
