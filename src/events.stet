@@ -27,9 +27,11 @@ pub table Refusal | message: Str {
   no_long_piece   | "no piece is long enough"
   no_whole_batch  | "no batch has both lengths"
   reserved        | "the rope is needed for reservations"
+  earlier_items   | "no room beside the earlier items"
   gave_up         | "the search for room among the reservations reached its limit"
   in_doubt        | "a reservation that has no rope may need this"
   no_reservation  | "there's no such reservation"
+  with_job        | "another item of the job can't be placed"
 }
 
 pub fn post(edit book: Book, rope: Size, event: Event) {

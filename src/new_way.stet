@@ -1,5 +1,5 @@
 // Follows orders with the new choice. Each rope's rack decides, and the C module keeps the records.
-part proofs/new_way
+part jobs, proofs/new_way
 
 import ./bench { Bench, benches_for }
 import ./book { Book, Demand, Rope }
@@ -74,21 +74,12 @@ fn serve_order(
 
   match action {
     :request(verb, items) => {
-      var answers = List<Answer>()
-      for item in items {
-        spec promises = standing(ledger[item.rope], item.rope, answers)
-        answers.push(counters[item.rope].serve(verb, item, proof_only(promises)))
-      }
-
-      answers
+      [item] = items else return serve_job(edit counters, verb, items)
+      [counters[item.rope].serve(verb, item, proof_only(ledger[item.rope]))]
     }
     :short(rope, piece, _) => {
       edit counter = counters[rope]
-      if counter.bench.measure(piece) is some(shortfall) {
-        counter.write_down(piece, shortfall)
-        counter.rehouse(counter.rack.places())
-      }
-
+      if counter.measure(piece) { counter.rehouse(counter.rack.places()) }
       [counter.answer(rope)]
     }
   }
@@ -189,10 +180,7 @@ fn Counter.act(edit self, verb: Verb, item: Item) {
   Item { name, demand, .. } = item
   match verb {
     :sell => @cut(@admit(name, demand))
-    :reserve => {
-      at = @admit(name, demand)
-      @events.push(:reserved(name, demand, @rack.holds[at].place.pieces()))
-    }
+    :reserve => @confirm(@admit(name, demand))
     :collect => {
       at = @find(name)
       @secure(at)
@@ -212,6 +200,11 @@ fn Counter.find(self, name: Str) -> Size {
   @rack.holds.find_where(hold => hold.name == name) else fail Refusal.no_reservation
 }
 
+fn Counter.confirm(edit self, at: Size) {
+  hold = @rack.holds[at]
+  @events.push(:reserved(hold.name, hold.demand, hold.place.pieces()))
+}
+
 // Every cut comes through here, and warns of each other reservation that's unsure.
 fn Counter.cut(edit self, at: Size) {
   claim @rack.holds == (old @rack.holds).without(at) and batches_of(@rack) == batches_of(old @rack)
@@ -225,6 +218,15 @@ fn Counter.cut(edit self, at: Size) {
   for other in @unsure {
     if other != name { @events.push(:at_risk(other)) }
   }
+}
+
+// Returns whether the piece had to be written down.
+fn Counter.measure(edit self, piece: Size) -> Bool {
+  claim is_quiet(old self, self) and are_kept(old @rack.holds, @rack.holds)
+
+  shortfall = @bench.measure(piece) else return false
+  @write_down(piece, shortfall)
+  true
 }
 
 fn Counter.write_down(edit self, piece: Size, shortfall: Length) {
@@ -292,10 +294,14 @@ fn Counter.secure(edit self, at: Size) {
 
 // A reservation's own collection has shown that there's no room for it.
 fn Counter.rule_out(edit self, name: Str) {
-  if @unsure.has(name) {
-    @unsure.retain(other => other != name)
-    @events.push(:moved(name, []))
-  }
+  if @settle(name) { @events.push(:moved(name, [])) }
+}
+
+// Ends any doubt about a reservation, and returns whether there was one.
+fn Counter.settle(edit self, name: Str) -> Bool {
+  was_unsure = @unsure.has(name)
+  if was_unsure { @unsure.retain(other => other != name) }
+  was_unsure
 }
 
 fn Counter.rehouse(edit self, before: [Place]) {
@@ -360,7 +366,13 @@ fn Counter.try_to_place(edit self, at: Size) -> Bool {
   claim if succeeds and result { @rack.holds[at].place != :nowhere }
   claim is_quiet(old self, self) and are_kept(old @rack.holds, @rack.holds)
 
-  places = @propose(at)
+  @move_to(@propose(at), at)
+}
+
+// The same, for places that have been proposed. `at` is a hold to run out even if it stays put.
+fn Counter.move_to(edit self, places: [Place], at: Size?) -> Bool {
+  proved require places.size == @rack.holds.size
+
   if @run_out(places, at) is some((piece, shortfall)) {
     @write_down(piece, shortfall)
     return false
@@ -402,7 +414,7 @@ fn lack(rack: Rack, demand: Demand) -> Refusal? {
 }
 
 // Runs out the pieces of this hold and of each that would move. Returns the first that's short.
-fn Counter.run_out(edit self, places: [Place], at: Size) -> (Size, Length)? {
+fn Counter.run_out(edit self, places: [Place], at: Size?) -> (Size, Length)? {
   proved require places.size == @rack.holds.size
   claim if result is some((piece, shortfall)) { is_harmless(@rack, @bench, piece, shortfall) }
   claim if result is none {

@@ -344,3 +344,109 @@ test "new orders go on once a collection has ruled out the only unsure reservati
   expect done.opening[0].event == :unsure("GULL")
   expect done.outcomes == [[:moved("GULL", []), :refused(:reserved)], [one_cut(20, 100, 5)]]
 }
+
+test "a job's item moves an earlier one, and each is reserved where it ends up" {
+  (done, _) = run("REEL R A B 50\nREEL S A B 33", "reserve J A 20 A 25 A 30")
+  expect done.outcomes[0] == [
+    :reserved("J item 1", single(2000), [0]),
+    :reserved("J item 2", single(2500), [0]),
+    :reserved("J item 3", single(3000), [1]),
+  ]
+}
+
+test "a job's cut doesn't scrap the leftover that its next item needs" {
+  (done, _) = run("REEL R A B 10", "sell J A 8.50 A 1.45")
+  expect done.outcomes[0] == [one_cut(0, 850, 5), one_cut(0, 145, 0)]
+}
+
+test "a refused job doesn't move the reservation that was in its first item's way" {
+  stock = """
+    REEL R A B 50.00
+    REEL S A B 31.00
+    RESERVED GULL A 25.00 R
+
+    ROPE C 0.00 0.00
+    REEL T C B 30.00
+    RESERVED TERN C 5.00 T
+
+    """
+
+  (second, reason) = each(
+    ("A 10", Refusal.earlier_items),
+    ("A 51", Refusal.no_long_piece),
+    ("C 26", Refusal.reserved),
+    ("C 31", Refusal.not_enough),
+  )
+
+  (done, records) = run(stock, "{each("sell", "reserve")} J A 45 {second} C 99")
+  expect done.outcomes[0] == [:refused(:with_job), :refused(reason), :refused(:with_job)]
+  expect records == stock
+}
+
+test "a job starts afresh after a shortfall" {
+  (done, _) = run("REEL R A B 45\nREEL S A B 60", "sell J A 10 A 30\nshort R 32")
+  expect done.outcomes[0] == [:found_short(0, 3200), one_cut(0, 1000, 5), one_cut(1, 3000, 5)]
+
+  // The second item finds S short, which makes S the tighter fit for the first.
+  (again, _) = run("REEL R A B 45\nREEL S A B 60", "sell J A 10 A 40\nshort S 45")
+  expect again.outcomes[0] == [:found_short(1, 4500), one_cut(1, 1000, 5), one_cut(0, 4000, 5)]
+}
+
+test "a canceled job's rope is only offered once all of it is free" {
+  (done, _) = run(
+    "REEL R A B 50\nRESERVED J A 20 R\nRESERVED J A 25 R\nRESERVED GULL A 45\nRESERVED TERN A 15",
+    "cancel J\ncancel J",
+  )
+
+  expect done.outcomes == [
+    [:released("J item 1"), :released("J item 2"), :moved("GULL", [0])],
+    [:refused(:no_reservation), :refused(:no_reservation)],
+  ]
+}
+
+test "a doubt refuses a new job, and a collection can settle one about its own item" {
+  newer = List.filled_by(20, at => "RESERVED N{at} A {meters(2995 + 49 * at)}\n").join("")
+  (done, _) =
+    run("{crowded_reels()}RESERVED H0 A 45\n{newer}", "sell X A 1 A 1\ncollect H0\nsell Y A 1 A 1")
+
+  expect done.outcomes == [
+    [:refused(:in_doubt), :refused(:with_job)],
+    [:moved("H0 item 2", []), :refused(:with_job), :refused(:earlier_items)],
+    [one_cut(20, 100, 5), one_cut(20, 100, 5)],
+  ]
+}
+
+// Collects a job from a 50 m reel, as if the search had given up on both of its items before.
+fn collect_unsure_job(second: Demand) -> (List<Event>, Counter) {
+  var counter = Counter(Book.open("ROPE A 0.05 2\nREEL R A B 50").ropes()[0], benches_for([], 1)[0])
+  items = [
+    Item { name: "J item 1", rope: 0, demand: single(3000) },
+    Item { name: "J item 2", rope: 0, demand: second },
+  ]
+
+  for item in items {
+    _ = counter.rack.add(item.name, item.demand)
+    counter.unsure.add(item.name)
+  }
+
+  var counters = [counter]
+  outcome = serve_job(edit counters, :collect, items)
+  (events_of([outcome])[0], counters[0])
+}
+
+test "a job's cut doesn't warn of its own item that has just found rope" {
+  expect collect_unsure_job(single(1000)).0 == [
+    :moved("J item 1", [0]),
+    :moved("J item 2", [0]),
+    one_cut(0, 3000, 5),
+    :released("J item 1"),
+    one_cut(0, 1000, 5),
+    :released("J item 2"),
+  ]
+}
+
+test "an item that would fit alone isn't ruled out beside one that gives its rope back" {
+  (events, counter) = collect_unsure_job(single(2500))
+  expect events == [:refused(:with_job), :refused(:earlier_items)]
+  expect counter.rack.places() == [:nowhere, :nowhere] and counter.unsure.size == 2
+}
