@@ -18,6 +18,8 @@ pub type Action =
 // `text` is the line as the report shows it.
 pub data Order { line: Size, text: Text, action: Action }
 
+pub fn Order.is_job(self) -> Bool { @action is :request(_, items) and items.size > 1 }
+
 pub data BadOrder { line: Size, problem: Problem }
 
 pub table Problem     | message: Str {

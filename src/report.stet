@@ -1,11 +1,18 @@
 // Writes a comparison for people: what each side did with each order, and then the totals.
 import unicode
-import ./book { Cut, Rope, Totals }
+import ./book { Cut, Demand, Rope, Totals }
 import ./comparison { Comparison }
 import ./events { Answer, Event }
 import ./length { meters }
-import ./orders { Order }
-import ./tally { Tally, fault_in }
+import ./orders { Item, Order, Verb }
+import ./tally { Tally, fault_in, is_in_part }
+
+const next_line = "\n       "
+
+type Way = old_way | new_way
+
+// The new side reports a job in these stages, each of which goes through the ropes in order.
+type Stage = finding | moving | replying | retrying
 
 pub fn report(comparison: Comparison) -> Text {
   sections = [opening(comparison), each_order(comparison), summary(comparison), balance(comparison)]
@@ -27,25 +34,65 @@ fn each_order(comparison: Comparison) -> Text {
   var text = "ORDERS\n"
   for at, order in comparison.orders {
     text.add("Line {order.line}: {order.text}\n")
-    text.add("  old  {outcome(order, comparison.old_side.outcomes[at], comparison.stock)}\n")
-    text.add("  new  {outcome(order, comparison.new_side.outcomes[at], comparison.stock)}\n")
+    text.add(
+      "  old  {outcome(:old_way, order, comparison.old_side.outcomes[at], comparison.stock)}\n"
+    )
+    text.add(
+      "  new  {outcome(:new_way, order, comparison.new_side.outcomes[at], comparison.stock)}\n"
+    )
   }
 
   text
 }
 
-fn outcome(order: Order, answers: [Answer], stock: [Rope]) -> Text {
-  var lines = List<Text>()
-  for answer in answers {
-    for event in answer.events {
-      // It goes without saying that collecting a reservation ends it.
-      if event is :released(_) and order.action is :request(:collect, _) { continue }
-      lines.push(describe(event, stock[answer.rope]))
-    }
+fn outcome(way: Way, order: Order, answers: [Answer], stock: [Rope]) -> Text {
+  if order.is_job() and order.action is :request(verb, items) {
+    return job_lines(way, verb, items, answers, stock).join(next_line)
   }
 
   // Only a `short` line can have no events.
-  if lines.is_empty() { "already found" } else { lines.join("\n       ") }
+  Answer { rope, events } = answers[0]
+  if events.is_empty() { return "already found" }
+
+  // It goes without saying that collecting a reservation ends it.
+  shown =
+    events.filter(event => not (event is :released(_) and order.action is :request(:collect, _)))
+  shown.map(event => describe(event, stock[rope])).join(next_line)
+}
+
+fn job_lines(way: Way, verb: Verb, items: [Item], answers: [Answer], stock: [Rope]) -> List<Text> {
+  not_held: Event = :refused(:no_reservation)
+  first_held = answers.find_where(answer => not answer.events.has(not_held))
+    else return [describe(not_held, stock[items[0].rope])]
+
+  var lines = List<(Stage, Text)>()
+  for at, answer in answers {
+    rope = stock[answer.rope]
+    var is_released = false
+    for event in answer.events {
+      text = describe(event, rope)
+      match event {
+        :found_short(_, _) => lines.push((if is_released { :retrying } else { :finding }, text))
+        :moved(_, _) | :unsure(_) =>
+          lines.push((if is_released { :retrying } else { :moving }, text))
+        :at_risk(_) => lines.push((:replying, text))
+        :released(_) => {
+          is_released = true
+          if verb == :cancel and at == first_held { lines.push((:replying, text)) }
+        }
+        :refused(reason) if reason == :with_job or verb == :cancel => {}
+        :refused(_) | :supplied(_) | :reserved(_, _, _) =>
+          lines.push((:replying, "{label(at + 1, items[at].demand, rope)}: {text}"))
+      }
+    }
+  }
+
+  if way == :new_way { lines.sort_by(line => Int(line.0)) }
+  lines.map(line => line.1)
+}
+
+fn label(number: Int, demand: Demand, rope: Rope) -> Text {
+  "item {number} ({rope.name} {if demand.is_pair { "2x" } else { "" }}{meters(demand.length)})"
 }
 
 fn describe(event: Event, rope: Rope) -> Text {

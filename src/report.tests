@@ -269,3 +269,88 @@ test "each cut has its warning, but UNSURE isn't repeated" {
            CHECK: this cut may take rope that reservation H34 needs
     """
 }
+
+test "a job's shortfalls come first, then the moves by rope, and then its items" {
+  records = """
+    ROPE A 0 0
+    REEL A1 A B 50
+    REEL A2 A B 30
+    ROPE C 0 0
+    REEL C1 C B 50
+    REEL C2 C B 30
+    RESERVED Tern C 20 C1
+    RESERVED Auk A 10 A1
+    RESERVED Shag A 15 A1
+    """
+
+  expect story(records, "sell Gull C 2x24 A 45\nshort C2 15\nsell Skua C 2x15 A 45") == """
+    ORDERS
+    Line 1: sell Gull C 2x24 A 45
+      old  item 1 (A 45.00): cut 45.00 from A1, scrap 0.00
+           item 2 (C 2x24.00): cut 24.00 from C1 and 24.00 from C1, scrap 0.00
+      new  found C2 15.00 short
+           item 2 (C 2x24.00): refused: the rope is needed for reservations
+    Line 2: short C2 15
+      old  found C2 15.00 short
+      new  already found
+    Line 3: sell Skua C 2x15 A 45
+      old  item 1 (A 45.00): refused: there isn't enough rope
+           item 2 (C 2x15.00): refused: there isn't enough rope
+      new  reservation Auk is now on A2
+           reservation Shag is now on A2
+           item 1 (A 45.00): cut 45.00 from A1, scrap 0.00
+           item 2 (C 2x15.00): cut 15.00 from C1 and 15.00 from C1, scrap 0.00
+    """
+
+  expect story("{records}\nREEL C3 C B 45", "reserve Gull C 45 A 45\nshort C3 40") == """
+    ORDERS
+    Line 1: reserve Gull C 45 A 45
+      old  item 1 (A 45.00): reserved against the total
+           item 2 (C 45.00): reserved against the total
+      new  found C3 40.00 short
+           reservation Auk is now on A2
+           reservation Shag is now on A2
+           reservation Tern is now on C2
+           item 1 (A 45.00): reserved on A1
+           item 2 (C 45.00): reserved on C1
+    Line 2: short C3 40
+      old  found C3 40.00 short
+      new  already found
+    """
+}
+
+test "a job that's only held in part is canceled in one line" {
+  expect story("ROPE A 0 0\nREEL R A B 10", "reserve Gull A 11 A 4 A 5\ncancel Gull") == """
+    ORDERS
+    Line 1: reserve Gull A 11 A 4 A 5
+      old  item 1 (A 11.00): refused: there isn't enough rope
+           item 2 (A 4.00): reserved against the total
+           item 3 (A 5.00): reserved against the total
+      new  item 1 (A 11.00): refused: there isn't enough rope
+    Line 2: cancel Gull
+      old  canceled
+      new  refused: there's no such reservation
+    """
+}
+
+test "each of a job's cuts has its warning, and the waiting are tried after the last" {
+  records = eight_reels(first_twenty).replace("H0 ", "Gull ").replace("H4 ", "Gull ")
+    + "ROPE MANILA18 0.10 3\nREEL M1 MANILA18 M7 60\nRESERVED Gull MANILA18 20 M1"
+
+  expect story(records, "collect Gull") == """
+    RESERVATIONS TAKEN OVER
+      new  UNSURE of rope for reservation H20: the search reached its limit
+
+    ORDERS
+    Line 1: collect Gull
+      old  item 1 (POLY12 34.00): cut 34.00 from R0, scrap 0.05
+           item 2 (POLY12 5.00): cut 5.00 from R0, scrap 0.05
+           item 3 (MANILA18 20.00): cut 20.00 from M1, scrap 0.10
+      new  item 1 (POLY12 34.00): cut 34.00 from R4, scrap 0.05
+           CHECK: this cut may take rope that reservation H20 needs
+           item 2 (POLY12 5.00): cut 5.00 from R3, scrap 0.05
+           CHECK: this cut may take rope that reservation H20 needs
+           item 3 (MANILA18 20.00): cut 20.00 from M1, scrap 0.10
+           NO ROPE for reservation H20
+    """
+}

@@ -1,7 +1,7 @@
 // Scores one side of a comparison. Both sides are judged by the same code, from their cuts.
 import ./book { Cut, Rope }
 import ./comparison { Comparison, Side }
-import ./events { Event }
+import ./events { Answer, Event }
 import ./orders { Verb }
 
 // Why rope that was handed over is no use to the customer.
@@ -27,6 +27,11 @@ pub fn fault_in(lengths: [List<Cut>], rope: Rope) -> Fault? {
   if lengths.any(cuts => cuts.size > 1) { return :in_pieces }
   batches = Set.of(lengths.map(cuts => copy rope.pieces[cuts[0].piece].batch))
   if batches.size > 1 { :mixed_batches } else { none }
+}
+
+// Whether one order cut some of its items, but not all.
+pub fn is_in_part(answers: [Answer]) -> Bool {
+  0 < answers.count(answer => answer.events.any(event => event is :supplied(_))) < answers.size
 }
 
 pub fn Tally.new(comparison: Comparison, side: Side) -> Tally {
