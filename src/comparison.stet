@@ -21,6 +21,11 @@ pub data Comparison {
   new_records: Text,
 }
 
+pub fn Comparison.has_jobs(self) -> Bool {
+  @orders.any(order => order.is_job())
+    or @stock.any(rope => rope.reservations.any(each => each.name != each.customer()))
+}
+
 pub data Unbalanced { rope: Text }
 
 // `step_limit` replaces the usual limit on the new side's search.

@@ -88,6 +88,7 @@ fn job_lines(way: Way, verb: Verb, items: [Item], answers: [Answer], stock: [Rop
   }
 
   if way == :new_way { lines.sort_by(line => Int(line.0)) }
+  if is_in_part(answers) { lines.push((:replying, "IN PART")) }
   lines.map(line => line.1)
 }
 
@@ -135,7 +136,7 @@ fn describe_supply(lengths: [List<Cut>], rope: Rope) -> Text {
 fn summary(comparison: Comparison) -> Text {
   a = Tally(comparison, comparison.old_side)
   b = Tally(comparison, comparison.new_side)
-  rows: List<List<Text>> = [
+  var rows: List<List<Text>> = [
     ["SUMMARY", "Old", "New"],
     counts("Orders supplied as asked", a.supplied_well, b.supplied_well),
     counts("Orders supplied in pieces", a.in_pieces, b.in_pieces),
@@ -144,6 +145,14 @@ fn summary(comparison: Comparison) -> Text {
     counts("Reservations refused", a.reservations_refused, b.reservations_refused),
     counts("Collections refused", a.collections_refused, b.collections_refused),
     counts("Reservations let down", a.reservations_let_down, b.reservations_let_down),
+  ]
+
+  if comparison.has_jobs() {
+    rows.push(counts("Jobs supplied as asked", a.jobs_supplied_well, b.jobs_supplied_well))
+    rows.push(counts("Jobs supplied in part", a.jobs_in_part, b.jobs_in_part))
+  }
+
+  rows += [
     counts("Cuts", a.cuts, b.cuts),
     lengths("Meters sold as asked", a.sold - a.sold_with_fault, b.sold - b.sold_with_fault),
     lengths("Meters sold in pieces or mixed", a.sold_with_fault, b.sold_with_fault),

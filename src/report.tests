@@ -354,3 +354,9 @@ test "each of a job's cuts has its warning, and the waiting are tried after the 
            NO ROPE for reservation H20
     """
 }
+
+test "a job in the stock file is enough for the summary's rows on jobs" {
+  name = each("Gull", "Tern")
+  compared = compare("ROPE A 0 0\nRESERVED Gull A 1\nRESERVED {name} A 2", "")
+  expect summary(compared).count("Jobs supplied") == if name == "Gull" { 2 } else { 0 }
+}

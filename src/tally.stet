@@ -15,6 +15,8 @@ pub data Tally {
   reservations_refused: Int = 0,
   collections_refused: Int = 0,
   reservations_let_down: Int = 0,  // collections that were refused or had a fault
+  jobs_supplied_well: Int = 0,
+  jobs_in_part: Int = 0,
   cuts: Int = 0,
   sold: Int = 0,
   sold_with_fault: Int = 0,
@@ -38,9 +40,17 @@ pub fn Tally.new(comparison: Comparison, side: Side) -> Tally {
   var tally = Tally {}
   for at, order in comparison.orders {
     :request(verb, _) = order.action else continue
-    for answer in side.outcomes[at] {
+    well_before = tally.supplied_well
+    answers = side.outcomes[at]
+    for answer in answers {
       tally.add_item(verb, answer.events, comparison.stock[answer.rope])
     }
+
+    if order.is_job() and tally.supplied_well == well_before + answers.size {
+      tally.jobs_supplied_well += 1
+    }
+
+    if is_in_part(answers) { tally.jobs_in_part += 1 }
   }
 
   tally

@@ -37,3 +37,24 @@ test "a refused reservation counts once, and a refused collection lets its custo
   expect tallies("REEL R A B 30\nRESERVED GULL A 30", "short R 1\nreserve AUK A 5\ncollect GULL").0
     == expected
 }
+
+test "a job with an item in pieces or mixed is supplied neither as asked nor in part" {
+  (by_old, _) = tallies("REEL R A B1 30\nREEL S A B2 30", "sell GULL A 5 A {each("40", "2x20")}")
+  expect by_old.supplied_well == 1 and by_old.in_pieces + by_old.mixed_batches == 1
+  expect by_old.jobs_supplied_well == 0 and by_old.jobs_in_part == 0
+}
+
+test "every item of a refused job counts once, and the old side's part of it counts when it's cut" {
+  expect tallies("REEL R A B 30", "reserve AUK A 5 A 31 A 5\ncollect AUK\ncollect AUK\ncancel AUK")
+    == (
+      Tally {
+        supplied_well: 2,
+        reservations_refused: 1,
+        jobs_in_part: 1,
+        cuts: 2,
+        sold: 1000,
+        trim: 10,
+      },
+      Tally { reservations_refused: 3 },
+    )
+}
