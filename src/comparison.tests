@@ -1,6 +1,6 @@
 import random
 import ./book { Books, Cut, Demand, Reservation }
-import ./events { Event }
+import ./events { Answer, Event, Refusal }
 import ./length { meters }
 import ./orders { Item, Verb }
 import ./samples { can_pack, single, try_hold }
@@ -523,4 +523,170 @@ test "the owner is told the truth, however soon the search gives up" (seed: u64)
   var rng = random.new(seed)
   (records, lines) = crowded_rope(edit rng)
   for step_limit in [0, 5, 15, 40] { check_news(compare(records, lines, step_limit)) }
+}
+
+// The items of a job, such as "K1 0.12", of ropes K0 to K2.
+fn random_items(edit rng: random.Rng) -> List<Text> {
+  List.filled_by(2 + rng.below(3), _ => "K{rng.below(3)} {random_size(edit rng)}")
+}
+
+// The records of two jobs, and the lines of some orders for jobs.
+fn random_jobs(edit rng: random.Rng) -> (Text, List<Text>) {
+  var records = "", lines = List<Text>(), reserved: List<Text> = ["Auk", "Gull"]
+  for name in reserved {
+    for item in random_items(edit rng) { records.add("RESERVED {name} {item}\n") }
+  }
+
+  for number in 0..16 {
+    verb = Verb.all[rng.below(4)]
+    if verb is :collect | :cancel {
+      lines.push("{verb.name} {reserved[rng.below(reserved.size)]}")
+    } else {
+      lines.push("{verb.name} J{number} {random_items(edit rng).join(" ")}")
+      if verb == :reserve { reserved.push("J{number}") }
+    }
+  }
+
+  (records, lines)
+}
+
+fn refusal_in(answer: Answer) -> Refusal? {
+  if answer.events.last() is some(:refused(reason)) { reason } else { none }
+}
+
+// One item is blamed. The real rope has room for those before it, and none for it beside them.
+fn check_blame(shops: [Shop], items: [Item], answers: [Answer]) {
+  expect answers.count(answer => refusal_in(answer) != :with_job) == 1
+  var trials = copy shops, ahead = shops.map(shop => shop.sound_promises())
+  for at, item in items {
+    reason = refusal_in(answers[at]) else panic("the job was refused")
+    if reason is :gave_up | :in_doubt { return }
+
+    Item { name, rope, demand } = item
+    has_room = ahead[rope].has(name) or trials[rope].has_room(demand, ahead[rope])
+    expect has_room == (reason == :with_job)
+    if reason is :reserved | :earlier_items {
+      expect (reason == :earlier_items) == items[..at].any(earlier => earlier.rope == rope)
+    }
+
+    if not has_room { return }
+    trials[rope].promises[name] = (demand, [])
+    ahead[rope].push_unique(name)
+  }
+}
+
+// Applies one item's events. It gets just what it asked for, or nothing if it's refused.
+fn Shop.check_item(edit self, verb: Verb, item: Item, answer: Answer) {
+  was_held = @promises.has(item.name)
+  for at, event in answer.events {
+    if event is :supplied(lengths) {
+      expect lengths.size == if item.demand.is_pair { 2 } else { 1 }
+      expect lengths.all(cuts => cuts.size == 1 and cuts[0].length == item.demand.length)
+      expect Set.of(lengths.map(cuts => @rope.pieces[cuts[0].piece].batch)).size == 1
+      @check_cut(step_for(verb, item), event, warnings_in(answer.events[at + 1..]))
+    }
+
+    @apply(event)
+  }
+
+  is_served = refusal_in(answer) is none
+  is_cut = is_served and verb is :sell | :collect
+  expect answer.events.count(event => event is :supplied(_)) == if is_cut { 1 } else { 0 }
+  expect @promises.has(item.name) == if is_served { verb == :reserve } else { was_held }
+  if is_served and verb == :reserve { expect @sound_promises().has(item.name) }
+  if is_served and verb is :sell | :reserve { expect @unsure.is_empty() }
+  if refusal_in(answer) == :in_doubt { expect not @unsure.is_empty() }
+}
+
+fn check_request(edit shops: List<Shop>, verb: Verb, items: [Item], answers: [Answer]) {
+  before = copy shops
+  refusals = answers.filter_map(answer => refusal_in(answer))
+  expect answers.map(answer => answer.rope) == items.map(item => item.rope)
+  for at, item in items { shops[item.rope].check_item(verb, item, answers[at]) }
+  for rope, shop in shops {
+    sound = shop.sound_promises()
+    for name in before[rope].sound_promises() {
+      expect sound.has(name) or (refusals.is_empty() and items.any(item => item.name == name))
+    }
+  }
+
+  if refusals.is_empty() { return }
+  expect refusals.size == items.size
+  expect not items.all(item => before[item.rope].sound_promises().has(item.name))
+  for rope, shop in shops {
+    expect shop.real == before[rope].real
+    if shop.booked == before[rope].booked { expect shop.promises == before[rope].promises }
+  }
+
+  if refusals.has(:no_reservation) {
+    expect refusals.all(reason => reason == :no_reservation)
+    expect not items.any(item => before[item.rope].promises.has(item.name))
+  } else {
+    check_blame(before, items, answers)
+  }
+}
+
+// Follows the new side on the real rope, with all of the ropes together.
+fn check_jobs(comparison: Comparison) {
+  var shops = List.filled_by(comparison.stock.size, rope => Shop(comparison, rope))
+  for each in comparison.opening { shops[each.rope].apply(each.event) }
+  for at, order in comparison.orders {
+    answers = comparison.new_side.outcomes[at]
+    match order.action {
+      :request(verb, items) => check_request(edit shops, verb, items, answers)
+      :short(rope, _, _) => for event in answers[0].events { shops[rope].apply(event) }
+    }
+
+    for answer in answers { shops[answer.rope].check_no_rope() }
+  }
+
+  for rope, saved in Book.open(comparison.new_records).ropes() {
+    expect comparison.new_side.totals[rope] == shops[rope].totals()
+    shops[rope].check_saved(saved)
+  }
+}
+
+test "a job is served whole if the real rope has room, and otherwise changes nothing" (seed: u64) {
+  var rng = random.new(seed)
+  ropes = List.filled_by(3, at => random_rope(edit rng, "K{at}"))
+  (job_records, job_lines) = random_jobs(edit rng)
+  records = interleave(edit rng, ropes.map(rope => rope.0)) + job_records
+  lines = interleave(edit rng, ropes.map(rope => rope.1) + [job_lines])
+
+  comparison = compare(records, lines)
+  check_jobs(comparison)
+  for rope in 0..ropes.size { check_old_side(comparison, rope) }
+  check_jobs(compare(records, lines, step_limit: 0))
+}
+
+test "jobs keep the rules, however soon the search gives up" (seed: u64) {
+  var rng = random.new(seed)
+  var (records, lines) = crowded_rope(edit rng)
+  for _ in 0..5 {
+    (name, job) = (" S{rng.below(8)}", " S{rng.below(8)}")
+    records = records.replace(name, job)
+    lines = lines.replace(name, job)
+  }
+
+  lines = lines.replace("N0 K", "N0 K 0.03 K").replace("N1 K", "N1 K 0.02 K")
+  for step_limit in [0, 5, 15, 40] { check_jobs(compare(records, lines, step_limit)) }
+}
+
+test "a job is placed just as its items would be, if they were reserved in turn" (seed: u64) {
+  var rng = random.new(seed)
+  records = List.filled_by(3, at => random_rope(edit rng, "K{at}").0.join("\n")).join("\n")
+  items = random_items(edit rng)
+  var lines = ""
+  for at, item in items.sorted_by(item => item[1]) { lines.add("reserve J{at} {item}\n") }
+
+  job = compare(records, "reserve J {items.join(" ")}")
+  apart = compare(records, lines)
+  if apart.new_side.outcomes.find_where(outcome => refusal_in(outcome[0]) is not none) is some(at) {
+    expect job.new_side.outcomes[0].find_where(answer => refusal_in(answer) != :with_job) == at
+    expect job.new_records == compare(records, "").new_records
+  } else {
+    var renamed = copy apart.new_records
+    for at in 0..items.size { renamed = renamed.replace(" J{at} ", " J ") }
+    expect job.new_records == renamed
+  }
 }
