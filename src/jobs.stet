@@ -11,40 +11,71 @@ type Plan { places: List<Place> = [], before: List<Place>, were_unsure: Set<Text
 // The first item that can't be placed.
 type Setback { name: Text, reason: Refusal }
 
-fn serve_job(edit counters: [Counter], verb: Verb, items: [Item]) -> Outcome {
+fn serve_job(
+  edit counters: [Counter],
+  verb: Verb,
+  items: [Item],
+  stock: ProofOnly<List<Rope>>,
+  ledger: ProofOnly<List<List<Promise>>>,
+) -> Outcome {
+  proved require are_all_open(counters, stock, ledger)
+  claim is_served_whole(verb, items, result, ledger, stock)
+    or is_refused_whole(verb, items, result, ledger)
+  claim are_all_open(counters, stock, standing_after(ledger, result))
+
   var plans = Map<Size, Plan>()
   plan_job(edit counters, verb, items, edit plans) catch setback {
     return refuse_job(edit counters, items, plans, setback)
   }
 
-  var answers = List<Answer>()
-  for share in items.chunks_by(item => item.rope) {
-    rope = share[0].rope
-    plan = plans.get(rope) else panic("every share was planned")
-    answers.append(match verb {
-      :sell | :reserve => counters[rope].accept_share(verb, share, plan)
-      :collect | :cancel => counters[rope].release_share(verb, share, plan)
-    })
-  }
+  carry_out(edit counters, verb, items, plans, stock, ledger)
+}
 
-  answers
+// The items that have the same rope as the first.
+fn first_share(items: [Item]) -> [Item] {
+  require not items.is_empty()
+  claim 0 < result.size <= items.size and result == items[..result.size]
+  claim every item in result { item.rope == items[0].rope }
+
+  items[..items.find_where(item => item.rope != items[0].rope) else items.size]
 }
 
 // Adds a plan for each rope that it reaches. Ropes don't affect each other, so starting one share
 // afresh comes to the same as starting the whole job afresh.
 fn plan_job(edit counters: [Counter], verb: Verb, items: [Item], edit plans: Map<Size, Plan>) {
-  for share in items.chunks_by(item => item.rope) {
-    rope = share[0].rope
+  proved require have_news_only_for(counters, items, 0)
+  claim have_news_only_for(counters, items, 0) and have_only_planned(old counters, counters)
+  claim if fails {
+    any item in items {
+      item.rope < counters.size
+        and not is_due(verb, item.name, (old counters)[item.rope].rack.holds)
+    }
+  }
+
+  var done = 0
+  while done < items.size {
+    invariant have_news_only_for(counters, items, 0) and have_only_planned(old counters, counters)
+
+    share = first_share(items[done..])
+    rope = items[done].rope
     edit counter = counters[rope]
     edit plan =
       plans.get_or_insert(rope, Plan { before: counter.rack.places(), were_unsure: counter.unsure })
     plan.places = counter.place_share(verb, share)
+    done += share.size
   }
 }
 
 // Changes the rack only if a piece turns out short. The waiting reservations then go first.
 fn Counter.place_share(edit self, verb: Verb, share: [Item]) -> List<Place> {
+  claim has_only_planned(old self, self)
+  claim if fails {
+    any item in share { not is_due(verb, item.name, old @rack.holds) }
+  }
+
   loop {
+    invariant has_only_planned(old self, self)
+
     var trial = Counter { ..self, events: [] }
     is_placed = trial.try_share(verb, share) catch setback {
       // If an earlier item was only given rope in the trial, this one might fit without it.
@@ -62,7 +93,13 @@ fn Counter.place_share(edit self, verb: Verb, share: [Item]) -> List<Place> {
 
 // Returns false if a piece turned out short.
 fn Counter.try_share(edit self, verb: Verb, share: [Item]) -> Bool {
+  claim if fails {
+    any item in share { not is_due(verb, item.name, old @rack.holds) }
+  }
+
   for earlier, item in share {
+    invariant verb is :sell | :reserve or are_kept(old @rack.holds, @rack.holds)
+
     is_placed = @try_item(verb, item) catch reason {
       is_crowded = reason == :reserved and earlier > 0
       fail Setback { name: item.name, reason: if is_crowded { :earlier_items } else { reason } }
@@ -75,6 +112,9 @@ fn Counter.try_share(edit self, verb: Verb, share: [Item]) -> Bool {
 }
 
 fn Counter.try_item(edit self, verb: Verb, item: Item) -> Bool {
+  claim verb is :sell | :reserve or are_kept(old @rack.holds, @rack.holds)
+  claim if fails { not is_due(verb, item.name, old @rack.holds) }
+
   match verb {
     :sell | :reserve => {
       if not @unsure.is_empty() { fail Refusal.in_doubt }
@@ -91,16 +131,31 @@ fn Counter.try_item(edit self, verb: Verb, item: Item) -> Bool {
 fn refuse_job(
   edit counters: [Counter],
   items: [Item],
-  plans: Map<Size, Plan>,
+  take plans: Map<Size, Plan>,
   setback: Setback,
 ) -> Outcome {
-  for rope, plan in plans { counters[rope].note_changes(plan.before, plan.were_unsure) }
+  proved require have_news_only_for(counters, items, 0)
+  proved require every counter in counters { replies(counter.events).is_empty() }
+  claim result.size == items.size and every answer in result { is_refusal(answer) }
+  claim every rope, counter in counters {
+    counter.events.is_empty() and identical(counter.rack, (old counters)[rope].rack)
+  }
 
-  var answers = List<Answer>()
-  for item in items {
+  var unreported = plans, answers = List<Answer>()
+  for done, item in items {
+    invariant answers.size == done and every answer in answers { is_refusal(answer) }
+    invariant have_news_only_for(counters, items, done)
+    invariant every rope, counter in counters {
+      replies(counter.events).is_empty() and identical(counter.rack, (old counters)[rope].rack)
+    }
+
+    edit counter = counters[item.rope]
+    if unreported.swap_remove(item.rope) is some(plan) {
+      counter.note_changes(plan.before, plan.were_unsure)
+    }
+
     // A job is held whole, so if one item isn't on the books then none is.
     is_cause = item.name == setback.name or setback.reason == :no_reservation
-    edit counter = counters[item.rope]
     counter.events.push(:refused(if is_cause { setback.reason } else { :with_job }))
     answers.push(counter.answer(item.rope))
   }
@@ -108,15 +163,75 @@ fn refuse_job(
   answers
 }
 
+fn carry_out(
+  edit counters: [Counter],
+  verb: Verb,
+  items: [Item],
+  plans: Map<Size, Plan>,
+  stock: ProofOnly<List<Rope>>,
+  ledger: ProofOnly<List<List<Promise>>>,
+) -> Outcome {
+  proved require are_all_honest(counters, stock, ledger) and have_news_only_for(counters, items, 0)
+  claim is_served_whole(verb, items, result, ledger, stock)
+  claim are_all_open(counters, stock, standing_after(ledger, result))
+
+  var answers = List<Answer>()
+  while answers.size < items.size {
+    invariant answers.size <= items.size and have_news_only_for(counters, items, answers.size)
+    invariant are_all_honest(counters, stock, standing_after(ledger, answers))
+    invariant is_served_whole(verb, items[..answers.size], answers, ledger, stock)
+
+    share = first_share(items[answers.size..])
+    rope = share[0].rope
+    plan = plans.get(rope) else panic("every share was planned")
+    edit counter = counters[rope]
+    spec promises = standing(ledger[rope], rope, answers)
+    more = match verb {
+      :sell | :reserve => counter.accept_share(verb, share, plan, proof_only(promises))
+      :collect | :cancel => counter.release_share(verb, share, plan, proof_only(promises))
+    }
+
+    proof share_follows_on(verb, items, answers, share, more, ledger, stock)
+    answers.append(more)
+  }
+
+  answers
+}
+
 // Sells or reserves a share. It's all held before the first cut, so that no cut scraps a leftover
 // that a later item needs.
-fn Counter.accept_share(edit self, verb: Verb, share: [Item], plan: Plan) -> List<Answer> {
+fn Counter.accept_share(
+  edit self,
+  verb: Verb,
+  share: [Item],
+  plan: Plan,
+  promises: ProofOnly<List<Promise>>,
+) -> List<Answer> {
+  proved require verb is :sell | :reserve and is_one_rope(share)
+  proved require replies(@events).is_empty() and are_honored(promises, @rack.holds)
+  claim @events.is_empty() and batches_of(@rack) == batches_of(old @rack)
+  claim result.size == share.size
+    and is_share_served(verb, share, result, promises, batches_of(@rack))
+  claim are_honored(standing(promises, share[0].rope, result), @rack.holds)
+
   first = @rack.holds.size
-  for item in share { _ = @rack.add(item.name, item.demand) }
+  for done, item in share {
+    invariant is_quiet(old self, self) and are_lined_up(promises, share[..done], @rack.holds)
+
+    _ = @rack.add(item.name, item.demand)
+  }
+
   @adopt(plan)
 
   var answers = List<Answer>()
   for done, item in share {
+    invariant answers.size == done and batches_of(@rack) == batches_of(old @rack)
+    invariant replies(@events).is_empty() and (done == 0 or @events.is_empty())
+    invariant is_share_served(verb, share, answers, promises, batches_of(@rack))
+    invariant are_lined_up(standing(promises, share[0].rope, answers), share[done..], @rack.holds)
+    invariant standing(promises, share[0].rope, answers).size
+      == if verb == :sell { first } else { first + done }
+
     if verb == :sell { @cut(first) } else { @confirm(first + done) }
     answers.push(@answer(item.rope))
   }
@@ -125,13 +240,31 @@ fn Counter.accept_share(edit self, verb: Verb, share: [Item], plan: Plan) -> Lis
 }
 
 // Collects or cancels a share. The waiting reservations are only tried after its last item.
-fn Counter.release_share(edit self, verb: Verb, share: [Item], plan: Plan) -> List<Answer> {
+fn Counter.release_share(
+  edit self,
+  verb: Verb,
+  share: [Item],
+  plan: Plan,
+  promises: ProofOnly<List<Promise>>,
+) -> List<Answer> {
+  proved require verb is :collect | :cancel and is_one_rope(share)
+  proved require replies(@events).is_empty() and are_honored(promises, @rack.holds)
+  claim @events.is_empty() and batches_of(@rack) == batches_of(old @rack)
+  claim result.size == share.size
+    and is_share_served(verb, share, result, promises, batches_of(@rack))
+  claim are_honored(standing(promises, share[0].rope, result), @rack.holds)
+
   @adopt(plan)
   is_retry_due = verb == :cancel or not @unsure.is_empty()
   for item in share { _ = @settle(item.name) }
 
   var answers = List<Answer>()
   for done, item in share {
+    invariant answers.size == done and batches_of(@rack) == batches_of(old @rack)
+    invariant replies(@events).is_empty() and (done == 0 or @events.is_empty())
+    invariant is_share_served(verb, share, answers, promises, batches_of(@rack))
+    invariant are_honored(standing(promises, share[0].rope, answers), @rack.holds)
+
     at = @find(item.name) catch _ { panic("the trial found every item") }
     if verb == :collect { @cut(at) } else { @rack.remove(at) }
     @events.push(:released(item.name))

@@ -1,5 +1,5 @@
 // Follows orders with the new choice. Each rope's rack decides, and the C module keeps the records.
-part jobs, proofs/new_way
+part jobs, proofs/jobs, proofs/new_way
 
 import ./bench { Bench, benches_for }
 import ./book { Book, Demand, Rope }
@@ -10,8 +10,9 @@ import ./orders { Action, Item, Order, Verb }
 import ./rack { Hold, Place, Rack, is_unreserved, load, share }
 import ./rearrange
 import ./service {
-  Promise, are_all_served, is_as_ordered, is_served, opening_promises, promises_after, replies,
-  says_no_rope, standing, standing_after, ledger_after, is_answered,
+  Promise, are_all_owed, are_all_served, is_answered, is_as_ordered, is_owed, is_refusal,
+  is_refused_whole, is_served, is_served_whole, ledger_after, opening_promises, promises_after,
+  replies, says_no_rope, standing, standing_after,
 }
 
 pub data Run { opening: List<Opening>, outcomes: List<Outcome>, racks: List<Rack> }
@@ -74,7 +75,7 @@ fn serve_order(
 
   match action {
     :request(verb, items) => {
-      [item] = items else return serve_job(edit counters, verb, items)
+      [item] = items else return serve_job(edit counters, verb, items, stock, ledger)
       [counters[item.rope].serve(verb, item, proof_only(ledger[item.rope]))]
     }
     :short(rope, piece, _) => {
@@ -201,6 +202,8 @@ fn Counter.find(self, name: Str) -> Size {
 }
 
 fn Counter.confirm(edit self, at: Size) {
+  require at < @rack.holds.size and @rack.holds[at].place != :nowhere
+
   hold = @rack.holds[at]
   @events.push(:reserved(hold.name, hold.demand, hold.place.pieces()))
 }
@@ -372,6 +375,10 @@ fn Counter.try_to_place(edit self, at: Size) -> Bool {
 // The same, for places that have been proposed. `at` is a hold to run out even if it stays put.
 fn Counter.move_to(edit self, places: [Place], at: Size?) -> Bool {
   proved require places.size == @rack.holds.size
+  claim is_quiet(old self, self) and are_kept(old @rack.holds, @rack.holds)
+  claim if result {
+    every each, hold in @rack.holds { hold.place == places[each] }
+  }
 
   if @run_out(places, at) is some((piece, shortfall)) {
     @write_down(piece, shortfall)

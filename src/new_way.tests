@@ -430,7 +430,7 @@ fn collect_unsure_job(second: Demand) -> (List<Event>, Counter) {
   }
 
   var counters = [counter]
-  outcome = serve_job(edit counters, :collect, items)
+  outcome = serve_job(edit counters, :collect, items, proof_only([]), proof_only([]))
   (events_of([outcome])[0], counters[0])
 }
 

@@ -93,6 +93,8 @@ pub spec fn promises_after(promises: [Promise], reply: [Event]) -> [Promise] {
 
 // One rope's reservations, after these answers.
 pub spec fn standing(first: [Promise], rope: Int, answers: [Answer]) -> [Promise] {
+  claim if every each in answers { each.rope != rope or is_refusal(each) } { result == first }
+
   answer = answers.last() else return first
   before = standing(first, rope, answers[..answers.size - 1])
   if answer.rope == rope { promises_after(before, replies(answer.events)) } else { before }
@@ -137,6 +139,44 @@ pub spec fn is_each_served(
   }
 }
 
+pub spec fn is_refusal(answer: Answer) -> Bool { replies(answer.events) is [:refused(_)] }
+
+// A reservation can always be canceled, and can be collected if it has rope.
+pub spec fn is_owed(verb: Verb, name: Str, promises: [Promise]) -> Bool {
+  position_of(name, promises) is some(at)
+    and (verb == :cancel or (verb == :collect and promises[at].has_rope))
+}
+
+// Every item is refused, which never happens if they're all owed.
+pub spec fn is_refused_whole(
+  verb: Verb,
+  items: [Item],
+  answers: [Answer],
+  ledger: [List<Promise>],
+) -> Bool {
+  answers.size == items.size
+    and (every answer in answers { is_refusal(answer) })
+    and not are_all_owed(verb, items, ledger)
+}
+
+pub spec fn are_all_owed(verb: Verb, items: [Item], ledger: [List<Promise>]) -> Bool {
+  every item in items {
+    item.rope < ledger.size and is_owed(verb, item.name, ledger[item.rope])
+  }
+}
+
+pub spec fn is_served_whole(
+  verb: Verb,
+  items: [Item],
+  answers: [Answer],
+  ledger: [List<Promise>],
+  stock: [Rope],
+) -> Bool {
+  is_each_served(verb, items, answers, ledger, stock)
+    and every answer in answers { not is_refusal(answer) }
+}
+
+// A job is served whole or not at all.
 pub spec fn is_answered(
   action: Action,
   answers: [Answer],
@@ -144,6 +184,8 @@ pub spec fn is_answered(
   stock: [Rope],
 ) -> Bool {
   match action {
+    :request(verb, items) if items.size > 1 => is_served_whole(verb, items, answers, ledger, stock)
+      or is_refused_whole(verb, items, answers, ledger)
     :request(verb, items) => is_each_served(verb, items, answers, ledger, stock)
     :short(rope, _, _) =>
       answers is [answer] and answer.rope == rope and replies(answer.events).is_empty()
