@@ -23,6 +23,13 @@ fn serve_job(
     or is_refused_whole(verb, items, result, ledger)
   claim are_all_open(counters, stock, standing_after(ledger, result))
 
+  // A refused job leaves each rack just as it was, unless it reports a shortfall in that rope.
+  claim if result.any(answer => is_refusal(answer)) {
+    every rope, counter in counters {
+      identical(counter.rack, (old counters)[rope].rack) or reports_shortfall(result, rope)
+    }
+  }
+
   var plans = Map<Size, Plan>()
   plan_job(edit counters, verb, items, edit plans) catch setback {
     return refuse_job(edit counters, items, plans, setback)
@@ -86,7 +93,7 @@ fn Counter.place_share(edit self, verb: Verb, share: [Item]) -> List<Place> {
 
     if is_placed { return trial.rack.places() }
     [:found_short(piece, _)] = trial.events else panic("only a shortfall stops a trial")
-    _ = @measure(piece)
+    if not @measure(piece) { panic("the trial found that piece short") }
     @house_waiting()
   }
 }
@@ -128,6 +135,7 @@ fn Counter.try_item(edit self, verb: Verb, item: Item) -> Bool {
   }
 }
 
+// What the shortfalls led to goes out with the first item of each rope.
 fn refuse_job(
   edit counters: [Counter],
   items: [Item],
@@ -141,12 +149,22 @@ fn refuse_job(
     counter.events.is_empty() and identical(counter.rack, (old counters)[rope].rack)
   }
 
+  claim every rope, counter in old counters {
+    if has_shortfall(counter.events) { reports_shortfall(result, rope) }
+  }
+
   var unreported = plans, answers = List<Answer>()
   for done, item in items {
     invariant answers.size == done and every answer in answers { is_refusal(answer) }
     invariant have_news_only_for(counters, items, done)
     invariant every rope, counter in counters {
       replies(counter.events).is_empty() and identical(counter.rack, (old counters)[rope].rack)
+    }
+
+    invariant every rope, counter in old counters {
+      if has_shortfall(counter.events) {
+        has_shortfall(counters[rope].events) or reports_shortfall(answers, rope)
+      }
     }
 
     edit counter = counters[item.rope]
@@ -256,6 +274,8 @@ fn Counter.release_share(
 
   @adopt(plan)
   is_retry_due = verb == :cancel or not @unsure.is_empty()
+
+  // The share's own items are no longer waiting, so no cut is to warn of them.
   for item in share { _ = @settle(item.name) }
 
   var answers = List<Answer>()
@@ -265,14 +285,24 @@ fn Counter.release_share(
     invariant is_share_served(verb, share, answers, promises, batches_of(@rack))
     invariant are_honored(standing(promises, share[0].rope, answers), @rack.holds)
 
-    at = @find(item.name) catch _ { panic("the trial found every item") }
-    if verb == :collect { @cut(at) } else { @rack.remove(at) }
-    @events.push(:released(item.name))
+    @release(verb, item, proof_only(standing(promises, share[0].rope, answers)))
     if is_retry_due and done == share.size - 1 { @rehouse(@rack.places()) }
     answers.push(@answer(item.rope))
   }
 
   answers
+}
+
+fn Counter.release(edit self, verb: Verb, item: Item, promises: ProofOnly<List<Promise>>) {
+  proved require verb is :collect | :cancel
+  proved require replies(@events).is_empty() and are_honored(promises, @rack.holds)
+  claim replies(@events).last() is some(:released(_)) and batches_of(@rack) == batches_of(old @rack)
+  claim is_served(verb, item, replies(@events), promises, batches_of(@rack))
+  claim are_honored(promises_after(promises, replies(@events)), @rack.holds)
+
+  at = @find(item.name) catch _ { panic("the trial found every item") }
+  if verb == :collect { @cut(at) } else { @rack.remove(at) }
+  @events.push(:released(item.name))
 }
 
 fn Counter.adopt(edit self, plan: Plan) {

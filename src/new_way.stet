@@ -480,7 +480,7 @@ fn promised(rack: Rack, places: [Place], piece: Size) -> Int {
 
 // Reports each hold that has moved, or that has gone from one kind of waiting to the other.
 fn Counter.note_changes(edit self, before: [Place], were_unsure: Set<Text>) {
-  claim replies(@events) == replies(old @events)
+  claim is_quiet(old self, self)
 
   for at, place in before {
     hold = @rack.holds[at]

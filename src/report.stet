@@ -68,7 +68,7 @@ fn job_lines(way: Way, verb: Verb, items: [Item], answers: [Answer], stock: [Rop
   var lines = List<(Stage, Text)>()
   for at, answer in answers {
     rope = stock[answer.rope]
-    var is_released = false
+    var is_released = false  // Any news after that is from trying the waiting reservations again.
     for event in answer.events {
       text = describe(event, rope)
       match event {

@@ -18,7 +18,13 @@ spec fn have_news_only_for(counters: [Counter], items: [Item], done: Size) -> Bo
 }
 
 spec fn has_only_planned(before: Counter, after: Counter) -> Bool {
-  is_quiet(before, after) and are_kept(before.rack.holds, after.rack.holds)
+  is_quiet(before, after)
+    and are_kept(before.rack.holds, after.rack.holds)
+    and (identical(after.rack, before.rack) or has_shortfall(after.events))
+}
+
+spec fn reports_shortfall(answers: [Answer], rope: Int) -> Bool {
+  answers.any(answer => answer.rope == rope and has_shortfall(answer.events))
 }
 
 spec fn have_only_planned(before: [Counter], after: [Counter]) -> Bool {

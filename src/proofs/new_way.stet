@@ -40,11 +40,14 @@ spec fn are_kept(before: [Hold], after: [Hold]) -> Bool {
   }
 }
 
-// The counter has only been finding rope, and hasn't replied to anyone.
+// The counter has only been finding rope, and hasn't replied to anyone or forgotten a shortfall.
 spec fn is_quiet(before: Counter, after: Counter) -> Bool {
   replies(after.events) == replies(before.events)
     and batches_of(after.rack) == batches_of(before.rack)
+    and (has_shortfall(after.events) or not has_shortfall(before.events))
 }
+
+spec fn has_shortfall(events: [Event]) -> Bool { events.any(event => event is :found_short(_, _)) }
 
 // The piece has been measured, and it still has room for all that's promised from it.
 spec fn is_harmless(rack: Rack, bench: Bench, piece: Size, shortfall: Int) -> Bool {
