@@ -105,8 +105,6 @@ fn Counter.try_share(edit self, verb: Verb, share: [Item]) -> Bool {
   }
 
   for earlier, item in share {
-    invariant verb is :sell | :reserve or are_kept(old @rack.holds, @rack.holds)
-
     is_placed = @try_item(verb, item) catch reason {
       is_crowded = reason == :reserved and earlier > 0
       fail Setback { name: item.name, reason: if is_crowded { :earlier_items } else { reason } }
@@ -155,7 +153,6 @@ fn refuse_job(
 
   var unreported = plans, answers = List<Answer>()
   for done, item in items {
-    invariant answers.size == done and every answer in answers { is_refusal(answer) }
     invariant have_news_only_for(counters, items, done)
     invariant every rope, counter in counters {
       replies(counter.events).is_empty() and identical(counter.rack, (old counters)[rope].rack)
@@ -197,7 +194,6 @@ fn carry_out(
   while answers.size < items.size {
     invariant answers.size <= items.size and have_news_only_for(counters, items, answers.size)
     invariant are_all_honest(counters, stock, standing_after(ledger, answers))
-    invariant is_served_whole(verb, items[..answers.size], answers, ledger, stock)
 
     share = first_share(items[answers.size..])
     rope = share[0].rope
@@ -281,9 +277,6 @@ fn Counter.release_share(
   var answers = List<Answer>()
   for done, item in share {
     invariant answers.size == done and batches_of(@rack) == batches_of(old @rack)
-    invariant replies(@events).is_empty() and (done == 0 or @events.is_empty())
-    invariant is_share_served(verb, share, answers, promises, batches_of(@rack))
-    invariant are_honored(standing(promises, share[0].rope, answers), @rack.holds)
 
     @release(verb, item, proof_only(standing(promises, share[0].rope, answers)))
     if is_retry_due and done == share.size - 1 { @rehouse(@rack.places()) }

@@ -48,6 +48,8 @@ pub fn follow(edit book: Book, stock: [Rope], orders: [Order], step_limit: Int? 
   var outcomes = List<Outcome>()
   for at, order in orders {
     invariant outcomes.size == at and are_all_served(stock, opening, orders, outcomes)
+
+    // Between orders, the racks hold just what customers have been promised.
     invariant are_all_open(counters, stock, ledger_after(stock, opening, outcomes))
 
     spec ledger = ledger_after(stock, opening, outcomes)

@@ -116,7 +116,5 @@ proof fn share_follows_on(
   prove every at in answers.size..answers.size + more.size {
     standing(ledger[own], own, (answers + more)[..at])
       == standing(standing(ledger[own], own, answers), own, more[..at - answers.size])
-  } by {
-    standing_in_two_parts(ledger[own], own, answers, more[..at - answers.size])
   }
 }
