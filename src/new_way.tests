@@ -450,3 +450,22 @@ test "an item that would fit alone isn't ruled out beside one that gives its rop
   expect events == [:refused(:with_job), :refused(:earlier_items)]
   expect counter.rack.places() == [:nowhere, :nowhere] and counter.unsure.size == 2
 }
+
+// GULL is put on the books unsearched, so that trying it again shows.
+test "after a job finds a shortfall, a waiting reservation goes ahead of all its items" {
+  rope = copy Book.open("ROPE A 0.05 2\nREEL R A B 30\nREEL S A B 50").ropes()[0]
+  var counters = [Counter(rope, benches_for(read_orders("short S 30", [rope]), 1)[0])]
+  _ = counters[0].rack.add("GULL", single(2800))
+  :request(verb, items) =
+    read_orders("sell J A 25 A 40", [rope])[0].action else panic("it's a sale")
+  expect events_of([serve_job(edit counters, verb, items, proof_only([]), proof_only([]))])[0]
+    == [:found_short(1, 3000), :moved("GULL", [0]), :refused(:reserved), :refused(:with_job)]
+}
+
+test "a reservation that a job moves twice is reported once, where it ends up" {
+  (done, _) = run(
+    "REEL R A B 60\nREEL S A B 30\nREEL T A B 40\nRESERVED GULL A 20 R",
+    "reserve J A 55 A 15 A 28",
+  )
+  expect done.outcomes[0].filter(event => event is :moved(_, _)) == [:moved("GULL", [2])]
+}
