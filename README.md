@@ -29,13 +29,13 @@ words, and a line that begins with `#` is a comment.
 |-|-|
 | `ROPE name trim shortest-offcut` | A kind of rope, what a cut wastes, and the shortest leftover worth keeping |
 | `REEL name rope batch length` | One continuous piece. `OFFCUT` is written the same way |
-| `RESERVED name rope length [pieces]` | A reservation, and the piece for each length if that's been decided |
+| `RESERVED name rope length [pieces]` | A reservation, and the piece for each length if that's been decided. Lines that share a name are one job |
 
 | In the orders | Means |
 |-|-|
-| `sell name rope length` | Cut it now |
-| `reserve name rope length` | Set it aside |
-| `collect name`, `cancel name` | Cut a reservation, or let it go |
+| `sell name rope length …` | Cut it now. Two or more `rope length` items make a job |
+| `reserve name rope length …` | Set it aside |
+| `collect name`, `cancel name` | Cut a reservation or a whole job, or let it go |
 | `short piece length` | The piece holds this much less than the stock file says |
 
 ## How each side chooses
@@ -50,6 +50,21 @@ reservation could make less scrap by going elsewhere alone. Another arrangement 
 Before rope is cut or promised, its piece is run out past everything that's promised from it. So are
 the pieces that the stock file's reservations name, before the first order. A short reel can leave
 one of those reservations without rope at the start, but after that nobody loses theirs.
+
+## Jobs
+A job is a boat's whole list. The new choice cuts or reserves all of it or none, and a refusal names
+the first item that can't be placed. The old module follows each item as a separate order.
+
+    Line 2: sell Tern POLY12 60 MANILA18 25
+      old  item 1 (POLY12 60.00): cut 60.00 from R2, scrap 0.05
+           item 2 (MANILA18 25.00): refused: there isn't enough rope
+           IN PART
+      new  item 2 (MANILA18 25.00): refused: there isn't enough rope
+
+Items are numbered, handled and reported in the stock's order of ropes, and within a rope as written.
+Only a pair needs one batch. A reserved item is held, moved and reported like any reservation, under
+a name such as `Gull item 2`, and is saved as a `RESERVED Gull` line under its rope. If one can't get
+rope at collection, the collection is refused, and the other items keep theirs.
 
 ## Reservations without rope
 Only a reservation from the stock file can be without rope. The report says which kind it is at the
@@ -74,6 +89,12 @@ Of every order in a run (src/service.stet has the exact terms):
   one piece, and both lengths of a pair come from one batch.
 - A reservation that's accepted is supplied when it's collected, whatever is sold or found short in
   between. So is one from the stock file, unless it's reported as NO ROPE or UNSURE at the start.
+  For a job, that goes for all of its items together.
+- Every item of a job is cut, reserved or canceled as asked, or else every item is refused.
+
+Of a refused job (src/jobs.stet):
+- It leaves each rope's pieces, totals and reservations' places just as they were, unless it reports
+  a shortfall in that rope. What it changes after a shortfall is only tested.
 
 Of the real rope (src/new_way.stet):
 - Every piece really holds all that's promised from it, even if it has a shortfall that hasn't been
@@ -90,7 +111,8 @@ Of the books (src/rack.stet):
 
 **Checked on every run:** the C module's totals for both sides add up to the measured stock, and its
 closing records for the new side match the proved books. Each place that the choice or the search
-proposes is checked before it's used, and a bad one would stop the program.
+proposes is checked before it's used, and a bad one would stop the program. So would a job whose
+trial placing couldn't be carried out, and the proof that jobs are whole rests on that check.
 
 **Only tested:**
 - That a sale or a reservation is accepted when there's room for it, and that a waiting reservation
@@ -104,8 +126,12 @@ proposes is checked before it's used, and a bad one would stop the program.
 - That NO ROPE is only said when there's no room, that a cut which takes a waiting reservation's
   room has a CHECK line for it, and that new orders wait just while one is unsure. Small crowded
   shops, with a search that's made to give up early, are compared with every arrangement.
-- Reading the files, the reasons for refusals, the report, the saved stock, the old side, that both
-  sides get the same stock and orders, and all of the C code.
+- That a job's items are placed as separate reservations would be, and that the one blamed for a
+  refusal is the first with no room. Small random shops are compared with both the separate orders
+  and every arrangement.
+- Reading the files and grouping their items into jobs.
+- The reasons for refusals, the report, the saved stock, the old side, that both sides get the same
+  stock and orders, and all of the C code.
 
 The search for room has a limit. An order that reaches it is refused, and the report says why. A
 reservation from the stock file becomes UNSURE. That can happen on as few as 8 reels. In trials with
@@ -116,6 +142,10 @@ reserved, that fell to one in 100 on 50 reels.
 milliseconds if its rope has thousands of pieces and reservations, and each search that reaches the
 limit takes about 10. Taking over one rope's reservations grows with the square of their number, to
 about 5 seconds for 12,000.
+
+On those 10,000 reels, one job of 100,000 items is reserved and collected in about 5 seconds, and
+25,000 jobs of four items, which more than use up the stock, take about 9. Each shortfall that a job
+finds means placing its items of that rope again.
 
 Each cut has a line for every unsure reservation of its rope. With 8,000 of those, 500 collections
 make a report of 4 million lines, which takes about 30 seconds and 850 MB.
