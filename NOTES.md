@@ -1,5 +1,9 @@
 # Notes
 
+## Open question
+The ticket for `take` doesn't mention reservations. Should a `take` ever override one? For now it
+never does: each side protects them as it does from any sale (rule 4, and "Taking a piece" below).
+
 ## Rules that must always hold
 1. Each length that I order comes from one continuous piece.
 2. Both lengths of my matched pair come from the same production batch, or I get neither.
@@ -13,13 +17,16 @@
    collect.
 9. A refused job leaves the stock and every reservation as they were, apart from the shortfalls that
    it found and what follows from them.
+10. When I take a piece, I get all that's really left of it or nothing, and never rope from another
+    piece.
 
-The rules don't bind the old module, though its books must add up. It may make up a length from
-several pieces, mix batches or cut part of a job, and the report marks each time that it does.
+The rules don't bind the old module, though its books must add up and it keeps rule 10. It may make
+up a length from several pieces, mix batches or cut part of a job, and the report marks each time
+that it does.
 
 ## Other rules
 - A `short` line means that the piece was that much short from the start. Each side learns it at
-  that line, or sooner if it reaches the end of the rope.
+  that line, or sooner if it reaches the end of the rope or measures the piece for a `take`.
 - A length that uses up its piece needs no trim. If less than a trim is left, only that is wasted.
 - A leftover that's too short to keep isn't scrapped while a reservation is held on it. One that was
   already in the stock, or that a shortfall or a cancellation leaves, stays until it's next cut.
@@ -47,8 +54,9 @@ several pieces, mix batches or cut part of a job, and the report marks each time
   refusal. If it was the rope's only unsure one, new orders then go on. A collection whose search
   gives up doesn't turn NO ROPE into UNSURE.
 - A collection that's refused leaves the reservation on the books.
-- Each `sell` and `reserve` line needs a name that's new to the run, and a piece can have only one
-  `short` line. A bad line, or an unknown rope, piece or reservation, stops the run before it starts.
+- Each `sell`, `take` and `reserve` line needs a name that's new to the run, and a piece can have
+  only one `short` line. A bad line, or an unknown rope, piece or reservation, stops the run before
+  it starts.
 - Lines end in LF or CR LF. Any other ASCII control character but a tab makes a bad line, even in a
   comment.
 - A piece that turns out long is corrected in the stock file. There's no order for that.
@@ -57,6 +65,17 @@ several pieces, mix batches or cut part of a job, and the report marks each time
 - In the summary, an order that's both in pieces and from mixed batches counts as in pieces. A
   reservation is "let down" each time that its collection is refused or has either fault.
 - No length can be over 21,474,836.47 m, which is the most that the C module's records hold.
+
+### Taking a piece
+- The piece is measured even if the `take` is then refused. `that piece is used up` comes before any
+  other reason.
+- The old side refuses it if the rope's unreserved total doesn't cover the piece's real length.
+- The new side refuses it while a reservation of that rope is unsure, like any new sale.
+- The new side finds other rope for the reservations on the piece, longest first, each as it would
+  for a new one. So both lengths of a pair may move, and so may other reservations. The moves are
+  reported before the cut.
+- If they can't all be moved, it's refused with `the rope is needed for reservations`, or because
+  the search reached its limit. Nothing moves then, apart from what follows from a shortfall.
 
 ### Jobs
 - The new side places a job's items in turn, each as it would a reservation, so one may move earlier
