@@ -100,6 +100,7 @@ fn random_size(edit rng: random.Rng) -> Text {
 // What an order asks of one rope.
 type Step =
   | sell(Text, Demand)
+  | take_piece(Size)
   | reserve(Text, Demand)
   | collect(Text)
   | cancel(Text)
@@ -121,6 +122,7 @@ fn history(comparison: Comparison, side: Side, rope: Size) -> List<(Step, List<E
     for number, answer in side.outcomes[at] {
       step: Step = match order.action {
         :request(verb, items) => step_for(verb, items[number])
+        :take_piece(_, piece) => :take_piece(piece)
         :short(_, piece, shortfall) => :short(piece, shortfall)
       }
 
@@ -634,7 +636,9 @@ fn check_jobs(comparison: Comparison) {
     answers = comparison.new_side.outcomes[at]
     match order.action {
       :request(verb, items) => check_request(edit shops, verb, items, answers)
-      :short(rope, _, _) => for event in answers[0].events { shops[rope].apply(event) }
+      :take_piece(rope, _) | :short(rope, _, _) => for event in answers[0].events {
+        shops[rope].apply(event)
+      }
     }
 
     for answer in answers { shops[answer.rope].check_no_rope() }

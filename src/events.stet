@@ -26,6 +26,7 @@ pub table Refusal | message: Str {
   not_enough      | "there isn't enough rope"
   no_long_piece   | "no piece is long enough"
   no_whole_batch  | "no batch has both lengths"
+  used_up         | "that piece is used up"
   reserved        | "the rope is needed for reservations"
   earlier_items   | "no room beside the earlier items"
   gave_up         | "the search for room among the reservations reached its limit"

@@ -1,5 +1,5 @@
 // Follows orders with the new choice. Each rope's rack decides, and the C module keeps the records.
-part jobs, proofs/jobs, proofs/new_way
+part jobs, taking, proofs/jobs, proofs/new_way
 
 import ./bench { Bench, benches_for }
 import ./book { Book, Demand, Rope }
@@ -80,6 +80,7 @@ fn serve_order(
       [item] = items else return serve_job(edit counters, verb, items, stock, ledger)
       [counters[item.rope].serve(verb, item, proof_only(ledger[item.rope]))]
     }
+    :take_piece(rope, piece) => [counters[rope].serve_take(rope, piece)]
     :short(rope, piece, _) => {
       edit counter = counters[rope]
       if counter.measure(piece) { counter.rehouse(counter.rack.places()) }
@@ -210,7 +211,7 @@ fn Counter.confirm(edit self, at: Size) {
   @events.push(:reserved(hold.name, hold.demand, hold.place.pieces()))
 }
 
-// Every cut comes through here, and warns of each other reservation that's unsure.
+// Every cut of an ordered length comes through here, and warns of each other unsure reservation.
 fn Counter.cut(edit self, at: Size) {
   claim @rack.holds == (old @rack.holds).without(at) and batches_of(@rack) == batches_of(old @rack)
   claim replies(@events).last() is some(event)

@@ -469,3 +469,33 @@ test "a reservation that a job moves twice is reported once, where it ends up" {
   )
   expect done.outcomes[0].filter(event => event is :moved(_, _)) == [:moved("GULL", [2])]
 }
+
+test "a piece is measured and taken whole, though another is the better fit" {
+  (done, records) =
+    run("REEL R A B 50\nOFFCUT X A B 49\nOFFCUT Y A B 0", "take G R\ntake T R\ntake S Y\nshort R 1")
+
+  expect done.outcomes
+    == [[:found_short(0, 100), one_cut(0, 4900, 0)], [:refused(:used_up)], [:refused(:used_up)], []]
+  expect records == "OFFCUT X A B 49.00\n"
+}
+
+test "a piece isn't taken from a reservation that has nowhere else to go" {
+  stock = "REEL R A B 50.00\nREEL S A B 30.00\nRESERVED GULL A 31.00 R\n"
+  (done, records) = run(stock, "take X R")
+  expect done.outcomes == [[:refused(:reserved)]] and records == stock
+}
+
+test "a doubt refuses a take, unless measuring the piece settles it" {
+  (done, _) = run(
+    "{crowded_reels()}OFFCUT X A B 3\nOFFCUT Y A B 0\nRESERVED GULL A 45",
+    "take A X\ntake B Y\ntake C S\ntake D X\nshort S 2.50",
+  )
+
+  expect done.outcomes == [
+    [:refused(:in_doubt)],
+    [:refused(:used_up)],
+    [:found_short(20, 250), :moved("GULL", []), :refused(:reserved)],
+    [one_cut(21, 300, 0)],
+    [],
+  ]
+}

@@ -17,7 +17,11 @@ pub fn follow(edit book: Book, orders: [Order]) -> List<Outcome> {
   for order in orders {
     outcomes.push(match order.action {
       :request(verb, items) => items.map(item => counters[item.rope].serve(edit book, verb, item))
-      :short(rope, piece, _) => [counters[rope].measure(edit book, piece)]
+      :take_piece(rope, piece) => [counters[rope].serve_take(edit book, piece)]
+      :short(rope, piece, _) => {
+        counters[rope].measure(edit book, piece)
+        [counters[rope].answer()]
+      }
     })
   }
 
@@ -29,9 +33,13 @@ fn Counter.serve(edit self, edit book: Book, verb: Verb, item: Item) -> Answer {
   @answer()
 }
 
-fn Counter.measure(edit self, edit book: Book, piece: Size) -> Answer {
-  if @bench.measure(piece) is some(shortfall) { @record(edit book, :found_short(piece, shortfall)) }
+fn Counter.serve_take(edit self, edit book: Book, piece: Size) -> Answer {
+  @sell_whole(edit book, piece) catch reason { @record(edit book, :refused(reason)) }
   @answer()
+}
+
+fn Counter.measure(edit self, edit book: Book, piece: Size) {
+  if @bench.measure(piece) is some(shortfall) { @record(edit book, :found_short(piece, shortfall)) }
 }
 
 fn Counter.answer(edit self) -> Answer { Answer { rope: @rope, events: replace(edit @events, []) } }
@@ -53,6 +61,15 @@ fn Counter.act(edit self, edit book: Book, verb: Verb, item: Item) {
       @record(edit book, :released(item.name))
     }
   }
+}
+
+// Like any sale, it has to be covered by the unreserved total.
+fn Counter.sell_whole(edit self, edit book: Book, piece: Size) {
+  @measure(edit book, piece)
+  length = book.length(@rope, piece)
+  if length == 0 { fail Refusal.used_up }
+  @check_total(book, Demand { length, is_pair: false })
+  @record(edit book, :supplied([[Cut { piece, length }]]))
 }
 
 fn Counter.record(edit self, edit book: Book, take event: Event) {

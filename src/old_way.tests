@@ -57,3 +57,17 @@ test "a reel is run out far enough to see that the rest is worth keeping" {
     [],
   ]
 }
+
+test "a piece is taken if the unreserved total covers its real length, whatever the tags say" {
+  (outcomes, records) = run(
+    "REEL R A B 30\nREEL S A B 26\nRESERVED GULL A 26 R",
+    "take X R\ntake Y S\ntake Z R\nshort R 1\nshort S 0.01",
+  )
+
+  expect outcomes[..3] == [
+    [:found_short(0, 100), :supplied([[Cut { piece: 0, length: 2900 }]])],
+    [:found_short(1, 1), :refused(:reserved)],
+    [:refused(:used_up)],
+  ]
+  expect records == "REEL S A B 25.99\nRESERVED GULL A 26.00\n"
+}

@@ -12,6 +12,7 @@ pub type Verb = sell | reserve | collect | cancel
 
 pub type Action =
   | request(verb: Verb, items: Items)
+  | take_piece(rope: Size, piece: Size)
   // it holds this much less than its record says
   | short(rope: Size, piece: Size, shortfall: Length)
 
@@ -24,9 +25,10 @@ pub data BadOrder { line: Size, problem: Problem }
 
 pub table Problem     | message: Str {
   control_character   | "the line has a control character"
-  unknown_action      | "expected sell, reserve, collect, cancel or short"
+  unknown_action      | "expected sell, take, reserve, collect, cancel or short"
   bad_order           | "expected sell or reserve, and then NAME ROPE LENGTH"
   incomplete_item     | "expected ROPE LENGTH for each item"
+  bad_take            | "expected take NAME PIECE"
   bad_reference       | "expected collect or cancel, and then NAME"
   bad_short           | "expected short PIECE LENGTH"
   bad_length          | "expected a length in meters, such as 12.50, from 0.01 to 21474836.47"
@@ -91,6 +93,12 @@ fn Names.read_line(edit self, line: Str) -> Action {
       @sales.add(name)
       :request(:sell, items)
     }
+    ["take", name, piece_name] => {
+      @check_new(name)
+      piece = @pieces.get(piece_name) else fail Problem.unknown_piece
+      @sales.add(name)
+      :take_piece(piece.rope, piece.position)
+    }
     ["reserve", name, _, _, ..] => {
       items = @read_items(name, words[2..])
       @reservations[name] = items
@@ -100,15 +108,20 @@ fn Names.read_line(edit self, line: Str) -> Action {
     ["cancel", name] => :request(:cancel, @reserved_items(name))
     ["short", name, amount] => @read_short(name, read_length(amount))
     ["sell" | "reserve", ..] => fail Problem.bad_order
+    ["take", ..] => fail Problem.bad_take
     ["collect" | "cancel", ..] => fail Problem.bad_reference
     ["short", ..] => fail Problem.bad_short
     else => fail Problem.unknown_action
   }
 }
 
+fn Names.check_new(self, name: Str) {
+  if @sales.has(name) or @reservations.has(name) { fail Problem.name_taken }
+}
+
 fn Names.read_items(self, name: Str, words: [Str]) -> Items {
   if words.size % 2 == 1 { fail Problem.incomplete_item }
-  if @sales.has(name) or @reservations.has(name) { fail Problem.name_taken }
+  @check_new(name)
 
   var items = List<Item>()
   for at in 0..words.size by 2 {

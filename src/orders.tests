@@ -34,6 +34,22 @@ test "each kind of order is read" {
   ]
 }
 
+test "a take names a piece, and uses up its name without reserving anything" {
+  expect read_with_stock("take AUK S2")[0].action == :take_piece(1, 1)
+  (next, problem) = each(
+    ("take AUK S1", Problem.name_taken),
+    ("reserve AUK SISAL 1", Problem.name_taken),
+    ("collect AUK", Problem.unknown_reservation),
+  )
+
+  _ = read_with_stock("take AUK S2\n{next}") catch BadOrder(bad) {
+    expect bad == BadOrder { line: 2, problem }
+    return
+  }
+
+  panic("it was accepted")
+}
+
 test "a job's items are numbered alike in both files, by rope and then as written" {
   items: Items = [
     Item { name: "AUK item 1", rope: 0, demand: single(900) },
@@ -75,6 +91,11 @@ test "a bad order is refused with its line" {
     ("reserve AUK SISAL 1", Problem.name_taken),
     ("sell GULL SISAL 1", Problem.name_taken),
     ("reserve TERN SISAL 1", Problem.name_taken),
+    ("take A", Problem.bad_take),
+    ("take A S1 S2", Problem.bad_take),
+    ("take A SISAL", Problem.unknown_piece),
+    ("take AUK S1", Problem.name_taken),
+    ("take GULL S1", Problem.name_taken),
     ("short S2 1", Problem.already_short),
     ("short S1 100.01", Problem.short_by_too_much),
   )

@@ -258,6 +258,13 @@ pub fn Rack.cut(edit self, at: Size) -> List<Cut> {
   }
 }
 
+// Sells all of a piece that nothing is promised from.
+pub fn Rack.cut_whole(edit self, piece: Size) -> Cut {
+  require piece < @pieces.size and not @holds.any(hold => hold.place.is_on(piece))
+
+  @cut_length(piece, @pieces[piece].length, is_last: true)
+}
+
 spec fn taken_by(cut: Cut, piece: Int) -> Int {
   if cut.piece == piece { cut.length + cut.trim + cut.stub } else { 0 }
 }

@@ -61,6 +61,16 @@ pub spec fn is_served(
   }
 }
 
+// Whoever takes a piece gets one length from that very piece with no scrap, or else a refusal.
+pub spec fn is_taken(piece: Size, reply: [Event]) -> Bool {
+  reply is [:refused(_)]
+    or (reply is [:supplied([[cut]])]
+      and cut.piece == piece
+      and cut.length > 0
+      and cut.trim == 0
+      and cut.stub == 0)
+}
+
 // A reservation in the stock file has rope, unless the opening says NO ROPE or UNSURE of it.
 pub spec fn opening_promises(stock: [Rope], opening: [Opening], rope: Int) -> [Promise] {
   stock[rope].reservations.map(each => Promise {
@@ -187,6 +197,8 @@ pub spec fn is_answered(
     :request(verb, items) if items.size > 1 => is_served_whole(verb, items, answers, ledger, stock)
       or is_refused_whole(verb, items, answers, ledger)
     :request(verb, items) => is_each_served(verb, items, answers, ledger, stock)
+    :take_piece(rope, piece) =>
+      answers is [answer] and answer.rope == rope and is_taken(piece, replies(answer.events))
     :short(rope, _, _) =>
       answers is [answer] and answer.rope == rope and replies(answer.events).is_empty()
   }

@@ -39,7 +39,12 @@ pub fn is_in_part(answers: [Answer]) -> Bool {
 pub fn Tally.new(comparison: Comparison, side: Side) -> Tally {
   var tally = Tally {}
   for at, order in comparison.orders {
-    :request(verb, _) = order.action else continue
+    verb: Verb = match order.action {
+      :request(asked, _) => asked
+      :take_piece(_, _) => :sell
+      :short(_, _, _) => continue
+    }
+
     well_before = tally.supplied_well
     answers = side.outcomes[at]
     for answer in answers {

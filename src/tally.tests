@@ -58,3 +58,8 @@ test "every item of a refused job counts once, and the old side's part of it cou
       Tally { reservations_refused: 3 },
     )
 }
+
+test "a take counts as one sale, whether it's supplied or refused" {
+  expected = Tally { supplied_well: 1, sales_refused: 1, cuts: 1, sold: 3000 }
+  expect tallies("REEL R A B 30", "take AUK R\ntake GULL R") == (expected, expected)
+}
