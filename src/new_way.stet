@@ -372,7 +372,7 @@ fn Counter.try_to_place(edit self, at: Size) -> Bool {
   claim if succeeds and result { @rack.holds[at].place != :nowhere }
   claim is_quiet(old self, self) and are_kept(old @rack.holds, @rack.holds)
 
-  @move_to(@propose(at), at)
+  @move_to(propose(@rack, at, @step_limit), at)
 }
 
 // The same, for places that have been proposed. `at` is a hold to run out even if it stays put.
@@ -393,14 +393,14 @@ fn Counter.move_to(edit self, places: [Place], at: Size?) -> Bool {
 }
 
 // A place for every hold, which gives this one rope.
-fn Counter.propose(self, at: Size) -> List<Place> {
-  claim if succeeds { result.size == @rack.holds.size and result[at] != :nowhere }
+fn propose(rack: Rack, at: Size, step_limit: Int?) -> List<Place> {
+  claim if succeeds { result.size == rack.holds.size and result[at] != :nowhere }
 
-  hold = @rack.holds[at]
-  if hold.place != :nowhere { return @rack.places() }
-  if choice.best_place(@rack, hold.demand) is some(place) { return @rack.places_with(at, place) }
-  if lack(@rack, hold.demand) is some(reason) { fail reason }
-  match rearrange.make_room(@rack, at, @step_limit else rearrange.usual_step_limit(@rack)) {
+  hold = rack.holds[at]
+  if hold.place != :nowhere { return rack.places() }
+  if choice.best_place(rack, hold.demand) is some(place) { return rack.places_with(at, place) }
+  if lack(rack, hold.demand) is some(reason) { fail reason }
+  match rearrange.make_room(rack, at, step_limit else rearrange.usual_step_limit(rack)) {
     :found(places) => places
     :impossible => fail Refusal.reserved
     :gave_up => fail Refusal.gave_up

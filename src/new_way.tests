@@ -499,3 +499,81 @@ test "a doubt refuses a take, unless measuring the piece settles it" {
     [],
   ]
 }
+
+test "the reservations on a taken piece move to where they make the least scrap" {
+  (done, records) = run(
+    "REEL R A B 60\nREEL S A B 21\nREEL T A B 25\nOFFCUT X A B 4\nRESERVED AUK A 4 R\nRESERVED GULL A 20 R",
+    "take TERN R\ncollect GULL",
+  )
+
+  expect done.outcomes == [
+    [:moved("AUK", [3]), :moved("GULL", [2]), one_cut(0, 6000, 0)],
+    [one_cut(2, 2000, 5), :released("GULL")],
+  ]
+  expect records
+    == "REEL S A B 21.00\nOFFCUT T A B 4.95\nOFFCUT X A B 4.00\nRESERVED AUK A 4.00 X\n"
+}
+
+test "a take moves a reservation on another piece, to make room for one on its own" {
+  (done, _) = run(
+    "REEL R A B 40\nREEL S A B 40\nOFFCUT X A B 10\nRESERVED AUK A 10 S\nRESERVED GULL A 35 R",
+    "take TERN R",
+  )
+
+  expect done.outcomes == [[:moved("AUK", [2]), :moved("GULL", [1]), one_cut(0, 4000, 0)]]
+}
+
+test "a pair that loses one of its pieces stays within a batch, or the take is refused" {
+  stock = "REEL R A B1 20\nREEL S A B1 20\nREEL T A B2 20\nREEL U A B2 20\nRESERVED GULL A 2x20 R S"
+  (done, _) = run(stock, "take AUK S\ntake TERN T")
+  expect done.outcomes == [[:moved("GULL", [2, 3]), one_cut(1, 2000, 0)], [:refused(:reserved)]]
+}
+
+test "a take that can only move some of its piece's reservations moves none" {
+  stock = """
+    REEL R A B 50.00
+    REEL S A B 31.00
+    REEL T A B 19.00
+    RESERVED J A 25.00 R
+    RESERVED J A 20.00 R
+
+    """
+
+  (done, records) = run(stock, "take X R")
+  expect done.outcomes == [[:refused(:reserved)]] and records == stock
+}
+
+test "a take doesn't move a reservation onto a short reel" {
+  stock = "REEL R A B 60\nREEL S A B 25\nREEL T A B 30\nRESERVED GULL A 20 R"
+  (done, _) = run(stock, "take X R\nshort S 6")
+  expect done.outcomes[0] == [:found_short(1, 600), :moved("GULL", [2]), one_cut(0, 6000, 0)]
+
+  (again, _) = run(stock, "take X R\nshort S 6\nshort T 11")
+  expect again.outcomes[0] == [:found_short(1, 600), :found_short(2, 1100), :refused(:reserved)]
+}
+
+test "a reservation that certainly has no rope doesn't hold up a take" {
+  (done, _) = run("REEL R A B 30\nREEL S A B 30\nRESERVED GULL A 45 R", "take X R")
+  expect done.outcomes == [[one_cut(0, 3000, 0)]]
+}
+
+test "a take that the search gives up on is refused, and doesn't hold up the next order" {
+  (done, _) = run("{crowded_reels()}REEL T A C 45\nRESERVED GULL A 45 T", "take X T\nsell Y A 5")
+  expect done.outcomes == [[:refused(:gave_up)], [one_cut(0, 500, 5)]]
+}
+
+test "a take that the totals rule out needs no search" {
+  var book = Book.open("""
+    ROPE A 0 0
+    REEL R A B 40
+    REEL S A B 30
+    REEL T A B 10
+    RESERVED AUK A 10 S
+    RESERVED GULL A 25 R
+    RESERVED TERN A 6 R
+    """)
+
+  stock = book.ropes()
+  done = follow(edit book, stock, read_orders("take X R", stock), step_limit: 0)
+  expect events_of(done.outcomes) == [[:refused(:reserved)]]
+}

@@ -144,6 +144,20 @@ pub fn Rack.places_with(self, at: Size, place: Place) -> List<Place> {
   places
 }
 
+// A copy to try things out on, in which this piece is gone and the holds on it have no place.
+pub fn Rack.without_piece(self, piece: Size) -> Rack {
+  require piece < @pieces.size
+
+  holds = @holds.map(hold => Hold {
+    ..hold,
+    place: if hold.place.is_on(piece) { :nowhere } else { hold.place },
+  })
+
+  var trial = Rack { ..self, holds }
+  trial.write_down(piece, @pieces[piece].length)
+  trial
+}
+
 // Adds a hold that has no place yet, and returns its position.
 pub fn Rack.add(edit self, name: Str, demand: Demand) -> Size {
   claim result == (old @holds).size and @holds.size == result + 1

@@ -360,3 +360,25 @@ test "a job in the stock file is enough for the summary's rows on jobs" {
   compared = compare("ROPE A 0 0\nRESERVED Gull A 1\nRESERVED {name} A 2", "")
   expect summary(compared).count("Jobs supplied") == if name == "Gull" { 2 } else { 0 }
 }
+
+test "a take's shortfall and moves come before its cut, and a refusal leaves the reservation" {
+  records = "ROPE A 0.05 2\nREEL R1 A B41 50\nREEL R2 A B41 30\nRESERVED Gull A 20 R1"
+  expect story(records, "take Tern R1\ntake Auk R2\ncollect Gull\nshort R1 1") == """
+    ORDERS
+    Line 1: take Tern R1
+      old  found R1 1.00 short
+           cut 49.00 from R1, scrap 0.00
+      new  found R1 1.00 short
+           reservation Gull is now on R2
+           cut 49.00 from R1, scrap 0.00
+    Line 2: take Auk R2
+      old  refused: the rope is needed for reservations
+      new  refused: the rope is needed for reservations
+    Line 3: collect Gull
+      old  cut 20.00 from R2, scrap 0.05
+      new  cut 20.00 from R2, scrap 0.05
+    Line 4: short R1 1
+      old  already found
+      new  already found
+    """
+}
