@@ -199,6 +199,7 @@ fn Shop.demand_of(self, name: Str) -> Demand { (@promises.get(name) else panic("
 fn Shop.ordered(self, action: Step) -> Demand {
   match action {
     :sell(_, demand) => demand
+    :take_piece(piece) => single(@real[piece])
     :collect(name) => @demand_of(name)
     else => panic("only a sale or a collection is supplied")
   }
@@ -287,6 +288,33 @@ fn names_of(pieces: [Size], rope: Rope) -> List<Text> {
   pieces.map(piece => copy rope.pieces[piece].name)
 }
 
+// On either side, the piece is measured, and its customer gets all that's really left or nothing.
+// Returns the reason for a refusal.
+fn Shop.check_take(self, piece: Size, outcome: [Event]) -> Refusal? {
+  shortfall = @booked[piece] - @real[piece]
+  if shortfall > 0 { expect outcome[0] == :found_short(piece, shortfall) }
+
+  replies = outcome.filter(event => not (event is :found_short(_, _) | :moved(_, _) | :unsure(_)))
+  expect (replies == [:refused(:used_up)]) == (@real[piece] == 0)
+  if replies is [:refused(reason)] {
+    // Only a shortfall can change anything.
+    expect outcome.size == 1 or outcome[0] is :found_short(_, _)
+    return reason
+  }
+
+  expect replies == [:supplied([[Cut { piece, length: @real[piece] }]])]
+  expect outcome.last() == replies[0]
+  none
+}
+
+// Whether the real rope could supply all who have rope, however they moved, without this piece.
+fn Shop.can_spare(self, piece: Size) -> Bool {
+  var rest = copy @real
+  rest[piece] = 0
+  demands = @sound_promises().map(name => @demand_of(name)).sorted_by(each => -each.total())
+  can_pack(rest, @rope.pieces.map(each => copy each.batch), @rope.trim, demands)
+}
+
 fn check_new_side(comparison: Comparison, rope: Size) {
   var shop = Shop(comparison, rope)
   shop.take_over(opening_events(comparison, rope))
@@ -294,6 +322,17 @@ fn check_new_side(comparison: Comparison, rope: Size) {
     // No promise rests on rope that isn't there, even one that came from the stock file.
     sound = shop.sound_promises()
     expect shop.promises.all((name, (_, pieces)) => pieces.is_empty() or sound.has(name))
+
+    if action is :take_piece(piece) {
+      reason = shop.check_take(piece, outcome)
+      if reason != :used_up {
+        expect reason == if shop.can_spare(piece) { none } else { some(Refusal.reserved) }
+      }
+
+      if not shop.promises.any((_, promise) => promise.1.has(piece)) {
+        expect not outcome.any(event => event is :moved(_, _))
+      }
+    }
 
     for event in outcome {
       if event is :supplied(lengths) {
@@ -350,6 +389,11 @@ fn check_old_side(comparison: Comparison, rope: Size) {
       expect is_refused != outcome.any(event => event is :supplied(_))
     }
 
+    if action is :take_piece(piece) and shop.check_take(piece, outcome) != :used_up {
+      reserved = shop.promises.values().sum(promise => promise.0.total())
+      expect is_refused == (shop.booked.sum() - shop.booked[piece] < reserved)
+    }
+
     for event in outcome {
       if event is :supplied(lengths) {
         demand = shop.ordered(action)
@@ -372,6 +416,26 @@ fn random_shop(edit rng: random.Rng, ropes: [(List<Text>, List<Text>)]) -> Compa
 test "the rules hold for the real rope, however short the reels turn out" (seed: u64) {
   var rng = random.new(seed)
   ropes = List.filled_by(5, at => random_rope(edit rng, "K{at}"))
+  comparison = random_shop(edit rng, ropes)
+  for rope in 0..ropes.size {
+    check_new_side(comparison, rope)
+    check_old_side(comparison, rope)
+  }
+}
+
+// Puts in orders to take some of these pieces, among the other lines.
+fn add_takes(edit rng: random.Rng, edit lines: List<Text>, records: [Text], prefix: Str) {
+  pieces = records.filter(line => line.starts_with("REEL") or line.starts_with("OFFCUT"))
+  for number in 0..3 {
+    piece = pieces[rng.below(pieces.size)].words().list()[1]
+    lines.insert(rng.below(lines.size + 1), "take {prefix}T{number} {piece}")
+  }
+}
+
+test "a piece is taken whole, just when the real rope can spare it" (seed: u64) {
+  var rng = random.new(seed)
+  var ropes = List.filled_by(5, at => random_rope(edit rng, "K{at}"))
+  for at, edit rope in ropes { add_takes(edit rng, edit rope.1, rope.0, "K{at}") }
   comparison = random_shop(edit rng, ropes)
   for rope in 0..ropes.size {
     check_new_side(comparison, rope)
@@ -494,6 +558,12 @@ fn check_news(comparison: Comparison) {
   for event in opening_events(comparison, 0) { shop.apply(event) }
   shop.check_no_rope()
   for (action, outcome) in history(comparison, comparison.new_side, 0) {
+    is_new_order = match action {
+      :sell(_, _) | :reserve(_, _) => true
+      :take_piece(piece) => shop.check_take(piece, outcome) != :used_up
+      else => false
+    }
+
     for at, event in outcome {
       if event is :supplied(_) {
         shop.check_cut(action, event, warnings_in(outcome[at + 1..]))
@@ -513,8 +583,12 @@ fn check_news(comparison: Comparison) {
       expect not outcome.any(event => event is :at_risk(_))
     }
 
-    if action is :sell(_, _) | :reserve(_, _) {
+    if is_new_order {
       expect outcome.has(:refused(:in_doubt)) == not shop.unsure.is_empty()
+    }
+
+    if action is :take_piece(piece) and outcome.has(:refused(:reserved)) {
+      expect not shop.can_spare(piece)
     }
   }
 
@@ -525,6 +599,14 @@ test "the owner is told the truth, however soon the search gives up" (seed: u64)
   var rng = random.new(seed)
   (records, lines) = crowded_rope(edit rng)
   for step_limit in [0, 5, 15, 40] { check_news(compare(records, lines, step_limit)) }
+}
+
+test "a take spoils no reservation, however soon the search gives up" (seed: u64) {
+  var rng = random.new(seed)
+  (records, others) = crowded_rope(edit rng)
+  var lines = others.lines().map(line => copy line)
+  add_takes(edit rng, edit lines, records.lines().map(line => copy line), "")
+  for step_limit in [0, 5, 15, 40] { check_news(compare(records, lines.join("\n"), step_limit)) }
 }
 
 // The items of a job, such as "K1 0.12", of ropes K0 to K2.

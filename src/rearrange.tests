@@ -1,7 +1,7 @@
 import random
 import ./book { Demand }
 import ./samples {
-  can_pack, every_place, pair, rack_of, random_demand, scrap_in_the_end, single, try_hold,
+  can_pack, check_moves, every_place, pair, rack_of, random_demand, single, try_hold,
 }
 
 fn room_for(take rack: Rack, demand: Demand, step_limit: Int = 1_000_000) -> Outcome {
@@ -59,20 +59,6 @@ test "one long length too many is ruled out without a search" {
   var rack = rack_of(List.filled_by(12, at => "B1 {100 + at}").join(","))
   for at in 0..12 { expect try_hold(edit rack, single(6000), :one(at)) }
   expect room_for(rack, single(6000), step_limit: 0) == :impossible
-}
-
-// Each hold that has been given a new place couldn't have kept its old one, and wouldn't make less
-// scrap in any other, given where the rest are.
-fn check_moves(before: [Place], rack: Rack) {
-  for at, hold in rack.holds {
-    if hold.place == before[at] { continue }
-    for place in every_place(rack, hold.demand) {
-      var trial = copy rack
-      if not trial.arrange(rack.places_with(at, place)) { continue }
-      expect place != before[at]
-      expect scrap_in_the_end(trial) >= scrap_in_the_end(rack)
-    }
-  }
 }
 
 // The small limit makes the search fall back on repacking.

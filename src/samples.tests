@@ -73,3 +73,17 @@ pub fn every_place(rack: Rack, demand: Demand) -> List<Place> {
 pub fn random_demand(edit rng: random.Rng) -> Demand {
   Demand { length: 50 * (1 + rng.below(10)) - 5 * rng.below(3), is_pair: rng.below(2) == 0 }
 }
+
+// Each hold that has been given a new place couldn't have kept its old one, and wouldn't make less
+// scrap in any other, given where the rest are.
+pub fn check_moves(before: [Place], rack: Rack) {
+  for at, hold in rack.holds {
+    if hold.place == before[at] { continue }
+    for place in every_place(rack, hold.demand) {
+      var trial = copy rack
+      if not trial.arrange(rack.places_with(at, place)) { continue }
+      expect place != before[at]
+      expect scrap_in_the_end(trial) >= scrap_in_the_end(rack)
+    }
+  }
+}
