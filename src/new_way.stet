@@ -2,7 +2,7 @@
 part jobs, taking, proofs/jobs, proofs/new_way
 
 import ./bench { Bench, benches_for }
-import ./book { Book, Demand, Rope }
+import ./book { Book, Cut, Demand, Rope }
 import ./choice
 import ./events { Answer, Event, Opening, Outcome, Refusal, post }
 import ./length { Length }
@@ -11,8 +11,8 @@ import ./rack { Hold, Place, Rack, is_unreserved, load, share }
 import ./rearrange
 import ./service {
   Promise, are_all_owed, are_all_served, is_answered, is_as_ordered, is_owed, is_refusal,
-  is_refused_whole, is_served, is_served_whole, ledger_after, opening_promises, promises_after,
-  replies, says_no_rope, standing, standing_after,
+  is_refused_whole, is_served, is_served_whole, is_taken, ledger_after, opening_promises,
+  promises_after, replies, says_no_rope, standing, standing_after,
 }
 
 pub data Run { opening: List<Opening>, outcomes: List<Outcome>, racks: List<Rack> }
@@ -80,7 +80,7 @@ fn serve_order(
       [item] = items else return serve_job(edit counters, verb, items, stock, ledger)
       [counters[item.rope].serve(verb, item, proof_only(ledger[item.rope]))]
     }
-    :take_piece(rope, piece) => [counters[rope].serve_take(rope, piece)]
+    :take_piece(rope, piece) => [counters[rope].serve_take(rope, piece, proof_only(ledger[rope]))]
     :short(rope, piece, _) => {
       edit counter = counters[rope]
       if counter.measure(piece) { counter.rehouse(counter.rack.places()) }
@@ -229,6 +229,7 @@ fn Counter.cut(edit self, at: Size) {
 // Returns whether the piece had to be written down.
 fn Counter.measure(edit self, piece: Size) -> Bool {
   claim is_quiet(old self, self) and are_kept(old @rack.holds, @rack.holds)
+  claim is_same_rope(old self, self)
 
   shortfall = @bench.measure(piece) else return false
   @write_down(piece, shortfall)
@@ -312,6 +313,7 @@ fn Counter.settle(edit self, name: Str) -> Bool {
 
 fn Counter.rehouse(edit self, before: [Place]) {
   claim is_quiet(old self, self) and are_kept(old @rack.holds, @rack.holds)
+  claim is_same_rope(old self, self)
 
   were_unsure = @unsure
   @house_waiting()
@@ -321,6 +323,7 @@ fn Counter.rehouse(edit self, before: [Place]) {
 // Finds rope for the holds that have none, oldest first, as far as that's possible.
 fn Counter.house_waiting(edit self) {
   claim is_quiet(old self, self) and are_kept(old @rack.holds, @rack.holds)
+  claim is_same_rope(old self, self)
 
   // If a piece turns out short, the round starts again with its true length.
   while not @offer_rope_to_waiting() {}
@@ -329,6 +332,7 @@ fn Counter.house_waiting(edit self) {
 // Returns false if a piece turned out short.
 fn Counter.offer_rope_to_waiting(edit self) -> Bool {
   claim is_quiet(old self, self) and are_kept(old @rack.holds, @rack.holds)
+  claim is_same_rope(old self, self)
 
   @unsure = Set()
   var hopeless = List<Demand>(), doubtful = List<Demand>()
@@ -371,6 +375,7 @@ fn Counter.try_to_place(edit self, at: Size) -> Bool {
   claim if fails { (old @rack.holds)[at].place == :nowhere }
   claim if succeeds and result { @rack.holds[at].place != :nowhere }
   claim is_quiet(old self, self) and are_kept(old @rack.holds, @rack.holds)
+  claim is_same_rope(old self, self)
 
   @move_to(propose(@rack, at, @step_limit), at)
 }
@@ -379,6 +384,7 @@ fn Counter.try_to_place(edit self, at: Size) -> Bool {
 fn Counter.move_to(edit self, places: [Place], at: Size?) -> Bool {
   proved require places.size == @rack.holds.size
   claim is_quiet(old self, self) and are_kept(old @rack.holds, @rack.holds)
+  claim is_same_rope(old self, self)
   claim if result {
     every each, hold in @rack.holds { hold.place == places[each] }
   }

@@ -275,6 +275,14 @@ pub fn Rack.cut(edit self, at: Size) -> List<Cut> {
 // Sells all of a piece that nothing is promised from.
 pub fn Rack.cut_whole(edit self, piece: Size) -> Cut {
   require piece < @pieces.size and not @holds.any(hold => hold.place.is_on(piece))
+  claim result == Cut { piece, length: (old @pieces)[piece].length }
+  claim @pieces.size == (old @pieces).size
+  claim every at, before in old @pieces {
+    @pieces[at].batch == before.batch
+      and @pieces[at].length == if at == piece { 0 } else { before.length }
+  }
+
+  claim identical(self, Rack { ..old self, pieces: @pieces, sold: old @sold + result.length })
 
   @cut_length(piece, @pieces[piece].length, is_last: true)
 }

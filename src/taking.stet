@@ -1,23 +1,66 @@
 // Follows an order to take a piece, which sells all that's really left of it.
 part of new_way
 
-fn Counter.serve_take(edit self, rope: Size, piece: Size) -> Answer {
-  @sell_whole(piece) catch reason { @events.push(:refused(reason)) }
+// `promises` is what customers have been told.
+fn Counter.serve_take(
+  edit self,
+  rope: Size,
+  piece: Size,
+  promises: ProofOnly<List<Promise>>,
+) -> Answer {
+  proved require @events.is_empty() and are_honored(promises, @rack.holds)
+  require piece < @rack.pieces.size
+  claim @events.is_empty() and batches_of(@rack) == batches_of(old @rack)
+  claim result.rope == rope and is_taken(piece, replies(result.events))
+  claim are_honored(promises, @rack.holds)
+
+  // The customer gets all that's really left of the piece, and no other rope goes.
+  claim if replies(result.events) is [:supplied([[cut]])] {
+    cut.length == real_length(old self, piece) and is_only_gone(old self, self, piece)
+  } else {
+    is_same_rope(old self, self)
+  }
+
+  claim (replies(result.events) is [:refused(:used_up)]) == (real_length(old self, piece) == 0)
+
+  reply = Event.supplied([[@sell_whole(piece)]]) catch reason { Event.refused(reason) }
+  @events.push(reply)
   @answer(rope)
 }
 
-fn Counter.sell_whole(edit self, piece: Size) {
+fn Counter.sell_whole(edit self, piece: Size) -> Cut {
+  claim is_quiet(old self, self) and are_kept(old @rack.holds, @rack.holds)
+  claim if succeeds {
+    result.piece == piece
+      and result.length == real_length(old self, piece)
+      and result.trim == 0
+      and result.stub == 0
+      and is_only_gone(old self, self, piece)
+  } else {
+    is_same_rope(old self, self)
+  }
+
+  claim (fails :used_up) == (real_length(old self, piece) == 0)
+
   if @measure(piece) { @rehouse(@rack.places()) }
   if @rack.pieces[piece].length == 0 { fail Refusal.used_up }
   @clear(piece)
-  @events.push(:supplied([[@rack.cut_whole(piece)]]))
+
+  // allow(slow-guard): one pass over the holds checks that the search really cleared the piece.
+  @rack.cut_whole(piece)
 }
 
 // Moves every reservation off a piece, onto rope that's really there, or else moves none. If
 // another piece turns out short on the way, the reservations that are waiting are tried again
 // first.
 fn Counter.clear(edit self, piece: Size) {
+  claim is_quiet(old self, self) and are_kept(old @rack.holds, @rack.holds)
+  claim is_same_rope(old self, self) and never (fails :used_up)
+
   loop {
+    invariant is_quiet(old self, self) and are_kept(old @rack.holds, @rack.holds)
+    invariant is_same_rope(old self, self)
+
     if not @unsure.is_empty() { fail Refusal.in_doubt }
     before = @rack.places()
     if not before.any(place => place.is_on(piece)) { return }
@@ -32,6 +75,8 @@ fn Counter.clear(edit self, piece: Size) {
 
 // A place for every hold, with none on this piece.
 fn propose_without(rack: Rack, piece: Size, step_limit: Int?) -> List<Place> {
+  claim if succeeds { result.size == rack.holds.size } else { never (fails :used_up) }
+
   // If the totals rule it out, no search gets the chance to give up on the way.
   if rack.rooms().sum() < rack.pieces[piece].length + rack.trim { fail Refusal.reserved }
 

@@ -47,6 +47,26 @@ spec fn is_quiet(before: Counter, after: Counter) -> Bool {
     and (has_shortfall(after.events) or not has_shortfall(before.events))
 }
 
+// What the piece really holds, whether or not its shortfall has been found.
+spec fn real_length(counter: Counter, piece: Size) -> Int {
+  (counter.rack.pieces.get(piece)?.length else 0) - counter.bench.missing(piece)
+}
+
+// No rope has really gone, and each piece that was as long as its record still is.
+spec fn is_same_rope(before: Counter, after: Counter) -> Bool {
+  every piece: Size {
+    real_length(after, piece) == real_length(before, piece)
+      and (after.bench.missing(piece) == 0 or before.bench.missing(piece) > 0)
+  }
+}
+
+// All of this piece has gone, and nothing from any other.
+spec fn is_only_gone(before: Counter, after: Counter, gone: Size) -> Bool {
+  every piece: Size {
+    real_length(after, piece) == if piece == gone { 0 } else { real_length(before, piece) }
+  }
+}
+
 spec fn has_shortfall(events: [Event]) -> Bool { events.any(event => event is :found_short(_, _)) }
 
 // The piece has been measured, and it still has room for all that's promised from it.
