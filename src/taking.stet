@@ -58,9 +58,6 @@ fn Counter.clear(edit self, piece: Size) {
   claim is_same_rope(old self, self) and never (fails :used_up)
 
   loop {
-    invariant is_quiet(old self, self) and are_kept(old @rack.holds, @rack.holds)
-    invariant is_same_rope(old self, self)
-
     if not @unsure.is_empty() { fail Refusal.in_doubt }
     before = @rack.places()
     if not before.any(place => place.is_on(piece)) { return }
