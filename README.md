@@ -34,6 +34,7 @@ words, and a line that begins with `#` is a comment.
 | In the orders | Means |
 |-|-|
 | `sell name rope length …` | Cut it now. Two or more `rope length` items make a job |
+| `take name piece` | Sell all that's left of that reel or offcut, as it stands |
 | `reserve name rope length …` | Set it aside |
 | `collect name`, `cancel name` | Cut a reservation or a whole job, or let it go |
 | `short piece length` | The piece holds this much less than the stock file says |
@@ -66,6 +67,21 @@ Only a pair needs one batch. A reserved item is held, moved and reported like an
 a name such as `Gull item 2`, and is saved as a `RESERVED Gull` line under its rope. If one can't get
 rope at collection, the collection is refused, and the other items keep theirs.
 
+## Taking a piece
+`take` measures a piece and sells all that's really left of it, with no trim and no scrap. Each side
+hands over that very piece as its own cuts have left it, or says that it's used up. It counts as one
+sale, and each side protects reservations from it as from any other.
+
+The old module refuses it if the unreserved total doesn't cover it. The new choice first moves the
+piece's reservations to other rope, and refuses it if they can't all be moved.
+
+    Line 1: take Tern R1
+      old  found R1 1.00 short
+           cut 49.00 from R1, scrap 0.00
+      new  found R1 1.00 short
+           reservation Gull is now on R2
+           cut 49.00 from R1, scrap 0.00
+
 ## Reservations without rope
 Only a reservation from the stock file can be without rope. The report says which kind it is at the
 start, and again under any order that changes that.
@@ -85,34 +101,38 @@ The proofs are about the new choice, in runs that finish. They start from the st
 they were read, and stop at the events that the report and the C module's records are made from.
 
 Of every order in a run (src/service.stet has the exact terms):
-- A sale or a collection is either refused or cut just as it was ordered. Each length is whole, from
-  one piece, and both lengths of a pair come from one batch.
-- A reservation that's accepted is supplied when it's collected, whatever is sold or found short in
-  between. So is one from the stock file, unless it's reported as NO ROPE or UNSURE at the start.
-  For a job, that goes for all of its items together.
+- A `sell` or a collection is either refused or cut just as it was ordered. Each length is whole,
+  from one piece, and both lengths of a pair come from one batch.
+- A `take` is either refused or gets one length from the piece that it names, with no scrap.
+- A reservation that's accepted is supplied when it's collected, whatever is sold, taken or found
+  short in between. So is one from the stock file, unless it's reported as NO ROPE or UNSURE at the
+  start. For a job, that goes for all of its items together.
 - Every item of a job is cut, reserved or canceled as asked, or else every item is refused.
 
 Of a refused job (src/jobs.stet):
 - It leaves each rope's pieces, totals and reservations' places just as they were, unless it reports
   a shortfall in that rope. What it changes after a shortfall is only tested.
 
-Of the real rope (src/new_way.stet):
+Of the real rope (src/new_way.stet and src/taking.stet). That's by the shortfalls that the bench was
+given, and giving it the `short` lines is only tested.
 - Every piece really holds all that's promised from it, even if it has a shortfall that hasn't been
-  found yet. That's by the shortfalls that the bench was given, and giving it the `short` lines is
-  only tested.
+  found yet.
+- A `take` that's supplied gets all that's really left of its piece, and nothing comes off any other.
+  One that's refused takes no rope. It's refused as used up just when nothing is really left.
 
 Of the books (src/rack.stet):
 - Sold, scrapped and remaining rope add up exactly to the measured stock.
 - Every piece has room for all the reservations that are held on it, with their trims. A cut leaves
   every other reservation where it was, and moving reservations never leaves one without a piece.
-- A cut comes from the pieces that were set aside for it, and books a whole trim if it leaves any
-  rope. Its leftover is scrapped just when that's too short to keep and isn't reserved.
+- An ordered length comes from the pieces that were set aside for it, and books a whole trim if it
+  leaves any rope. Its leftover is scrapped just when that's too short to keep and isn't reserved.
 - Writing down a short piece leaves every reservation where it was.
 
 **Checked on every run:** the C module's totals for both sides add up to the measured stock, and its
 closing records for the new side match the proved books. Each place that the choice or the search
 proposes is checked before it's used, and a bad one would stop the program. So would a job whose
-trial placing couldn't be carried out, and the proof that jobs are whole rests on that check.
+trial placing couldn't be carried out, and the proof that jobs are whole rests on that check. A piece
+is likewise checked to have no reservation left on it before it's taken.
 
 **Only tested:**
 - That a sale or a reservation is accepted when there's room for it, and that a waiting reservation
@@ -129,6 +149,9 @@ trial placing couldn't be carried out, and the proof that jobs are whole rests o
 - That a job's items are placed as separate reservations would be, and that the one blamed for a
   refusal is the first with no room. Small random shops are compared with both the separate orders
   and every arrangement.
+- That a `take` is supplied when the reservations fit without its piece, that it's refused while one
+  is unsure, and that a refused one moves none unless it finds a shortfall. Small random shops are
+  compared with every arrangement, and both sides' takes with the real rope.
 - Reading the files and grouping their items into jobs.
 - The reasons for refusals, the report, the saved stock, the old side, that both sides get the same
   stock and orders, and all of the C code.
@@ -146,6 +169,9 @@ about 5 seconds for 12,000.
 On those 10,000 reels, one job of 100,000 items is reserved and collected in about 5 seconds, and
 25,000 jobs of four items, which more than use up the stock, take about 9. Each shortfall that a job
 finds means placing its items of that rope again.
+
+A `take` for each of those reels, with 20,000 reservations on them, needs about a second in all. Each
+reservation on a taken piece is placed like a new one, so moving 12,000 at once takes about 5.
 
 Each cut has a line for every unsure reservation of its rope. With 8,000 of those, 500 collections
 make a report of 4 million lines, which takes about 30 seconds and 850 MB.
