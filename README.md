@@ -97,8 +97,9 @@ by `CHECK: this cut may take rope that reservation H20 needs`. Before anyone cut
 reservations' pieces in the stock file, which needs no search, or order a reel.
 
 ## What's proved
-The proofs are about the new choice, in runs that finish. They start from the stock and orders as
-they were read, and stop at the events that the report and the C module's records are made from.
+The proofs cover what the new choice decides, and not the reading of the files or the writing of the
+report and the saved stock. They hold for any run that finishes, but don't say that it will, or how
+soon.
 
 Of every order in a run (src/service.stet has the exact terms):
 - A `sell` or a collection is either refused or cut just as it was ordered. Each length is whole,
@@ -113,26 +114,31 @@ Of a refused job (src/jobs.stet):
 - It leaves each rope's pieces, totals and reservations' places just as they were, unless it reports
   a shortfall in that rope. What it changes after a shortfall is only tested.
 
-Of the real rope (src/new_way.stet and src/taking.stet). That's by the shortfalls that the bench was
-given, and giving it the `short` lines is only tested.
+Of short pieces (src/new_way.stet and src/taking.stet):
 - Every piece really holds all that's promised from it, even if it has a shortfall that hasn't been
   found yet.
 - A `take` that's supplied gets all that's really left of its piece, and nothing comes off any other.
   One that's refused takes no rope. It's refused as used up just when nothing is really left.
 
+Those two rules assume that every `short` line is applied to its piece, and that none is lost on the
+way. That's only tested, though a lost one would also fail the check of the totals below.
+
 Of the books (src/rack.stet):
 - Sold, scrapped and remaining rope add up exactly to the measured stock.
-- Every piece has room for all the reservations that are held on it, with their trims. A cut leaves
-  every other reservation where it was, and moving reservations never leaves one without a piece.
-- An ordered length comes from the pieces that were set aside for it, and books a whole trim if it
-  leaves any rope. Its leftover is scrapped just when that's too short to keep and isn't reserved.
-- Writing down a short piece leaves every reservation where it was.
+- Every piece has room for all the reservations that are held on it, with their trims.
+- A reservation may be moved to make room for another, or for an order, but is never left without a
+  piece. Making a cut or correcting a short piece's length doesn't itself move any.
+- An ordered length comes from the piece that was set aside for it, and a whole trim is counted as
+  scrap if any rope is left. The leftover is scrapped just when it's too short to keep and isn't
+  reserved.
 
-**Checked on every run:** the C module's totals for both sides add up to the measured stock, and its
-closing records for the new side match the proved books. Each place that the choice or the search
-proposes is checked before it's used, and a bad one would stop the program. So would a job whose
-trial placing couldn't be carried out, and the proof that jobs are whole rests on that check. A piece
-is likewise checked to have no reservation left on it before it's taken.
+**Checked on every run.** If one of these failed, the program would stop with no report and nothing
+saved. The proofs above rely on the last three.
+- The C module's totals for both sides add up to the measured stock, and its closing records for the
+  new side match the proved books.
+- The pieces that are chosen for a length or a pair have room for it, and a pair's are of one batch.
+- A job is first tried out on a copy of the stock, and can then be carried out just as it was tried.
+- A piece has no reservation left on it when it's taken.
 
 **Only tested:**
 - That a sale or a reservation is accepted when there's room for it, and that a waiting reservation
@@ -156,6 +162,7 @@ is likewise checked to have no reservation left on it before it's taken.
 - The reasons for refusals, the report, the saved stock, the old side, that both sides get the same
   stock and orders, and all of the C code.
 
+## Limits and speed
 The search for room has a limit. An order that reaches it is refused, and the report says why. A
 reservation from the stock file becomes UNSURE. That can happen on as few as 8 reels. In trials with
 98% of the rope reserved, it did in one shop in 20 on 12 reels, and one in 3 on 50. With 95%
