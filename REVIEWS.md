@@ -58,3 +58,64 @@ Each of these is as README.md or NOTES.md says, or follows from it, but could hu
   and a missing folder.
 - Size: a million offcuts (3 s), 50,000 takes of one rope (6 s), and a `take` and a job that each
   have to place 500 lengths among 1,000 short pieces (3 s and 1 s).
+
+## 2027-01-07, second look (41683b7)
+One small bug. I found no wrong cut, lost data or panic. The bug above is still open.
+
+### Bug: making room moves reservations that needn't move
+Here are 13 reels with one reservation each, a pair on two more, and 20 reels with none.
+
+    awk 'BEGIN {
+      print "ROPE A 0.05 2\nREEL P1 A Z 50\nREEL P2 A Z 50\nRESERVED Pair A 2x30 P1 P2"
+      for (i = 1; i <= 13; i++) print "REEL R" i, "A B" i, 50 "\nRESERVED H" i, "A", 30 + i / 2, "R" i
+      for (i = 1; i <= 20; i++) print "REEL S" i, "A C" i, 40
+    }' > stock.txt
+    echo 'sell Gull A 45' > orders.txt
+    tmp/main stock.txt orders.txt
+
+**Right:** H1 moves to S1, Gull is cut from R1, and nobody else moves. README.md says that a
+reservation "is moved if that's the only way to fit an order in", and that a move "mustn't be
+needless".
+
+**What it did:** it also moved all 12 of H2 to H13 among R2 to R13, which are all 50 m: H2 to R9, H9
+to R2, and so on. That frees no rope and saves no scrap, and all 13 get new reels in the saved stock.
+
+It happens in ordinary shops too. Take `ROPE A 0.05 2` and six 100 m reels, R0 to R2 of batch B0 and
+R3 to R5 of B1. Reserve these lengths in turn, as H0 to H22:
+
+    20 50 15 50 20 12 15 20 20 20 50 25 30 20 40 25 25 25 15 15 40 2x50 20
+
+The last line moves 18 of the 21 reservations. H6 goes from R4 to R3 and H18 from R3 to R4, and both
+are 15 m. In random shops of 50 reels that were reserved until full, two equal reservations traded
+places in one shop in 12.
+
+### For the owner to decide
+README.md allows each of these, but they could hurt.
+- **The search can reach its limit on a rope that's only a third reserved.** README.md's figures are
+  for 95% and up. In the first stock above, rename batch `Z` to `B0`. `sell Gull A 45` is then refused
+  with `the search for room among the reservations reached its limit`, though the same one move would
+  do. As `RESERVED Gull A 45` at the end of that file, Gull is UNSURE and is turned away at
+  collection. Even `sell Tern A 1` is refused meanwhile, with 20 reels free. I built this case by hand.
+- **A reservation is only safe from the `short` lines in its own day's orders.** With a 100 m reel R
+  and `RESERVED G A 45 R`, `sell T A 50` is cut. If `short R 10` is in the next day's file, G has
+  NO ROPE. With that line in the first day's file, the sale is refused and G keeps its rope.
+- **A huge job on many short reels of one rope takes over a minute.** With 1,000 reels of 220 m, each
+  19 m short, one `sell` of 5,000 items of 40 m took 79 s. As 5,000 sales they took 0.2 s. I didn't
+  count it as a bug, since no boat's list is that long.
+- **A stock file that's cut short is followed without warning,** like an orders file. If
+  `RESERVED G A 45` ends at `RESERVED G A 4`, 40 m is sold from G's 50 m reel.
+
+### What I tried
+- 20,000 random shops of up to three ropes, against a separate model of what the first review left
+  out: every line of the old side, the summary for both sides, the new side's least scrap and tightest
+  fit, its reasons for refusing a length or a job, and the order of a job's lines. All agreed.
+- 4,000 tight shops of 5 to 12 reels a rope, with the search's real limit, and with jobs, takes and
+  short reels. Every cut had just the CHECK lines that it should. No reservation got rope after NO ROPE
+  without a cancellation, and each saved stock was read back and saved again, unchanged.
+- 10,000 shops built from a known answer, 50% to 90% reserved, with pairs and offcuts. Everyone was
+  supplied. With 1,000 useless 1 m offcuts added, 5 shops in 8,000 had an UNSURE reservation.
+- `--save`: eight runs at once to one name (one saved, and the rest printed no report), a write that
+  fails partway, and killed runs (no partial file either way), and a closed standard output.
+- The program run through a link, without main.foreign, and on its own report. Names of 600 KB, or
+  with `%n`, Unicode line separators or direction marks.
+- Size: 100,000 ropes with as many jobs (13 s), and 9,000 reservations that overfill 1,000 reels (26 s).
