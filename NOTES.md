@@ -1,9 +1,5 @@
 # Notes
 
-## Open question
-The ticket for `take` doesn't mention reservations. Should a `take` ever override one? For now it
-never does: each side protects them as it does from any sale (rule 4, and "Taking a piece" below).
-
 ## Rules that must always hold
 1. Each length that I order comes from one continuous piece.
 2. Both lengths of my matched pair come from the same production batch, or I get neither.
@@ -67,6 +63,7 @@ that it does.
 - No length can be over 21,474,836.47 m, which is the most that the C module's records hold.
 
 ### Taking a piece
+- A `take` never overrides a reservation.
 - The piece is measured even if the `take` is then refused. `that piece is used up` comes before any
   other reason.
 - The old side refuses it if the rope's unreserved total doesn't cover the piece's real length.
