@@ -132,6 +132,34 @@ test "the two files skip the same lines, and neither hides anything behind a con
   }
 }
 
+// What the stock and the orders each say is wrong with this text, in a name and in a comment.
+fn problems_with(text: Str) -> List<Text> {
+  var problems = List<Text>()
+  for line in ["RESERVED A{text} SISAL 1", "# {text}"] {
+    _ = Book.open("{records}\n{line}") catch bad { problems.push(bad.problem) }
+  }
+
+  for line in ["sell A{text} SISAL 1", "# {text}"] {
+    _ = read_with_stock(line) catch BadOrder(bad) { problems.push(bad.problem.message) }
+  }
+
+  problems
+}
+
+test "beyond ASCII, both files refuse just the characters that could garble the report" {
+  var welcome = ""
+  for code in 0x80..=0x10ffff {
+    char = Char.of(u32(code)) else continue
+    if code is 0x80..=0x9f | 0x2028..=0x202e | 0x2066..=0x2069 {
+      expect problems_with("{char}") == List.filled(4, "the line has a control character")
+    } else {
+      welcome.push_char(char)
+    }
+  }
+
+  expect problems_with(welcome) == []
+}
+
 test "damaged orders don't cause a panic" (position: u16, inserted: Text) {
   at = Int(position) % sample.size
   _ = read_with_stock("{sample[..at]}{inserted}{sample[at + 1..]}") catch BadOrder(_) { return }
