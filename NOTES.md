@@ -54,7 +54,8 @@ that it does.
   only one `short` line. A bad line, or an unknown rope, piece or reservation, stops the run before
   it starts.
 - Lines end in LF or CR LF. Any other ASCII control character but a tab makes a bad line, even in a
-  comment.
+  comment or a stock that was saved earlier. So do U+0080 to U+009F, U+2028 to U+202E and U+2066 to
+  U+2069.
 - A piece that turns out long is corrected in the stock file. There's no order for that.
 - The saved stock has no comments and no used-up pieces. It's written before the report, and stays
   if the report can't be. Running again without `--save` gives the same report.

@@ -129,10 +129,18 @@ static const char *read_reservation(Reader *reader, char **words, int count) {
   return NULL;
 }
 
+/* Whether UTF-8 text, which ends in a NUL, begins with a character that could garble the report. */
+static int begins_with_control(const char *text) {
+  const unsigned char *c = (const unsigned char *)text;
+  if (c[0] == 0xc2) return c[1] >= 0x80 && c[1] <= 0x9f;                 /* U+0080 to U+009F */
+  if (c[0] == 0xe2 && c[1] == 0x80) return c[2] >= 0xa8 && c[2] <= 0xae; /* U+2028 to U+202E */
+  if (c[0] == 0xe2 && c[1] == 0x81) return c[2] >= 0xa6 && c[2] <= 0xa9; /* U+2066 to U+2069 */
+  return (c[0] < ' ' && c[0] != '\t') || c[0] == 0x7f;
+}
+
 static const char *read_record(Reader *reader, char *line, size_t size) {
   for (size_t i = 0; i < size; i++) {
-    unsigned char c = line[i];
-    if ((c < ' ' && c != '\t') || c == 0x7f) return "the line has a control character";
+    if (begins_with_control(line + i)) return "the line has a control character";
   }
 
   /* One word too many is enough to refuse the record. */

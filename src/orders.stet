@@ -56,9 +56,7 @@ pub fn read_orders(text: Str, stock: [Rope]) -> List<Order> {
     line = index + 1
 
     // This goes for comments too, or one could hide the orders after a bare CR.
-    if content.bytes.any(byte => (byte < ' ' and byte != '\t') or byte == 0x7f) {
-      fail BadOrder { line, problem: :control_character }
-    }
+    if content.chars.any(is_control) { fail BadOrder { line, problem: :control_character } }
 
     if content.is_blank() or content.trim().starts_with("#") { continue }
     action = names.read_line(content) catch problem { fail BadOrder { line, problem } }
@@ -66,6 +64,12 @@ pub fn read_orders(text: Str, stock: [Rope]) -> List<Order> {
   }
 
   orders
+}
+
+// Any control character but a tab, a line or paragraph separator, or a character that overrides the
+// direction of text. legacy/stkfile.c has the same list for the stock.
+fn is_control(char: Char) -> Bool {
+  char != '\t' and Int(char) is 0..=0x1f | 0x7f..=0x9f | 0x2028..=0x202e | 0x2066..=0x2069
 }
 
 fn Names.in_stock(stock: [Rope]) -> Names {
