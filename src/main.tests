@@ -916,3 +916,84 @@ test "names in any script are welcome" with scenarios {
       """
   })
 }
+
+test "an offcut that no reservation could use is taken while one is unsure" with scenarios {
+  with_example(() => {
+    write_file(
+      "stock",
+      """
+        ROPE POLY12 0.05 2.00
+        REEL R0 POLY12 B41 65.75
+        REEL R1 POLY12 B41 75.95
+        REEL R2 POLY12 B41 89.08
+        REEL R3 POLY12 B41 57.72
+        REEL R4 POLY12 B41 36.46
+        REEL R5 POLY12 B41 53.63
+        REEL R6 POLY12 B41 65.75
+        REEL R7 POLY12 B41 58.68
+        OFFCUT X1 POLY12 B41 1.20
+        OFFCUT X2 POLY12 B41 4.99
+        RESERVED H0 POLY12 34.00 R4
+        RESERVED H1 POLY12 25.00 R5
+        RESERVED H2 POLY12 23.00 R5
+        RESERVED H3 POLY12 11.00 R3
+        RESERVED H4 POLY12 5.00 R3
+        RESERVED H5 POLY12 11.00 R3
+        RESERVED H6 POLY12 37.00 R7
+        RESERVED H7 POLY12 24.00 R3
+        RESERVED H8 POLY12 35.00 R0
+        RESERVED H9 POLY12 29.00 R6
+        RESERVED H10 POLY12 40.00 R1
+        RESERVED H11 POLY12 8.00 R7
+        RESERVED H12 POLY12 23.00 R0
+        RESERVED H13 POLY12 9.00 R7
+        RESERVED H14 POLY12 30.00 R1
+        RESERVED H15 POLY12 18.00 R2
+        RESERVED H16 POLY12 35.00 R2
+        RESERVED H17 POLY12 28.00 R6
+        RESERVED H18 POLY12 5.00 R0
+        RESERVED H19 POLY12 30.00 R2
+        RESERVED H20 POLY12 37.00
+        """,
+    )
+
+    write_file("orders", "take Tern X1\ntake Auk X2\ntake Skua R4\nsell Gull POLY12 1\n")
+    expect report_from("stock orders") == """
+      RESERVATIONS TAKEN OVER
+        new  UNSURE of rope for reservation H20: the search reached its limit
+
+      ORDERS
+      Line 1: take Tern X1
+        old  cut 1.20 from X1, scrap 0.00
+        new  cut 1.20 from X1, scrap 0.00
+      Line 2: take Auk X2
+        old  cut 4.99 from X2, scrap 0.00
+        new  cut 4.99 from X2, scrap 0.00
+      Line 3: take Skua R4
+        old  refused: the rope is needed for reservations
+        new  refused: a reservation that has no rope may need this
+      Line 4: sell Gull POLY12 1
+        old  cut 1.00 from R0, scrap 0.05
+        new  refused: a reservation that has no rope may need this
+
+      SUMMARY                          Old   New
+      Orders supplied as asked           3     2
+      Orders supplied in pieces          0     0
+      Pairs from mixed batches           0     0
+      Sales refused                      1     2
+      Reservations refused               0     0
+      Collections refused                0     0
+      Reservations let down              0     0
+      Cuts                               3     2
+      Meters sold as asked            7.19  6.19
+      Meters sold in pieces or mixed  0.00  0.00
+      Meters scrapped as trim         0.05  0.00
+      Meters scrapped as stubs        0.00  0.00
+
+      BALANCE       Sold  Scrapped  Remaining  Measured
+      POLY12   old  7.19      0.05     501.97    509.21
+      POLY12   new  6.19      0.00     503.02    509.21
+
+      """
+  })
+}
