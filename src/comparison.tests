@@ -542,14 +542,23 @@ fn warnings_in(events: [Event]) -> List<Text> {
   names
 }
 
-// A cut warns of everyone whose room it takes. In fact it warns of just those who are unsure.
+// A cut warns of everyone whose room it takes. In fact it warns of just those who are unsure, and a
+// take warns of nobody, so it mustn't take anyone's room.
 fn Shop.check_cut(self, action: Step, cut: Event, warnings: [Text]) {
   var after = copy self
   after.apply(cut)
   if action is :collect(name) { after.apply(:released(name)) }
   still_hopeful = after.hopeful()
   expect @hopeful().all(name => still_hopeful.has(name) or warnings.has(name))
-  expect warnings == @waiting().filter(name => @unsure.has(name))
+  expect warnings == @waiting().filter(name => @unsure.has(name) and action is not :take_piece(_))
+}
+
+// Whether every reservation that has rope or is unsure is for longer lengths than this.
+fn Shop.is_too_short_for_all(self, length: Int) -> Bool {
+  @promises.all(
+    (name, (demand, pieces)) => length < demand.length
+      or (pieces.is_empty() and not @unsure.has(name))
+  )
 }
 
 // Checks what the owner is told about the reservations that have no rope.
@@ -558,6 +567,7 @@ fn check_news(comparison: Comparison) {
   for event in opening_events(comparison, 0) { shop.apply(event) }
   shop.check_no_rope()
   for (action, outcome) in history(comparison, comparison.new_side, 0) {
+    lengths = copy shop.real
     is_new_order = match action {
       :sell(_, _) | :reserve(_, _) => true
       :take_piece(piece) => shop.check_take(piece, outcome) != :used_up
@@ -583,7 +593,9 @@ fn check_news(comparison: Comparison) {
       expect not outcome.any(event => event is :at_risk(_))
     }
 
-    if is_new_order {
+    if action is :take_piece(piece) and shop.is_too_short_for_all(lengths[piece]) {
+      expect not is_new_order or outcome.last() is some(:supplied(_))
+    } else if is_new_order {
       expect outcome.has(:refused(:in_doubt)) == not shop.unsure.is_empty()
     }
 
@@ -607,6 +619,18 @@ test "a take spoils no reservation, however soon the search gives up" (seed: u64
   var lines = others.lines().map(line => copy line)
   add_takes(edit rng, edit lines, records.lines().map(line => copy line), "")
   for step_limit in [0, 5, 15, 40] { check_news(compare(records, lines.join("\n"), step_limit)) }
+}
+
+test "a doubt only holds up the take of an offcut that a reservation could use" (seed: u64) {
+  var rng = random.new(seed)
+  var (records, lines) = crowded_rope(edit rng)
+  for number in 0..4 {
+    records.add("OFFCUT X{number} K B0 {meters(2 + rng.below(8))}\n")
+    lines = "take T{number} X{number}\n{lines}"
+    if rng.below(3) == 0 { lines.add("\nshort X{number} 0.01") }
+  }
+
+  for step_limit in [0, 15] { check_news(compare(records, lines, step_limit)) }
 }
 
 // The items of a job, such as "K1 0.12", of ropes K0 to K2.

@@ -23,6 +23,13 @@ fn Counter.serve_take(
 
   claim (replies(result.events) is [:refused(:used_up)]) == (real_length(old self, piece) == 0)
 
+  // A piece that no reservation could use is always sold, and during a doubt no other is.
+  claim if replies(result.events) is [:refused(reason)] {
+    reason == :used_up or not is_too_short_for_all(self, real_length(old self, piece))
+  } else {
+    @unsure.is_empty() or is_too_short_for_all(self, real_length(old self, piece))
+  }
+
   reply = Event.supplied([[@sell_whole(piece)]]) catch reason { Event.refused(reason) }
   @events.push(reply)
   @answer(rope)

@@ -52,6 +52,13 @@ spec fn real_length(counter: Counter, piece: Size) -> Int {
   (counter.rack.pieces.get(piece)?.length else 0) - counter.bench.missing(piece)
 }
 
+// Every reservation that has rope or is unsure is for longer lengths than this.
+spec fn is_too_short_for_all(counter: Counter, length: Int) -> Bool {
+  every hold in counter.rack.holds {
+    if hold.place != :nowhere or counter.unsure.has(hold.name) { length < hold.demand.length }
+  }
+}
+
 // No rope has really gone, and each piece that was as long as its record still is.
 spec fn is_same_rope(before: Counter, after: Counter) -> Bool {
   every piece: Size {
