@@ -15,6 +15,7 @@
    it found and what follows from them.
 10. When I take a piece, I get all that's really left of it or nothing, and never rope from another
     piece.
+11. A `take` never gets rope that an unsure reservation could use.
 
 The rules don't bind the old module, though its books must add up and it keeps rule 10. It may make
 up a length from several pieces, mix batches or cut part of a job, and the report marks each time
@@ -68,7 +69,9 @@ that it does.
 - The piece is measured even if the `take` is then refused. `that piece is used up` comes before any
   other reason.
 - The old side refuses it if the rope's unreserved total doesn't cover the piece's real length.
-- The new side refuses it while a reservation of that rope is unsure, like any new sale.
+- The new side refuses it while a reservation of that rope is unsure, like any new sale, unless the
+  measured piece is shorter than every reserved length that has rope or is unsure. Then it goes
+  ahead, with no CHECK line. Each length of a pair counts on its own.
 - The new side finds other rope for the reservations on the piece, longest first, each as it would
   for a new one. So both lengths of a pair may move, and so may other reservations. The moves are
   reported before the cut.

@@ -487,7 +487,7 @@ test "a piece isn't taken from a reservation that has nowhere else to go" {
 
 test "a doubt refuses a take, unless measuring the piece settles it" {
   (done, _) = run(
-    "{crowded_reels()}OFFCUT X A B 3\nOFFCUT Y A B 0\nRESERVED GULL A 45",
+    "{crowded_reels()}OFFCUT X A C 21\nOFFCUT Y A B 0\nRESERVED GULL A 45",
     "take A X\ntake B Y\ntake C S\ntake D X\nshort S 2.50",
   )
 
@@ -495,9 +495,14 @@ test "a doubt refuses a take, unless measuring the piece settles it" {
     [:refused(:in_doubt)],
     [:refused(:used_up)],
     [:found_short(20, 250), :moved("GULL", []), :refused(:reserved)],
-    [one_cut(21, 300, 0)],
+    [one_cut(21, 2100, 0)],
     [],
   ]
+}
+
+test "a piece is taken during a doubt if it turns out too short for anyone" {
+  (done, _) = run("{crowded_reels()}OFFCUT X A C 21\nRESERVED GULL A 45", "take A X\nshort X 0.01")
+  expect done.outcomes == [[:found_short(21, 1), one_cut(21, 2099, 0)], []]
 }
 
 test "the reservations on a taken piece move to where they make the least scrap" {

@@ -48,6 +48,11 @@ fn Counter.sell_whole(edit self, piece: Size) -> Cut {
   }
 
   claim (fails :used_up) == (real_length(old self, piece) == 0)
+  claim if succeeds {
+    @unsure.is_empty() or is_too_short_for_all(self, real_length(old self, piece))
+  } else {
+    (fails :used_up) or not is_too_short_for_all(self, real_length(old self, piece))
+  }
 
   if @measure(piece) { @rehouse(@rack.places()) }
   if @rack.pieces[piece].length == 0 { fail Refusal.used_up }
@@ -65,6 +70,7 @@ fn Counter.clear(edit self, piece: Size) {
   claim is_same_rope(old self, self) and never (fails :used_up)
 
   loop {
+    if not @is_of_use(piece) { return }
     if not @unsure.is_empty() { fail Refusal.in_doubt }
     before = @rack.places()
     if not before.any(place => place.is_on(piece)) { return }
@@ -75,6 +81,15 @@ fn Counter.clear(edit self, piece: Size) {
 
     @rehouse(before)
   }
+}
+
+// Whether the piece is long enough for any reservation that has rope or is unsure. Even one that
+// has rope counts, since moving it here could make room for one that's unsure.
+fn Counter.is_of_use(self, piece: Size) -> Bool {
+  length = @rack.pieces[piece].length
+  @rack.holds.any(
+    hold => hold.demand.length <= length and (hold.place != :nowhere or @unsure.has(hold.name))
+  )
 }
 
 // A place for every hold, with none on this piece.
