@@ -747,7 +747,10 @@ fn check_jobs(comparison: Comparison) {
       }
     }
 
-    for answer in answers { shops[answer.rope].check_no_rope() }
+    for answer in answers {
+      shops[answer.rope].check_no_rope()
+      shops[answer.rope].check_none_one_move_away()
+    }
   }
 
   for rope, saved in Book.open(comparison.new_records).ropes() {
@@ -789,14 +792,171 @@ test "a job is placed just as its items would be, if they were reserved in turn"
   var lines = ""
   for at, item in items.sorted_by(item => item[1]) { lines.add("reserve J{at} {item}\n") }
 
-  job = compare(records, "reserve J {items.join(" ")}")
-  apart = compare(records, lines)
+  step_limit = if rng.below(2) == 0 { some(0) } else { none }
+  job = compare(records, "reserve J {items.join(" ")}", step_limit)
+  apart = compare(records, lines, step_limit)
   if apart.new_side.outcomes.find_where(outcome => refusal_in(outcome[0]) is not none) is some(at) {
     expect job.new_side.outcomes[0].find_where(answer => refusal_in(answer) != :with_job) == at
-    expect job.new_records == compare(records, "").new_records
+    expect job.new_records == compare(records, "", step_limit).new_records
   } else {
     var renamed = copy apart.new_records
     for at in 0..items.size { renamed = renamed.replace(" J{at} ", " J ") }
     expect job.new_records == renamed
+  }
+}
+
+// Six reels, and more than enough orders of every kind to fill them. There are few different
+// lengths, so equal ones are common. Many of the stock file's reservations are untagged.
+fn busy_rope(edit rng: random.Rng, has_jobs: Bool) -> (Text, Text) {
+  var records = "ROPE K {meters(rng.below(2))} {meters(rng.below(8))}\n", lines = List<Text>()
+  for piece in 0..6 {
+    records.add("REEL P{piece} K B{piece / 3} {meters(40 + rng.below(60))}\n")
+    if rng.below(6) == 0 { lines.push("short P{piece} {meters(1 + rng.below(10))}") }
+    if rng.below(3) == 0 { lines.push("take T{piece} P{piece}") }
+  }
+
+  for number in 0..8 + rng.below(10) {
+    size = common_size(edit rng)
+    is_tagged = not size.starts_with("2x") and rng.below(3) > 0
+    records.add("RESERVED S{number} K {size} {if is_tagged { "P{rng.below(6)}" } else { "" }}\n")
+    if rng.below(2) == 0 {
+      lines.push("{if rng.below(3) == 0 { "collect" } else { "cancel" }} S{number}")
+    }
+  }
+
+  for number in 0..10 {
+    count = if has_jobs { 1 + rng.below(3) } else { 1 }
+    items = List.filled_by(count, _ => "K {common_size(edit rng)}").join(" ")
+    lines.push("{if rng.below(4) == 0 { "sell" } else { "reserve" }} N{number} {items}")
+  }
+
+  rng.shuffle(edit lines)
+  (records, lines.join("\n"))
+}
+
+fn common_size(edit rng: random.Rng) -> Text {
+  length = [12, 15, 15, 20, 20, 25, 30, 40, 50][rng.below(9)]
+  "{if rng.below(10) == 0 { "2x" } else { "" }}{meters(length)}"
+}
+
+// One length, and the piece that it's to be cut from.
+data Tag { length: Int, piece: Size, is_single: Bool = true }
+
+fn Shop.tags(self) -> List<Tag> {
+  @promises.values().flat_map(((demand, pieces)) => {
+    pieces.map(piece => Tag { length: demand.length, piece, is_single: not demand.is_pair })
+  })
+}
+
+// The scrap from cutting all of these, as far as anyone knows, or none if they don't fit.
+fn Shop.scrap_from(self, tags: [Tag]) -> Int? {
+  var left = copy @booked, scrap = 0
+  for at, tag in tags {
+    if left[tag.piece] < tag.length { return none }
+    rest = left[tag.piece] - tag.length
+    is_kept = rest - @rope.trim >= @rope.shortest_offcut
+      or tags[at + 1..].any(later => later.piece == tag.piece)
+    waste = if is_kept { min(rest, @rope.trim) } else { rest }
+    left[tag.piece] = rest - waste
+    scrap += waste
+  }
+
+  scrap
+}
+
+// The fewest moves that give a single length a piece, if one is enough, and then the least scrap.
+// Tries every move of a single length that fits, and then every piece.
+fn Shop.easiest_way(self, length: Int) -> (Int, Int)? {
+  tags = @tags()
+  var layouts: List<(Int, List<Tag>)> = [(0, tags)]
+  var ways = List<(Int, Int)>()
+  for at, tag in tags {
+    for piece in 0..@booked.size {
+      var moved = copy tags
+      moved[at].piece = piece
+      if tag.is_single and @scrap_from(moved) is not none { layouts.push((1, moved)) }
+    }
+  }
+
+  for (moves, layout) in layouts {
+    for piece in 0..@booked.size {
+      if @scrap_from(layout + [Tag { length, piece }]) is some(scrap) { ways.push((moves, scrap)) }
+    }
+  }
+
+  ways.min()
+}
+
+// Leaves the shop as the order finds it when it seeks room, and returns who that's for, unless it's
+// for several.
+fn Shop.seeker(edit self, action: Step, outcome: [Event]) -> (Text, Demand)? {
+  for event in outcome {
+    if event is :found_short(_, _) { @apply(event) }
+  }
+
+  match action {
+    :sell(name, demand) | :reserve(name, demand) => (name, demand)
+    :take_piece(piece) => {
+      if not @unsure.is_empty() { return none }
+      [name] = @promises.filter_map((name, promise) => if promise.1.has(piece) {
+        some(copy name)
+      } else {
+        none
+      }) else return none
+
+      @booked[piece] = 0
+      @apply(:moved(name, []))
+      (name, @demand_of(name))
+    }
+    :cancel(ended) => {
+      @apply(:released(ended))
+      [name] = @waiting() else return none
+      (name, @demand_of(name))
+    }
+    :collect(_) | :short(_, _) => none
+  }
+}
+
+// If one move is enough, or none, the order makes no more than that, and leaves the least scrap.
+fn Shop.check_one_move(self, action: Step, outcome: [Event]) {
+  var shop = copy self
+  (seeker, demand) = shop.seeker(action, outcome) else return
+  if demand.is_pair or outcome.has(:refused(:in_doubt)) { return }
+  (fewest, least_scrap) = shop.easiest_way(demand.length) else return
+
+  var moves = 0
+  for event in outcome {
+    if event is :moved(name, pieces) and name != seeker and not pieces.is_empty() { moves += 1 }
+    if event is :moved(_, _) | :reserved(_, _, _) { shop.apply(event) }
+    if event is :supplied([[cut]]) and action is :sell(_, _) {
+      shop.apply(:reserved(seeker, demand, [cut.piece]))
+    }
+  }
+
+  expect not outcome.any(event => event is :refused(_))
+  expect moves == fewest and shop.scrap_from(shop.tags()) == least_scrap
+}
+
+// No single length is left waiting if one move would give it rope.
+fn Shop.check_none_one_move_away(self) {
+  singles = @waiting().map(name => @demand_of(name)).filter(demand => not demand.is_pair)
+  if singles.map(demand => demand.length).min() is some(shortest) {
+    expect @easiest_way(shortest) is none
+  }
+}
+
+test "if one move is enough, the best one is made, however soon the search gives up" (seed: u64) {
+  var rng = random.new(seed)
+  (records, lines) = busy_rope(edit rng, has_jobs: false)
+  for step_limit in [0, 300] {
+    comparison = compare(records, lines, step_limit)
+    var shop = Shop(comparison, 0)
+    for event in opening_events(comparison, 0) { shop.apply(event) }
+    shop.check_none_one_move_away()
+    for (action, outcome) in history(comparison, comparison.new_side, 0) {
+      shop.check_one_move(action, outcome)
+      for event in outcome { shop.apply(event) }
+      shop.check_none_one_move_away()
+    }
   }
 }
