@@ -16,6 +16,8 @@
 10. When I take a piece, I get all that's really left of it or nothing, and never rope from another
     piece.
 11. A `take` never gets rope that an unsure reservation could use.
+12. If moving one other single length would make room for my single length, I get my rope, and nobody
+    else moves. The search's limit never prevents that, though new orders still wait during a doubt.
 
 The rules don't bind the old module, though its books must add up and it keeps rule 10. It may make
 up a length from several pieces, mix batches or cut part of a job, and the report marks each time
@@ -29,6 +31,9 @@ that it does.
   already in the stock, or that a shortfall or a cancellation leaves, stays until it's next cut.
 - The least scrap is counted as if every reservation will be collected. So a short length comes out
   of a stub that they would leave, in preference to a sound reel.
+- Where one move is enough, it's the one that leaves the rope the least scrap, counting the new
+  length's. Ties go to the least room left on the two pieces together, and then the oldest
+  reservation moves. Each item of a job, and each reservation on a taken piece, has its own turn.
 - A reel is rebooked as an offcut once a cut or a shortfall leaves it under 20 m. Only the old choice
   treats the two differently.
 - A reservation in the stock file keeps the pieces that it names if they satisfy the rules by their

@@ -4,8 +4,8 @@ import ./rack { Hold, Place, Rack }
 
 // The least scrap wins. After that the tightest fit does, which uses up offcuts and keeps long
 // pieces for long orders.
-data Cost { scrap: Int, spare: Int }
-Cost is Ordered
+pub data Cost { scrap: Int, spare: Int }
+pub Cost is Ordered
 
 // Returns none if the demand doesn't fit anywhere unless reservations move.
 pub fn best_place(rack: Rack, demand: Demand) -> Place? {
@@ -104,11 +104,15 @@ fn cost_at(rack: Rack, rooms: [Int], need: Int, place: Place) -> Cost {
 
 // The cost of taking this much of a piece's room. Its reservations would leave some scrap anyway,
 // and only the difference counts, so selling rope out of their stub is a saving.
-fn cost_of(rack: Rack, piece: Size, room: Int, need: Int) -> Cost {
+pub fn cost_of(rack: Rack, piece: Size, room: Int, need: Int) -> Cost {
   spare = room - need
-  is_reserved = room < rack.pieces[piece].length + rack.trim
-  stub_anyway = if is_reserved { last_scrap(rack, room) - rack.trim } else { 0 }
+  stub_anyway = if is_reserved(rack, piece, room) { last_scrap(rack, room) - rack.trim } else { 0 }
   Cost { scrap: last_scrap(rack, spare) - stub_anyway, spare }
+}
+
+// Whether anything is promised from a piece that has this much room.
+pub fn is_reserved(rack: Rack, piece: Size, room: Int) -> Bool {
+  room < rack.pieces[piece].length + rack.trim
 }
 
 // What the last cut from a piece wastes, if it has this much room to spare.

@@ -6,6 +6,7 @@ import ./book { Book, Cut, Demand, Rope }
 import ./choice
 import ./events { Answer, Event, Opening, Outcome, Refusal, post }
 import ./length { Length }
+import ./one_move
 import ./orders { Action, Item, Order, Verb }
 import ./rack { Hold, Place, Rack, is_unreserved, load, share }
 import ./rearrange
@@ -406,6 +407,7 @@ fn propose(rack: Rack, at: Size, step_limit: Int?) -> List<Place> {
   if hold.place != :nowhere { return rack.places() }
   if choice.best_place(rack, hold.demand) is some(place) { return rack.places_with(at, place) }
   if lack(rack, hold.demand) is some(reason) { fail reason }
+  if one_move.make_room(rack, at) is some(places) { return places }
   match rearrange.make_room(rack, at, step_limit else rearrange.usual_step_limit(rack)) {
     :found(places) => places
     :impossible => fail Refusal.reserved

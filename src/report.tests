@@ -134,9 +134,9 @@ test "the cut that leaves a reservation no room comes with a warning" {
       new  reservation H14 is now on R1
       new  reservation H15 is now on R2
       new  reservation H16 is now on R2
-      new  reservation H17 is now on R6
+      new  reservation H17 is now on R2
       new  reservation H18 is now on R0
-      new  reservation H19 is now on R2
+      new  reservation H19 is now on R6
       new  UNSURE of rope for reservation H20: the search reached its limit
 
     ORDERS
