@@ -316,6 +316,32 @@ test "a reservation is ruled out with a smaller one, even if the smallest is uns
     == [:moved("AUK", []), :unsure("GULL"), :moved("TERN", [])]
 }
 
+// The search for GULL starts on P, and gets lost among the 13 reels. TERN's starts on K.
+test "an unsure reservation gets the room that a newer one's moves leave" {
+  reels = List.filled_by(
+    13,
+    at => "REEL R{at} A B{at} 50\nRESERVED H{at} A {meters(3400 + 30 * at)} R{at}\n",
+  )
+  (done, _) = run(
+    reels.join("") + """
+      REEL P A B 50
+      REEL Q A B 50
+      REEL K A Z 25.50
+      REEL W A Z 65
+      REEL T A Y 25
+      REEL U A Y 25
+      RESERVED PAIR A 2x33 P Q
+      RESERVED AUK A 2x25 W W
+      RESERVED GULL A 39
+      RESERVED TERN A 2x25.50
+      """,
+    "",
+  )
+
+  expect done.opening.map(each => each.event)
+    == [:moved("AUK", [17, 18]), :moved("GULL", [16]), :moved("TERN", [15, 16])]
+}
+
 test "an unsure reservation is saved without the tag that wouldn't do" {
   (done, records) = run("{crowded_reels()}RESERVED GULL A 45 R0", "")
   expect done.opening.map(each => each.event) == [:unsure("GULL")]
