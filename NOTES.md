@@ -41,7 +41,8 @@ that it does.
   reported under RESERVATIONS TAKEN OVER.
 - The stock file's other reservations get rope elsewhere, oldest first and ahead of any new order,
   and are tried again after each cancellation or shortfall. While one is unsure, they're also tried
-  after each collection that's cut. None ever takes rope from a reservation that has it.
+  after each collection that's cut, and whenever a newer one's moves leave an older single length
+  within one move of rope. None ever takes rope from a reservation that has it.
 - A reservation that certainly has no rope stays on the books, and doesn't hold up other orders,
   even those that use rope it could have had after a cancellation.
 - New sales and reservations of a rope are refused as "may need this" just while one of its

@@ -326,11 +326,11 @@ fn Counter.house_waiting(edit self) {
   claim is_quiet(old self, self) and are_kept(old @rack.holds, @rack.holds)
   claim is_same_rope(old self, self)
 
-  // If a piece turns out short, the round starts again with its true length.
   while not @offer_rope_to_waiting() {}
 }
 
-// Returns false if a piece turned out short.
+// One round of offers. Returns false if it has to start again, because a piece turned out short, or
+// because the moves for one reservation have left room for an older one.
 fn Counter.offer_rope_to_waiting(edit self) -> Bool {
   claim is_quiet(old self, self) and are_kept(old @rack.holds, @rack.holds)
   claim is_same_rope(old self, self)
@@ -361,10 +361,20 @@ fn Counter.offer_rope_to_waiting(edit self) -> Bool {
     }
 
     if not is_placed { return false }
+    if doubtful.is_empty() { continue }
+
+    most_room = one_move.most_room(@rack)
+    if @rack.holds[..at].any(
+      older => is_waiting_single(older) and @rack.need(older.demand) <= most_room
+    ) {
+      return false
+    }
   }
 
   true
 }
+
+fn is_waiting_single(hold: Hold) -> Bool { hold.place == :nowhere and not hold.demand.is_pair }
 
 fn includes(larger: Demand, smaller: Demand) -> Bool {
   larger.length >= smaller.length and (larger.is_pair or not smaller.is_pair)
