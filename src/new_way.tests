@@ -81,6 +81,23 @@ test "a reservation isn't moved to where it leaves a stub, if another piece woul
   expect done.outcomes[1] == [one_cut(2, 2000, 5), :released("GULL")]
 }
 
+test "two reservations of 15 m don't trade reels to make room for a third" {
+  records = List.filled_by(6, at => "REEL R{at} A B{at / 3} 100\n").join("")
+  sizes = "20 50 15 50 20 12 15 20 20 20 50 25 30 20 40 25 25 25 15 15 40 2x50 20".words().list()
+  lines = List.filled_by(sizes.size, at => "reserve H{at} A {sizes[at]}")
+  before = run(records, lines[..22].join("\n")).0.racks[0].holds
+  after = run(records, lines.join("\n")).0.racks[0].holds
+  expect after.last()?.name == "H22"
+  for at, mover in before {
+    if after[at].place == mover.place { continue }
+    for other, leaver in before {
+      if leaver.demand == mover.demand and leaver.place == after[at].place {
+        expect after[other].place == leaver.place
+      }
+    }
+  }
+}
+
 test "a sale doesn't take reserved rope from a reel that nobody knew was short" {
   (done, _) = run("REEL R A B 100\nRESERVED GULL A 50 R", "sell X A 45\ncollect GULL\nshort R 10")
   expect done.outcomes
