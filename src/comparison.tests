@@ -3,7 +3,7 @@ import ./book { Books, Cut, Demand, Reservation }
 import ./events { Answer, Event, Refusal }
 import ./length { meters }
 import ./orders { Item, Verb }
-import ./samples { can_pack, single, try_hold }
+import ./samples { can_pack, events_of, single, try_hold }
 
 test "books that don't add up are refused" {
   book = Book.open("ROPE A 0 0\nREEL R A B 10")
@@ -958,5 +958,39 @@ test "if one move is enough, the best one is made, however soon the search gives
       for event in outcome { shop.apply(event) }
       shop.check_none_one_move_away()
     }
+  }
+}
+
+// Whether a single length has come onto a piece that an equal one has left for another.
+fn Shop.has_traded_since(self, before: Shop) -> Bool {
+  var arrived = List<(Demand, List<Size>)>(), left = List<(Demand, List<Size>)>()
+  for name, (demand, pieces) in @promises {
+    earlier = before.promises.get(name).map(promise => promise.1) else []
+    if pieces.size != 1 or pieces == earlier { continue }
+    arrived.push((demand, pieces))
+    left.push((demand, earlier))
+  }
+
+  arrived.any(place => left.has(place))
+}
+
+// Applies the events. There's no trade among the moves that are reported together.
+fn Shop.check_no_trades(edit self, events: [Event]) {
+  var before = copy self
+  for event in events {
+    @apply(event)
+    if event is :found_short(_, _) | :supplied(_) | :released(_) { before = self }
+    expect not @has_traded_since(before)
+  }
+}
+
+test "making room never moves a length onto a piece that an equal one leaves" (seed: u64) {
+  var rng = random.new(seed)
+  (records, lines) = busy_rope(edit rng, has_jobs: true)
+  for step_limit in [0, 100, 3000] {
+    comparison = compare(records, lines, step_limit)
+    var shop = Shop(comparison, 0)
+    shop.check_no_trades(opening_events(comparison, 0))
+    for events in events_of(comparison.new_side.outcomes) { shop.check_no_trades(events) }
   }
 }
