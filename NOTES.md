@@ -18,6 +18,7 @@
 11. A `take` never gets rope that an unsure reservation could use.
 12. If moving one other single length would make room for my single length, I get my rope, and nobody
     else moves. The search's limit never prevents that, though new orders still wait during a doubt.
+13. Making room never moves a single length onto a piece that an equal one leaves.
 
 The rules don't bind the old module, though its books must add up and it keeps rule 10. It may make
 up a length from several pieces, mix batches or cut part of a job, and the report marks each time
@@ -34,6 +35,9 @@ that it does.
 - Where one move is enough, it's the one that leaves the rope the least scrap, counting the new
   length's. Ties go to the least room left on the two pieces together, and then the oldest
   reservation moves. Each item of a job, and each reservation on a taken piece, has its own turn.
+- Rule 13 goes for a new length too, and for all the moves that are reported together: those of a
+  job, a `take`, a round of waiting reservations, or the opening against the stock file's pieces.
+  Moves before a cut or a `found` line and moves after it are counted separately.
 - A reel is rebooked as an offcut once a cut or a shortfall leaves it under 20 m. Only the old choice
   treats the two differently.
 - A reservation in the stock file keeps the pieces that it names if they satisfy the rules by their

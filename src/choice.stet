@@ -15,7 +15,7 @@ pub fn best_place(rack: Rack, demand: Demand) -> Place? {
 }
 
 // Improves an arrangement that was only chosen because it fits. Each hold that it moves goes back
-// if there's room, or else to wherever makes less scrap.
+// if there's room, or else to wherever makes less scrap, and equal lengths don't trade places.
 pub fn improve(rack: Rack, proposed: [Place]) -> List<Place> {
   claim result.size == proposed.size
   claim every at, place in proposed { place == :nowhere or result[at] != :nowhere }
@@ -39,6 +39,31 @@ pub fn improve(rack: Rack, proposed: [Place]) -> List<Place> {
       }
 
       add_room(edit rooms, places[at], -rack.need(hold.demand))
+    }
+  }
+
+  without_trades(rack.holds, rack.places(), places)
+}
+
+// If a single length would come onto a piece that an equal one leaves, that one stays, and the
+// first goes wherever it was going. So each piece has the same lengths on it as was proposed.
+// `before` needn't have the newest holds.
+pub fn without_trades(holds: [Hold], before: [Place], proposed: [Place]) -> List<Place> {
+  claim result.size == proposed.size
+  claim every at, place in proposed { place == :nowhere or result[at] != :nowhere }
+
+  var places = copy proposed, leavers = Map<(Demand, Place), List<Size>>()
+  for at, home in before {
+    if home is :one(_) and places[at] is :one(_) and places[at] != home {
+      leavers.get_or_insert((holds[at].demand, home), []).push(at)
+    }
+  }
+
+  if leavers.is_empty() { return places }
+  for at, hold in holds {
+    while places[at] != before.get(at) {
+      edit equals = leavers.get((hold.demand, places[at])) else break
+      places.swap(at, equals.pop() else break)
     }
   }
 

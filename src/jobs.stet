@@ -68,13 +68,13 @@ fn plan_job(edit counters: [Counter], verb: Verb, items: [Item], edit plans: Map
     edit counter = counters[rope]
     edit plan =
       plans.get_or_insert(rope, Plan { before: counter.rack.places(), were_unsure: counter.unsure })
-    plan.places = counter.place_share(verb, share)
+    plan.places = counter.place_share(verb, share, plan.before)
     done += share.size
   }
 }
 
 // Changes the rack only if a piece turns out short. The waiting reservations then go first.
-fn Counter.place_share(edit self, verb: Verb, share: [Item]) -> List<Place> {
+fn Counter.place_share(edit self, verb: Verb, share: [Item], before: [Place]) -> List<Place> {
   claim has_only_planned(old self, self)
   claim if fails {
     any item in share { not is_due(verb, item.name, old @rack.holds) }
@@ -91,10 +91,13 @@ fn Counter.place_share(edit self, verb: Verb, share: [Item]) -> List<Place> {
       fail setback
     }
 
-    if is_placed { return trial.rack.places() }
+    if is_placed {
+      return choice.without_trades(trial.rack.holds, before, trial.rack.places())
+    }
+
     [:found_short(piece, _)] = trial.events else panic("only a shortfall stops a trial")
     if not @measure(piece) { panic("the trial found that piece short") }
-    @house_waiting()
+    @house_waiting(before)
   }
 }
 

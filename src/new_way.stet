@@ -140,7 +140,7 @@ fn Counter.new(rope: Rope, take bench: Bench, step_limit: Int? = none) -> Counte
     }
   }
 
-  counter.house_waiting()
+  counter.house_waiting(rope.reservations.map(each => Place.from_pieces(each.pieces)))
   for at, hold in counter.rack.holds {
     invariant every done in counter.rack.holds[..at] {
       done.place != :nowhere or counter.events.any(event => says_no_rope(event, done.name))
@@ -317,16 +317,28 @@ fn Counter.rehouse(edit self, before: [Place]) {
   claim is_same_rope(old self, self)
 
   were_unsure = @unsure
-  @house_waiting()
+  @house_waiting(before)
   @note_changes(before, were_unsure)
 }
 
-// Finds rope for the holds that have none, oldest first, as far as that's possible.
-fn Counter.house_waiting(edit self) {
+// Finds rope for the holds that have none, oldest first, as far as that's possible. `before` has
+// the places that the owner last knew of.
+fn Counter.house_waiting(edit self, before: [Place]) {
   claim is_quiet(old self, self) and are_kept(old @rack.holds, @rack.holds)
   claim is_same_rope(old self, self)
 
   while not @offer_rope_to_waiting() {}
+  @undo_trades(before)
+}
+
+// Making room for one order trades no equal lengths, but the moves for several can add up to that.
+fn Counter.undo_trades(edit self, before: [Place]) {
+  claim is_quiet(old self, self) and are_kept(old @rack.holds, @rack.holds)
+  claim is_same_rope(old self, self)
+
+  now = @rack.places()
+  places = choice.without_trades(@rack.holds, before, now)
+  if places != now and not @move_to(places, none) { panic("no piece has more on it than it had") }
 }
 
 // One round of offers. Returns false if it has to start again, because a piece turned out short, or
