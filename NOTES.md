@@ -54,6 +54,12 @@ that it does.
 - A reservation isn't searched for if an older one that's no larger has just gone without. It's then
   NO ROPE if any such one is, or if it couldn't be met with nothing else reserved, and otherwise
   UNSURE. So trying again can also turn NO ROPE into UNSURE.
+- Each time that a rope's waiting reservations are tried, searching stops once four searches have
+  given up. The rest still get rope if they fit as things stand, or are single lengths that one move
+  would fit. Any other is NO ROPE or UNSURE, as if a smaller one had just been left unsure.
+- After 20 of those searches have given up on a rope, the rest of the run's have half the limit,
+  after 40 a third, and so on. A new order, a `take` and a reservation's own collection always have
+  the full limit.
 - A change of kind is reported under the order that caused it, where a move would have been.
 - A collection that's cut has a CHECK line for each other unsure reservation of that rope, oldest
   first, directly after its `cut` line, even if that reservation finds rope straight afterwards.

@@ -16,6 +16,12 @@ import ./service {
   promises_after, replies, says_no_rope, standing, standing_after,
 }
 
+// The waiting reservations are tried again after most orders, so searches for them that give up are
+// rationed. A round of offers has no more than a few, and over a run their limit shrinks: after 20
+// have given up it's a half, after 40 a third, and so on.
+const max_give_ups_per_round = 4
+const give_ups_at_each_limit = 20
+
 pub data Run { opening: List<Opening>, outcomes: List<Outcome>, racks: List<Rack> }
 
 type Counter {
@@ -26,6 +32,7 @@ type Counter {
   // The reservations without rope for which the search couldn't tell whether there's room, oldest
   // first. A new order might take the rope that one needs, so none is accepted while there are any.
   unsure: Set<Text> = Set(),
+  give_ups: Size = 0,  // in all the rounds of offers so far
 }
   // No promise rests on rope that isn't there, however short the reels turn out to be.
   claim every piece in 0..@rack.pieces.size {
@@ -349,6 +356,8 @@ fn Counter.offer_rope_to_waiting(edit self) -> Bool {
 
   @unsure = Set()
   var hopeless = List<Demand>(), doubtful = List<Demand>()
+  full_limit = @step_limit else rearrange.usual_step_limit(@rack)
+  var most_room = 0  // that one move can make. It's only kept up to date once there's a doubt.
   for at in 0..@rack.holds.size {
     if @rack.holds[at].place != :nowhere { continue }
 
@@ -356,15 +365,20 @@ fn Counter.offer_rope_to_waiting(edit self) -> Bool {
     hold = @rack.holds[at]
     demand = hold.demand
     if hopeless.any(smaller => includes(demand, smaller)) { continue }
-    if doubtful.any(smaller => includes(demand, smaller)) {
+    is_passed_over = doubtful.any(smaller => includes(demand, smaller))
+      or (doubtful.size >= max_give_ups_per_round and not needs_no_search(@rack, demand, most_room))
+    if is_passed_over {
       if lack(@rack, demand) is none { @unsure.add(hold.name) } else { hopeless.push(demand) }
       continue
     }
 
-    is_placed = @try_to_place(at) catch reason {
+    step_limit = full_limit / (1 + @give_ups / give_ups_at_each_limit)
+    is_placed = @try_to_place(at, step_limit) catch reason {
       if reason == :gave_up {
         @unsure.add(hold.name)
         doubtful.push(demand)
+        @give_ups += 1
+        most_room = one_move.most_room(@rack)
       } else {
         hopeless.push(demand)
       }
@@ -376,17 +390,20 @@ fn Counter.offer_rope_to_waiting(edit self) -> Bool {
     if doubtful.is_empty() { continue }
 
     most_room = one_move.most_room(@rack)
-    if @rack.holds[..at].any(
-      older => is_waiting_single(older) and @rack.need(older.demand) <= most_room
-    ) {
-      return false
+    for older in @rack.holds[..at] {
+      is_waiting_single = older.place == :nowhere and not older.demand.is_pair
+      if is_waiting_single and needs_no_search(@rack, older.demand, most_room) { return false }
     }
   }
 
   true
 }
 
-fn is_waiting_single(hold: Hold) -> Bool { hold.place == :nowhere and not hold.demand.is_pair }
+// Whether the demand fits as things stand, or is a single length that one move would fit.
+fn needs_no_search(rack: Rack, demand: Demand, most_room: Int) -> Bool {
+  rack.need(demand) <= most_room
+    and (not demand.is_pair or choice.best_place(rack, demand) is not none)
+}
 
 fn includes(larger: Demand, smaller: Demand) -> Bool {
   larger.length >= smaller.length and (larger.is_pair or not smaller.is_pair)
@@ -394,13 +411,13 @@ fn includes(larger: Demand, smaller: Demand) -> Bool {
 
 // Returns false if a piece turned out short, in which case that's written down and nothing is
 // placed. The pieces are run out first, so that no sound reservation moves onto a short reel.
-fn Counter.try_to_place(edit self, at: Size) -> Bool {
+fn Counter.try_to_place(edit self, at: Size, step_limit: Int? = none) -> Bool {
   claim if fails { (old @rack.holds)[at].place == :nowhere }
   claim if succeeds and result { @rack.holds[at].place != :nowhere }
   claim is_quiet(old self, self) and are_kept(old @rack.holds, @rack.holds)
   claim is_same_rope(old self, self)
 
-  @move_to(propose(@rack, at, @step_limit), at)
+  @move_to(propose(@rack, at, step_limit else @step_limit), at)
 }
 
 // The same, for places that have been proposed. `at` is a hold to run out even if it stays put.

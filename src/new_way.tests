@@ -359,6 +359,24 @@ test "an unsure reservation gets the room that a newer one's moves leave" {
     == [:moved("AUK", [17, 18]), :moved("GULL", [16]), :moved("TERN", [15, 16])]
 }
 
+test "once a round has no more searches, those that need none still get their answers" {
+  unsure = List.filled_by(6, at => "RESERVED U{at} A {meters(4500 - 10 * at)}\n").join("")
+  (done, _) = run(
+    crowded_reels() + unsure + """
+      REEL T A C 41
+      RESERVED AUK A 5 T
+      RESERVED HUGE A 2x55
+      RESERVED ONE_MOVE A 41
+      RESERVED FITS A 2x19
+      """,
+    "",
+  )
+
+  expect done.opening.map(each => each.event)
+    == List.filled_by(6, at => Event.unsure("U{at}"))
+      + [:moved("AUK", [0]), :moved("HUGE", []), :moved("ONE_MOVE", [21]), :moved("FITS", [17, 17])]
+}
+
 test "an unsure reservation is saved without the tag that wouldn't do" {
   (done, records) = run("{crowded_reels()}RESERVED GULL A 45 R0", "")
   expect done.opening.map(each => each.event) == [:unsure("GULL")]
