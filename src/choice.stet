@@ -1,6 +1,7 @@
 // The new choice of where to cut, out of the rope that isn't promised to anyone.
 import ./book { Demand }
 import ./rack { Hold, Place, Rack }
+import ./trades { without_trades }
 
 // The least scrap wins. After that the tightest fit does, which uses up offcuts and keeps long
 // pieces for long orders.
@@ -43,31 +44,6 @@ pub fn improve(rack: Rack, proposed: [Place]) -> List<Place> {
   }
 
   without_trades(rack.holds, rack.places(), places)
-}
-
-// If a single length would come onto a piece that an equal one leaves, that one stays, and the
-// first goes wherever it was going. So each piece has the same lengths on it as was proposed.
-// `before` needn't have the newest holds.
-pub fn without_trades(holds: [Hold], before: [Place], proposed: [Place]) -> List<Place> {
-  claim result.size == proposed.size
-  claim every at, place in proposed { place == :nowhere or result[at] != :nowhere }
-
-  var places = copy proposed, leavers = Map<(Demand, Place), List<Size>>()
-  for at, home in before {
-    if home is :one(_) and places[at] is :one(_) and places[at] != home {
-      leavers.get_or_insert((holds[at].demand, home), []).push(at)
-    }
-  }
-
-  if leavers.is_empty() { return places }
-  for at, hold in holds {
-    while places[at] != before.get(at) {
-      edit equals = leavers.get((hold.demand, places[at])) else break
-      places.swap(at, equals.pop() else break)
-    }
-  }
-
-  places
 }
 
 fn add_room(edit rooms: [Int], place: Place, amount: Int) {

@@ -37,15 +37,6 @@ test "of the pairs that make the least scrap, the tightest fit is taken" {
   expect best_place(rack_of("B1 15, B1 15, B2 40"), pair(1000)) == :two(0, 1)
 }
 
-test "of equal single lengths, only as many move as have to" {
-  holds = List.filled(4, Hold { name: "", demand: single(1500), place: :nowhere })
-  before: List<Place> = [:one(0), :one(1), :one(2)]
-  expect without_trades(holds, before, [:one(1), :one(2), :one(0), :one(5)])
-    == [:one(0), :one(1), :one(2), :one(5)]
-  expect without_trades(holds, before, [:one(1), :one(3), :one(4), :one(2)])
-    == [:one(3), :one(1), :one(2), :one(4)]
-}
-
 type Short = Int where 1 <= it <= 12
 data Sample { is_second_batch: Bool, meters: Short }
 type Samples = List<Sample> where 1 <= it.size <= 5

@@ -92,7 +92,7 @@ fn Counter.place_share(edit self, verb: Verb, share: [Item], before: [Place]) ->
     }
 
     if is_placed {
-      return choice.without_trades(trial.rack.holds, before, trial.rack.places())
+      return without_trades(trial.rack.holds, before, trial.rack.places())
     }
 
     [:found_short(piece, _)] = trial.events else panic("only a shortfall stops a trial")

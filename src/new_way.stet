@@ -15,6 +15,7 @@ import ./service {
   is_refused_whole, is_served, is_served_whole, is_taken, ledger_after, opening_promises,
   promises_after, replies, says_no_rope, standing, standing_after,
 }
+import ./trades { without_trades }
 
 // The waiting reservations are tried again after most orders, so searches for them that give up are
 // rationed. A round of offers has no more than a few, and over a run their limit shrinks: after 20
@@ -344,7 +345,7 @@ fn Counter.undo_trades(edit self, before: [Place]) {
   claim is_same_rope(old self, self)
 
   now = @rack.places()
-  places = choice.without_trades(@rack.holds, before, now)
+  places = without_trades(@rack.holds, before, now)
   if places != now and not @move_to(places, none) { panic("no piece has more on it than it had") }
 }
 
