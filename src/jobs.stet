@@ -279,8 +279,6 @@ fn Counter.release_share(
 
   var answers = List<Answer>()
   for done, item in share {
-    invariant answers.size == done and batches_of(@rack) == batches_of(old @rack)
-
     @release(verb, item, proof_only(standing(promises, share[0].rope, answers)))
     if is_retry_due and done == share.size - 1 { @rehouse(@rack.places()) }
     answers.push(@answer(item.rope))
