@@ -23,7 +23,8 @@ unreadable file, 3 if something can't be written, and 4 if the C module's books 
 
 ## The files
 Lengths are in meters, to the centimeter. `2x25` is a matched pair of 25 m lengths. Names are single
-words, and a line that begins with `#` is a comment.
+words, and a line that begins with `#` is a comment. A character that could garble or reverse the
+report makes a bad line (NOTES.md lists them).
 
 | In the stock | Means |
 |-|-|
@@ -44,9 +45,14 @@ words, and a line that begins with `#` is a comment.
 that's long enough, or else makes up the length from the longest pieces.
 
 **The new choice** takes the piece that makes the least scrap, and then the tightest fit. Each
-reservation is held on a particular piece, and is moved if that's the only way to fit an order in.
-The first arrangement that fits is then taken, and improved until neither the order nor a moved
-reservation could make less scrap by going elsewhere alone. Another arrangement might make less.
+reservation is held on a particular piece, and reservations only move if an order won't fit
+otherwise.
+
+If a single length would fit once one other single length has moved to a piece with room for it, just
+that one moves. Of all such moves, it's the one that leaves the least scrap. Anything harder takes a
+search. The first arrangement that fits is then taken, and improved until neither the order nor a
+moved reservation could make less scrap by going elsewhere alone. Another arrangement might make less
+scrap or fewer moves, but no single length moves onto a piece that an equal one leaves.
 
 Before rope is cut or promised, its piece is run out past everything that's promised from it. So are
 the pieces that the stock file's reservations name, before the first order. A short reel can leave
@@ -89,7 +95,7 @@ start, and again under any order that changes that.
 | The report says | Means |
 |-|-|
 | `NO ROPE for reservation H20` | It certainly can't be fitted beside the reservations that have rope. Other orders go on |
-| `UNSURE of rope for reservation H20: the search reached its limit` | It may fit. New sales and reservations of that rope are refused meanwhile |
+| `UNSURE of rope for reservation H20: the search reached its limit` | It may fit. New sales and reservations of that rope are refused meanwhile. So is a `take`, unless its piece is shorter than every reserved length that has rope or is unsure |
 
 That's the one limit on "nobody else's cut spoils my reservation". Collections go on while a
 reservation is unsure, and one of them may take the room that it needs. So each such cut is followed
@@ -119,8 +125,11 @@ Of short pieces (src/new_way.stet and src/taking.stet):
   found yet.
 - A `take` that's supplied gets all that's really left of its piece, and nothing comes off any other.
   One that's refused takes no rope. It's refused as used up just when nothing is really left.
+- While a reservation is unsure, a `take` is only supplied if what's really left of its piece is
+  shorter than every reserved length that has rope or is unsure. Such a piece is never refused,
+  unless it's used up.
 
-Those two rules assume that every `short` line is applied to its piece, and that none is lost on the
+Those three rules assume that every `short` line is applied to its piece, and that none is lost on the
 way. That's only tested, though a lost one would also fail the check of the totals below.
 
 Of the books (src/rack.stet):
@@ -131,6 +140,10 @@ Of the books (src/rack.stet):
 - An ordered length comes from the piece that was set aside for it, and a whole trim is counted as
   scrap if any rope is left. The leftover is scrapped just when it's too short to keep and isn't
   reserved.
+
+Of moves (src/trades.stet):
+- The step that undoes trades leaves no single length moving onto a piece that an equal one leaves.
+  That the report's moves all go through that step, or don't need to, is only tested.
 
 **Checked on every run.** If one of these failed, the program would stop with no report and nothing
 saved. The proofs above rely on the last three.
@@ -149,15 +162,18 @@ saved. The proofs above rely on the last three.
 - That the choice makes the least scrap for the order in hand, and then the tightest fit. It's
   compared with every other place, on racks with and without reservations. So is each move, which
   mustn't be needless either.
+- That a single length gets rope whenever one move is enough, that nobody else moves, and that it's
+  the move with the least scrap. Random busy shops, with a search that's made to give up early, are
+  compared with every single move. Their reports are also checked for trades of equal lengths.
 - That NO ROPE is only said when there's no room, that a cut which takes a waiting reservation's
   room has a CHECK line for it, and that new orders wait just while one is unsure. Small crowded
   shops, with a search that's made to give up early, are compared with every arrangement.
-- That a job's items are placed as separate reservations would be, and that the one blamed for a
-  refusal is the first with no room. Small random shops are compared with both the separate orders
-  and every arrangement.
-- That a `take` is supplied when the reservations fit without its piece, that it's refused while one
-  is unsure, and that a refused one moves none unless it finds a shortfall. Small random shops are
-  compared with every arrangement, and both sides' takes with the real rope.
+- That a job's items are placed as separate reservations would be, apart from trades, and that the
+  one blamed for a refusal is the first with no room. Small random shops are compared with both the
+  separate orders and every arrangement.
+- That a `take` is supplied when the reservations fit without its piece, that it never costs an
+  unsure one its room, and that a refused one moves none unless it finds a shortfall. Small random
+  shops are compared with every arrangement, and both sides' takes with the real rope.
 - Reading the files and grouping their items into jobs.
 - The reasons for refusals, the report, the saved stock, the old side, that both sides get the same
   stock and orders, and all of the C code.
@@ -166,7 +182,13 @@ saved. The proofs above rely on the last three.
 The search for room has a limit. An order that reaches it is refused, and the report says why. A
 reservation from the stock file becomes UNSURE. That can happen on as few as 8 reels. In trials with
 98% of the rope reserved, it did in one shop in 20 on 12 reels, and one in 3 on 50. With 95%
-reserved, that fell to one in 100 on 50 reels.
+reserved, that fell to one in 100 on 50 reels. The limit doesn't apply to a single length that one
+move would fit.
+
+Once searches for a rope's waiting reservations have given up, later ones get less time or none
+(NOTES.md has the rule). So with 600 reservations that overbook 60 reels, collecting or canceling
+each takes about a second in all, and up to 3 in the worst order that was tried. With 2,000 on 200
+reels it takes up to 10.
 
 100,000 orders against 10,000 reels of 500 ropes take about 3 seconds. An order takes a few
 milliseconds if its rope has thousands of pieces and reservations, and each search that reaches the
@@ -180,5 +202,5 @@ finds means placing its items of that rope again.
 A `take` for each of those reels, with 20,000 reservations on them, needs about a second in all. Each
 reservation on a taken piece is placed like a new one, so moving 12,000 at once takes about 5.
 
-Each cut has a line for every unsure reservation of its rope. With 8,000 of those, 500 collections
+Each collection has a line for every unsure reservation of its rope. With 8,000 of those, 500 collections
 make a report of 4 million lines, which takes about 30 seconds and 850 MB.

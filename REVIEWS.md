@@ -1,4 +1,7 @@
 # Reviews
+Both bugs below have since been fixed. So have two of the points for the owner: an unsure reservation
+stopping the `take` of a piece that nobody could use, and the search's limit refusing a length that
+one move would fit. The owner has left the other points as they are.
 
 ## 2027-01-07, after `take` (be4e99f)
 One bug, which is about time. I found no wrong answer, lost data or panic.
