@@ -10,6 +10,8 @@ legacy/. That module's own choice follows the same orders, and a report compares
 
 Building needs a C compiler, and the program needs the folder main.foreign beside it. `--save`
 writes the stock that the new choice leaves, ready for the next run. It never replaces a file.
+The saved stock doesn't record which orders it has had, so the same orders, run again on it, are taken
+off again, `short` lines included.
 
 The report gives each side's cuts and refusals, a summary, and each rope's balance.
 [example/report.txt](example/report.txt) is a whole one.

@@ -55,8 +55,8 @@ fn compare_files(options: Options) -> Comparison {
 fn run(options: Options) {
   comparison = compare_files(options)
 
-  // No file is replaced, so the same orders can't be taken off the same stock file twice. Saving
-  // comes first, so that nobody cuts from a report whose records weren't saved.
+  // No file is replaced, so repeating a command can't take its orders off twice. Saving comes
+  // first, so that nobody cuts from a report whose records weren't saved.
   if options.save is some(file) {
     io.save_new(file.path(), comparison.new_records) catch e {
       fail Failure { trouble: :unwritable, message: "can't save the stock: {e}" }
