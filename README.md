@@ -44,7 +44,9 @@ report makes a bad line (NOTES.md lists them).
 
 ## How each side chooses
 **The old module** accepts an order if the unreserved total covers it. It cuts from the first reel
-that's long enough, or else makes up the length from the longest pieces.
+that's long enough. If there's none, it cuts what it can from the longest piece, and chooses again in
+the same way for the rest. So the last part comes from the first reel that's long enough for it, if
+there is one.
 
 **The new choice** takes the piece that makes the least scrap, and then the tightest fit. Each
 reservation is held on a particular piece, and reservations only move if an order won't fit

@@ -1,7 +1,9 @@
 /* The old choice of where to cut.
  *
- * It goes by totals. A length comes off the first reel that's long enough. If there's none, it's
- * made up from the longest pieces, however many that takes. Batches aren't looked at. */
+ * It goes by totals. A length comes off the first reel that's long enough. If there's none, as much
+ * as possible comes off the longest piece, and the rest is chosen in the same way, however many
+ * pieces that takes. So the last part comes off the first reel that's long enough for it, if there
+ * is one. Batches aren't looked at. */
 #include "ropestk.h"
 
 #include <stdlib.h>
