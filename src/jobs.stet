@@ -18,10 +18,10 @@ fn serve_job(
   stock: ProofOnly<List<Rope>>,
   ledger: ProofOnly<List<List<Promise>>>,
 ) -> Outcome {
-  proved require are_all_open(counters, stock, ledger)
+  proved require are_between_orders(counters, stock, ledger)
   claim is_served_whole(verb, items, result, ledger, stock)
     or is_refused_whole(verb, items, result, ledger)
-  claim are_all_open(counters, stock, standing_after(ledger, result))
+  claim are_between_orders(counters, stock, standing_after(ledger, result))
 
   // A refused job leaves each rack just as it was, unless it reports a shortfall in that rope.
   claim if result.any(answer => is_refusal(answer)) {
@@ -189,14 +189,15 @@ fn carry_out(
   stock: ProofOnly<List<Rope>>,
   ledger: ProofOnly<List<List<Promise>>>,
 ) -> Outcome {
-  proved require are_all_honest(counters, stock, ledger) and have_news_only_for(counters, items, 0)
+  proved require are_ready_to_reply(counters, stock, ledger)
+    and have_news_only_for(counters, items, 0)
   claim is_served_whole(verb, items, result, ledger, stock)
-  claim are_all_open(counters, stock, standing_after(ledger, result))
+  claim are_between_orders(counters, stock, standing_after(ledger, result))
 
   var answers = List<Answer>()
   while answers.size < items.size {
     invariant answers.size <= items.size and have_news_only_for(counters, items, answers.size)
-    invariant are_all_honest(counters, stock, standing_after(ledger, answers))
+    invariant are_ready_to_reply(counters, stock, standing_after(ledger, answers))
 
     share = first_share(items[answers.size..])
     rope = share[0].rope
@@ -225,11 +226,11 @@ fn Counter.accept_share(
   promises: ProofOnly<List<Promise>>,
 ) -> List<Answer> {
   proved require verb is :sell | :reserve and is_one_rope(share)
-  proved require replies(@events).is_empty() and are_honored(promises, @rack.holds)
+  proved require replies(@events).is_empty() and are_backed_by(promises, @rack.holds)
   claim @events.is_empty() and batches_of(@rack) == batches_of(old @rack)
   claim result.size == share.size
     and is_share_served(verb, share, result, promises, batches_of(@rack))
-  claim are_honored(standing(promises, share[0].rope, result), @rack.holds)
+  claim are_backed_by(standing(promises, share[0].rope, result), @rack.holds)
 
   first = @rack.holds.size
   for done, item in share {
@@ -265,11 +266,11 @@ fn Counter.release_share(
   promises: ProofOnly<List<Promise>>,
 ) -> List<Answer> {
   proved require verb is :collect | :cancel and is_one_rope(share)
-  proved require replies(@events).is_empty() and are_honored(promises, @rack.holds)
+  proved require replies(@events).is_empty() and are_backed_by(promises, @rack.holds)
   claim @events.is_empty() and batches_of(@rack) == batches_of(old @rack)
   claim result.size == share.size
     and is_share_served(verb, share, result, promises, batches_of(@rack))
-  claim are_honored(standing(promises, share[0].rope, result), @rack.holds)
+  claim are_backed_by(standing(promises, share[0].rope, result), @rack.holds)
 
   @adopt(plan)
   is_retry_due = verb == :cancel or not @unsure.is_empty()
@@ -289,10 +290,10 @@ fn Counter.release_share(
 
 fn Counter.release(edit self, verb: Verb, item: Item, promises: ProofOnly<List<Promise>>) {
   proved require verb is :collect | :cancel
-  proved require replies(@events).is_empty() and are_honored(promises, @rack.holds)
+  proved require replies(@events).is_empty() and are_backed_by(promises, @rack.holds)
   claim replies(@events).last() is some(:released(_)) and batches_of(@rack) == batches_of(old @rack)
   claim is_served(verb, item, replies(@events), promises, batches_of(@rack))
-  claim are_honored(promises_after(promises, replies(@events)), @rack.holds)
+  claim are_backed_by(promises_after(promises, replies(@events)), @rack.holds)
 
   at = @find(item.name) catch _ { panic("the trial found every item") }
   if verb == :collect { @cut(at) } else { @rack.remove(at) }

@@ -8,7 +8,7 @@ import ./events { Answer, Event, Opening, Outcome, Refusal, post }
 import ./length { Length }
 import ./one_move
 import ./orders { Action, Item, Order, Verb }
-import ./rack { Hold, Place, Rack, is_unreserved, load, share }
+import ./rack { Hold, Place, Rack, is_unreserved, load, room_taken }
 import ./rearrange
 import ./service {
   Promise, are_all_owed, are_all_served, is_answered, is_as_ordered, is_owed, is_refusal,
@@ -59,7 +59,7 @@ pub fn follow(edit book: Book, stock: [Rope], orders: [Order], step_limit: Int? 
     invariant outcomes.size == at and are_all_served(stock, opening, orders, outcomes)
 
     // Between orders, the racks hold just what customers have been promised.
-    invariant are_all_open(counters, stock, ledger_after(stock, opening, outcomes))
+    invariant are_between_orders(counters, stock, ledger_after(stock, opening, outcomes))
 
     spec ledger = ledger_after(stock, opening, outcomes)
     outcome = serve_order(edit counters, order.action, proof_only(stock), proof_only(ledger))
@@ -80,9 +80,9 @@ fn serve_order(
   stock: ProofOnly<List<Rope>>,
   ledger: ProofOnly<List<List<Promise>>>,
 ) -> Outcome {
-  proved require are_all_open(counters, stock, ledger)
+  proved require are_between_orders(counters, stock, ledger)
   claim is_answered(action, result, ledger, stock)
-  claim are_all_open(counters, stock, standing_after(ledger, result))
+  claim are_between_orders(counters, stock, standing_after(ledger, result))
 
   match action {
     :request(verb, items) => {
@@ -106,15 +106,15 @@ fn take_over(
   step_limit: Int?,
 ) -> (List<Counter>, List<Opening>) {
   claim result.0.size == stock.size and every rope, counter in result.0 {
-    is_open(counter, stock[rope])
-      and are_honored(opening_promises(stock, result.1, rope), counter.rack.holds)
+    is_between_orders(counter, stock[rope])
+      and are_backed_by(opening_promises(stock, result.1, rope), counter.rack.holds)
   }
 
   var counters = List<Counter>(), opening = List<Opening>()
   for rope, bench in benches_for(orders, stock.size) {
     invariant counters.size == rope and every done, counter in counters {
-      is_open(counter, stock[done])
-        and are_honored(opening_promises(stock, opening, done), counter.rack.holds)
+      is_between_orders(counter, stock[done])
+        and are_backed_by(opening_promises(stock, opening, done), counter.rack.holds)
     }
 
     var counter = Counter(stock[rope], bench, step_limit)
@@ -175,11 +175,11 @@ fn Counter.try_tags(edit self, at: Size, tags: Place) {
 
 // Follows an order for one item. `promises` is what customers have been told.
 fn Counter.serve(edit self, verb: Verb, item: Item, promises: ProofOnly<List<Promise>>) -> Answer {
-  proved require @events.is_empty() and are_honored(promises, @rack.holds)
+  proved require @events.is_empty() and are_backed_by(promises, @rack.holds)
   claim @events.is_empty() and batches_of(@rack) == batches_of(old @rack)
   claim result.rope == item.rope
   claim is_served(verb, item, replies(result.events), promises, batches_of(@rack))
-  claim are_honored(promises_after(promises, replies(result.events)), @rack.holds)
+  claim are_backed_by(promises_after(promises, replies(result.events)), @rack.holds)
 
   @act(verb, item) catch reason { @events.push(:refused(reason)) }
   @answer(item.rope)

@@ -38,7 +38,8 @@ spec fn suits(place: Place, demand: Demand, pieces: [Piece]) -> Bool {
   }
 }
 
-pub spec fn share(hold: Hold, piece: Int, trim: Int) -> Int {
+// How much of a piece's room a hold takes up.
+pub spec fn room_taken(hold: Hold, piece: Int, trim: Int) -> Int {
   each_length = hold.demand.length + trim
   match hold.place {
     :nowhere => 0
@@ -49,7 +50,7 @@ pub spec fn share(hold: Hold, piece: Int, trim: Int) -> Int {
 }
 
 pub spec fn load(holds: [Hold], piece: Int, trim: Int) -> Int {
-  holds.sum(hold => share(hold, piece, trim))
+  holds.sum(hold => room_taken(hold, piece, trim))
 }
 
 pub fn Place.pieces(self) -> List<Size> {

@@ -5,7 +5,7 @@
 // rack is packed afresh.
 import ./choice
 import ./rack { Place, Rack }
-import ./repack { Outcome, repack }
+import ./repack { SearchResult, repack }
 
 // One length to place. The halves of a pair are neighbors in the search.
 data Slot { hold: Size, need: Int, home: Size?, is_second_half: Bool }
@@ -27,7 +27,7 @@ Rank is Ordered
 pub fn usual_step_limit(rack: Rack) -> Int { 200_000 + 200 * (rack.pieces.size + rack.holds.size) }
 
 // Looks for a place for the newcomer, which has none, and for every hold that has one now.
-pub fn make_room(rack: Rack, newcomer: Size, step_limit: Int) -> Outcome {
+pub fn make_room(rack: Rack, newcomer: Size, step_limit: Int) -> SearchResult {
   require newcomer < rack.holds.size
   claim if result is :found(places) {
     places.size == rack.holds.size and places[newcomer] != :nowhere
@@ -40,7 +40,7 @@ pub fn make_room(rack: Rack, newcomer: Size, step_limit: Int) -> Outcome {
   if outcome is :found(places) { :found(choice.improve(rack, places)) } else { outcome }
 }
 
-fn move_lengths(rack: Rack, newcomer: Size, step_limit: Int) -> Outcome {
+fn move_lengths(rack: Rack, newcomer: Size, step_limit: Int) -> SearchResult {
   require newcomer < rack.holds.size
   claim if result is :found(places) {
     places.size == rack.holds.size and places[newcomer] != :nowhere

@@ -4,7 +4,7 @@ import ./samples {
   can_pack, check_moves, every_place, pair, rack_of, random_demand, single, try_hold,
 }
 
-fn room_for(take rack: Rack, demand: Demand, step_limit: Int = 1_000_000) -> Outcome {
+fn room_for(take rack: Rack, demand: Demand, step_limit: Int = 1_000_000) -> SearchResult {
   var trial = rack
   newcomer = trial.add("new", demand)
   make_room(trial, newcomer, step_limit)

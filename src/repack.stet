@@ -5,7 +5,7 @@
 import ./book { Demand }
 import ./rack { Place, Rack }
 
-pub type Outcome = found(List<Place>) | impossible | gave_up
+pub type SearchResult = found(List<Place>) | impossible | gave_up
 
 // The search calls itself for each piece and each length, so this keeps it within the stack.
 const max_pieces_and_holds = 1000
@@ -20,7 +20,7 @@ type Packing {
 }
 
 // Looks for a place for the newcomer, which has none, and for every hold that has one now.
-pub fn repack(rack: Rack, newcomer: Size, step_limit: Int) -> Outcome {
+pub fn repack(rack: Rack, newcomer: Size, step_limit: Int) -> SearchResult {
   require newcomer < rack.holds.size
   claim if result is :found(places) {
     places.size == rack.holds.size and places[newcomer] != :nowhere

@@ -1,7 +1,7 @@
 import random
 import ./samples { can_pack, pair, rack_of, single, try_hold }
 
-fn repacked_for(take rack: Rack, demand: Demand, step_limit: Int = 10_000_000) -> Outcome {
+fn repacked_for(take rack: Rack, demand: Demand, step_limit: Int = 10_000_000) -> SearchResult {
   var trial = rack
   newcomer = trial.add("new", demand)
   repack(trial, newcomer, step_limit)
@@ -45,5 +45,5 @@ test "the largest rack is packed without running out of stack, and a larger one 
   count = each(max_pieces_and_holds - 1, max_pieces_and_holds)
   rack = rack_of(List.filled_by(count, at => "B 0.{at % 10}").join(","))
   expect repacked_for(rack, single(100))
-    == if count < max_pieces_and_holds { Outcome.impossible } else { :gave_up }
+    == if count < max_pieces_and_holds { SearchResult.impossible } else { :gave_up }
 }

@@ -8,11 +8,11 @@ fn Counter.serve_take(
   piece: Size,
   promises: ProofOnly<List<Promise>>,
 ) -> Answer {
-  proved require @events.is_empty() and are_honored(promises, @rack.holds)
+  proved require @events.is_empty() and are_backed_by(promises, @rack.holds)
   require piece < @rack.pieces.size
   claim @events.is_empty() and batches_of(@rack) == batches_of(old @rack)
   claim result.rope == rope and is_taken(piece, replies(result.events))
-  claim are_honored(promises, @rack.holds)
+  claim are_backed_by(promises, @rack.holds)
 
   // The customer gets all that's really left of the piece, and no other rope goes.
   claim if replies(result.events) is [:supplied([[cut]])] {

@@ -1,12 +1,13 @@
 // The terms in which the steps of a job are described, and how its shares add up.
 part of new_way
 
-// The counters honor the ledger, and haven't replied to anyone, though they may have news.
-spec fn are_all_honest(counters: [Counter], stock: [Rope], ledger: [List<Promise>]) -> Bool {
+// The counters are in the middle of a job. Their holds back the ledger's promises, and they may
+// have news to report, but no reply yet.
+spec fn are_ready_to_reply(counters: [Counter], stock: [Rope], ledger: [List<Promise>]) -> Bool {
   counters.size == stock.size and ledger.size == stock.size and every rope, counter in counters {
     replies(counter.events).is_empty()
       and batches_of(counter.rack) == stock[rope].pieces.map(piece => piece.batch)
-      and are_honored(ledger[rope], counter.rack.holds)
+      and are_backed_by(ledger[rope], counter.rack.holds)
   }
 }
 
@@ -45,7 +46,7 @@ spec fn is_one_rope(share: [Item]) -> Bool {
 // The holds are those for the promises, and then one for each of these new items.
 spec fn are_lined_up(promises: [Promise], items: [Item], holds: [Hold]) -> Bool {
   holds.size == promises.size + items.size
-    and are_honored(promises, holds[..promises.size])
+    and are_backed_by(promises, holds[..promises.size])
     and every at, item in items {
       holds[promises.size + at].name == item.name
         and holds[promises.size + at].demand == item.demand

@@ -5,14 +5,14 @@ part of new_way
 spec fn batches_of(rack: Rack) -> [Text] { rack.pieces.map(piece => piece.batch) }
 
 // The counter has this rope's batches, and no events left over.
-spec fn is_open(counter: Counter, rope: Rope) -> Bool {
+spec fn is_between_orders(counter: Counter, rope: Rope) -> Bool {
   counter.events.is_empty() and batches_of(counter.rack) == rope.pieces.map(piece => piece.batch)
 }
 
-// Each rope's counter is between orders, and honors that rope's promises.
-spec fn are_all_open(counters: [Counter], stock: [Rope], ledger: [List<Promise>]) -> Bool {
+// Each rope's counter has no events left over, and its holds back that rope's promises.
+spec fn are_between_orders(counters: [Counter], stock: [Rope], ledger: [List<Promise>]) -> Bool {
   counters.size == stock.size and ledger.size == stock.size and every rope, counter in counters {
-    is_open(counter, stock[rope]) and are_honored(ledger[rope], counter.rack.holds)
+    is_between_orders(counter, stock[rope]) and are_backed_by(ledger[rope], counter.rack.holds)
   }
 }
 
@@ -23,7 +23,7 @@ spec fn are_reservations_of(rope: Rope, holds: [Hold]) -> Bool {
 }
 
 // There's a hold for each promise, and it has rope if its customer was told so.
-spec fn are_honored(promises: [Promise], holds: [Hold]) -> Bool {
+spec fn are_backed_by(promises: [Promise], holds: [Hold]) -> Bool {
   holds.size == promises.size and every at, promise in promises {
     holds[at].name == promise.name
       and holds[at].demand == promise.demand
@@ -84,7 +84,7 @@ spec fn is_harmless(rack: Rack, bench: Bench, piece: Size, shortfall: Int) -> Bo
 // What the piece's load would be, if the holds had the proposed places.
 spec fn load_with(rack: Rack, places: [Place], piece: Size) -> Int {
   range_list(0, places.size)
-    .sum(at => share(Hold { ..rack.holds[at], place: places[at] }, piece, rack.trim))
+    .sum(at => room_taken(Hold { ..rack.holds[at], place: places[at] }, piece, rack.trim))
 }
 
 // The piece has been run out far enough for the proposed places.
