@@ -178,7 +178,12 @@ fn Shop.apply(edit self, event: Event) {
     }
     :reserved(name, demand, pieces) => @promises[name] = (demand, pieces)
     :moved(name, pieces) => {
+      expect not pieces.is_empty()
       @promises[name] = (@demand_of(name), pieces)
+      @unsure.retain(other => other != name)
+    }
+    :no_rope(name) => {
+      @promises[name] = (@demand_of(name), [])
       @unsure.retain(other => other != name)
     }
     :unsure(name) => {
@@ -294,7 +299,9 @@ fn Shop.check_take(self, piece: Size, outcome: [Event]) -> Refusal? {
   shortfall = @booked[piece] - @real[piece]
   if shortfall > 0 { expect outcome[0] == :found_short(piece, shortfall) }
 
-  replies = outcome.filter(event => not (event is :found_short(_, _) | :moved(_, _) | :unsure(_)))
+  replies = outcome.filter(
+    event => not (event is :found_short(_, _) | :moved(_, _) | :no_rope(_) | :unsure(_))
+  )
   expect (replies == [:refused(:used_up)]) == (@real[piece] == 0)
   if replies is [:refused(reason)] {
     // Only a shortfall can change anything.
@@ -330,7 +337,7 @@ fn check_new_side(comparison: Comparison, rope: Size) {
       }
 
       if not shop.promises.any((_, promise) => promise.1.has(piece)) {
-        expect not outcome.any(event => event is :moved(_, _))
+        expect not outcome.any(event => event is :moved(_, _) | :no_rope(_))
       }
     }
 
@@ -584,7 +591,7 @@ fn check_news(comparison: Comparison) {
         expect shop.waiting().has(name) and not shop.unsure.has(name)
       }
 
-      if event is :moved(name, pieces) and pieces.is_empty() { expect shop.unsure.has(name) }
+      if event is :no_rope(name) { expect shop.unsure.has(name) }
       shop.apply(event)
     }
 
@@ -905,7 +912,7 @@ fn Shop.seeker(edit self, action: Step, outcome: [Event]) -> (Text, Demand)? {
       }) else return none
 
       @booked[piece] = 0
-      @apply(:moved(name, []))
+      @apply(:no_rope(name))
       (name, @demand_of(name))
     }
     :cancel(ended) => {
@@ -926,8 +933,8 @@ fn Shop.check_one_move(self, action: Step, outcome: [Event]) {
 
   var moves = 0
   for event in outcome {
-    if event is :moved(name, pieces) and name != seeker and not pieces.is_empty() { moves += 1 }
-    if event is :moved(_, _) | :reserved(_, _, _) { shop.apply(event) }
+    if event is :moved(name, _) and name != seeker { moves += 1 }
+    if event is :moved(_, _) | :no_rope(_) | :reserved(_, _, _) { shop.apply(event) }
     if event is :supplied([[cut]]) and action is :sell(_, _) {
       shop.apply(:reserved(seeker, demand, [cut.piece]))
     }

@@ -7,7 +7,8 @@ pub type Event =
   | supplied(lengths: List<List<Cut>>)  // the cuts that make up each length
   | refused(Refusal)
   | reserved(name: Text, demand: Demand, pieces: List<Size>)
-  | moved(name: Text, pieces: List<Size>)  // with no pieces, there's certainly no room for it
+  | moved(name: Text, pieces: List<Size>)  // the reservation is now held on these pieces
+  | no_rope(name: Text)  // there's certainly no room for it
   | unsure(name: Text)  // it has no rope, and the search couldn't tell whether there's room
   | at_risk(name: Text)  // the cut just before may take rope that this reservation needs
   | released(name: Text)
@@ -46,7 +47,7 @@ pub fn post(edit book: Book, rope: Size, event: Event) {
       book.tag(rope, name, pieces)
     }
     :moved(name, pieces) => book.tag(rope, name, pieces)
-    :unsure(name) => book.tag(rope, name, [])
+    :no_rope(name) | :unsure(name) => book.tag(rope, name, [])
     :released(name) => book.release(rope, name)
     :found_short(piece, shortfall) => book.write_down(rope, piece, shortfall)
   }

@@ -13,7 +13,7 @@ import ./rearrange
 import ./service {
   Promise, are_all_owed, are_all_served, is_answered, is_as_ordered, is_owed, is_refusal,
   is_refused_whole, is_served, is_served_whole, is_taken, ledger_after, opening_promises,
-  promises_after, replies, says_no_rope, standing, standing_after,
+  promises_after, replies, says_is_waiting, standing, standing_after,
 }
 import ./trades { without_trades }
 
@@ -133,7 +133,7 @@ fn Counter.new(rope: Rope, take bench: Bench, step_limit: Int? = none) -> Counte
   claim batches_of(result.rack) == rope.pieces.map(piece => piece.batch)
   claim are_reservations_of(rope, result.rack.holds)
   claim every hold in result.rack.holds {
-    hold.place != :nowhere or result.events.any(event => says_no_rope(event, hold.name))
+    hold.place != :nowhere or result.events.any(event => says_is_waiting(event, hold.name))
   }
 
   var counter = Counter { rack: Rack(rope), bench, step_limit }
@@ -151,7 +151,7 @@ fn Counter.new(rope: Rope, take bench: Bench, step_limit: Int? = none) -> Counte
   counter.house_waiting(rope.reservations.map(each => Place.from_pieces(each.pieces)))
   for at, hold in counter.rack.holds {
     invariant every done in counter.rack.holds[..at] {
-      done.place != :nowhere or counter.events.any(event => says_no_rope(event, done.name))
+      done.place != :nowhere or counter.events.any(event => says_is_waiting(event, done.name))
     }
 
     pieces = hold.place.pieces()
@@ -310,7 +310,7 @@ fn Counter.secure(edit self, at: Size) {
 
 // A reservation's own collection has shown that there's no room for it.
 fn Counter.rule_out(edit self, name: Str) {
-  if @settle(name) { @events.push(:moved(name, [])) }
+  if @settle(name) { @events.push(:no_rope(name)) }
 }
 
 // Ends any doubt about a reservation, and returns whether there was one.
@@ -541,6 +541,6 @@ fn Counter.note_changes(edit self, before: [Place], were_unsure: Set<Text>) {
 }
 
 fn Counter.news_of(self, hold: Hold) -> Event {
-  if hold.place == :nowhere and @unsure.has(hold.name) { return :unsure(hold.name) }
-  :moved(hold.name, hold.place.pieces())
+  if hold.place != :nowhere { return :moved(hold.name, hold.place.pieces()) }
+  if @unsure.has(hold.name) { :unsure(hold.name) } else { :no_rope(hold.name) }
 }

@@ -54,7 +54,7 @@ test "the opening reservations keep good tags, and get new ones otherwise" {
   )
 
   expect done.opening.map(each => each.event)
-    == [:moved("UNTAGGED", [1]), :moved("MIXED", [0, 0]), :moved("HUGE", [])]
+    == [:moved("UNTAGGED", [1]), :moved("MIXED", [0, 0]), :no_rope("HUGE")]
 }
 
 test "a reservation is made, moved out of a sale's way, and collected" {
@@ -143,7 +143,7 @@ test "a reservation that has lost its rope waits for a cancellation" {
     "short R 10\ncollect GULL\ncancel TERN",
   )
 
-  expect done.opening.map(each => each.event) == [:found_short(0, 1000), :moved("GULL", [])]
+  expect done.opening.map(each => each.event) == [:found_short(0, 1000), :no_rope("GULL")]
   expect done.outcomes == [[], [:refused(:reserved)], [:released("TERN"), :moved("GULL", [1])]]
   expect records == "REEL R A B 40.00\nREEL S A B 50.00\nRESERVED GULL A 45.00 S\n"
 }
@@ -276,7 +276,7 @@ test "collections go on during a doubt, and new orders are taken once they've se
   for at in 1..=16 {
     var expected: List<Event> = [one_cut(at, 7000 + at, 5), :released("H{at}")]
     if at <= 8 { expected.insert(1, :at_risk("GULL")) }
-    if at == 8 { expected.push(:moved("GULL", [])) }
+    if at == 8 { expected.push(:no_rope("GULL")) }
     expect done.outcomes[at + 1] == expected
   }
 
@@ -297,7 +297,7 @@ test "a reservation that first finds rope at its collection reports the moves th
 test "a shortfall can settle a doubt too" {
   (done, _) = run("{crowded_reels()}RESERVED GULL A 45", "sell X A 5\nshort S 2.50\nsell Y A 5")
   expect done.outcomes
-    == [[:refused(:in_doubt)], [:found_short(20, 250), :moved("GULL", [])], [one_cut(0, 500, 5)]]
+    == [[:refused(:in_doubt)], [:found_short(20, 250), :no_rope("GULL")], [one_cut(0, 500, 5)]]
 }
 
 test "an order that the search gives up on is refused, and doesn't hold up the next" {
@@ -317,20 +317,20 @@ test "a reservation that doesn't fit doesn't keep a smaller one waiting" {
   )
 
   expect done.opening.map(each => each.event)
-    == [:moved("PAIR", []), :moved("LONG", []), :moved("LONGER", []), :moved("FITS", [0])]
+    == [:no_rope("PAIR"), :no_rope("LONG"), :no_rope("LONGER"), :moved("FITS", [0])]
 }
 
 test "a larger reservation shares a smaller one's doubt, unless it's known not to fit" {
   (size, is_unsure) = each(("109.50", true), ("109.51", false), ("2x50", true), ("2x55", false))
   (done, _) = run("{crowded_reels()}RESERVED GULL A 45\nRESERVED TERN A {size}", "")
   expect done.opening.map(each => each.event)
-    == [:unsure("GULL"), if is_unsure { :unsure("TERN") } else { :moved("TERN", []) }]
+    == [:unsure("GULL"), if is_unsure { :unsure("TERN") } else { :no_rope("TERN") }]
 }
 
 test "a reservation is ruled out with a smaller one, even if the smallest is unsure" {
   (done, _) = run("{crowded_reels()}RESERVED AUK A 60\nRESERVED GULL A 45\nRESERVED TERN A 61", "")
   expect done.opening.map(each => each.event)
-    == [:moved("AUK", []), :unsure("GULL"), :moved("TERN", [])]
+    == [:no_rope("AUK"), :unsure("GULL"), :no_rope("TERN")]
 }
 
 // The search for GULL starts on P, and gets lost among the 13 reels. TERN's starts on K.
@@ -374,7 +374,7 @@ test "once a round has no more searches, those that need none still get their an
 
   expect done.opening.map(each => each.event)
     == List.filled_by(6, at => Event.unsure("U{at}"))
-      + [:moved("AUK", [0]), :moved("HUGE", []), :moved("ONE_MOVE", [21]), :moved("FITS", [17, 17])]
+      + [:moved("AUK", [0]), :no_rope("HUGE"), :moved("ONE_MOVE", [21]), :moved("FITS", [17, 17])]
 }
 
 test "an unsure reservation is saved without the tag that wouldn't do" {
@@ -391,7 +391,7 @@ test "a refused collection can show that an unsure reservation has no room" {
 
   expect done.opening.map(each => each.event) == [:unsure("GULL"), :unsure("TERN")]
   expect done.outcomes == [
-    [:moved("TERN", []), :refused(:reserved)],
+    [:no_rope("TERN"), :refused(:reserved)],
     [:refused(:reserved)],
     [:refused(:gave_up)],
     [:refused(:in_doubt)],
@@ -403,7 +403,7 @@ test "new orders go on once a collection has ruled out the only unsure reservati
   newer = List.filled_by(20, at => "RESERVED N{at} A {meters(2995 + 49 * at)}\n").join("")
   (done, _) = run("{crowded_reels()}RESERVED GULL A 45\n{newer}", "collect GULL\nsell X A 1")
   expect done.opening[0].event == :unsure("GULL")
-  expect done.outcomes == [[:moved("GULL", []), :refused(:reserved)], [one_cut(20, 100, 5)]]
+  expect done.outcomes == [[:no_rope("GULL"), :refused(:reserved)], [one_cut(20, 100, 5)]]
 }
 
 test "a job's item moves an earlier one, and each is reserved where it ends up" {
@@ -472,7 +472,7 @@ test "a doubt refuses a new job, and a collection can settle one about its own i
 
   expect done.outcomes == [
     [:refused(:in_doubt), :refused(:with_job)],
-    [:moved("H0 item 2", []), :refused(:with_job), :refused(:earlier_items)],
+    [:no_rope("H0 item 2"), :refused(:with_job), :refused(:earlier_items)],
     [one_cut(20, 100, 5), one_cut(20, 100, 5)],
   ]
 }
@@ -528,7 +528,8 @@ test "a reservation that a job moves twice is reported once, where it ends up" {
     "REEL R A B 60\nREEL S A B 30\nREEL T A B 40\nRESERVED GULL A 20 R",
     "reserve J A 55 A 15 A 28",
   )
-  expect done.outcomes[0].filter(event => event is :moved(_, _)) == [:moved("GULL", [2])]
+  expect done.outcomes[0].filter(event => event is :moved(_, _) | :no_rope(_))
+    == [:moved("GULL", [2])]
 }
 
 test "a piece is measured and taken whole, though another is the better fit" {
@@ -555,7 +556,7 @@ test "a doubt refuses a take, unless measuring the piece settles it" {
   expect done.outcomes == [
     [:refused(:in_doubt)],
     [:refused(:used_up)],
-    [:found_short(20, 250), :moved("GULL", []), :refused(:reserved)],
+    [:found_short(20, 250), :no_rope("GULL"), :refused(:reserved)],
     [one_cut(21, 2100, 0)],
     [],
   ]

@@ -73,7 +73,7 @@ fn job_lines(way: Way, verb: Verb, items: [Item], answers: [Answer], stock: [Rop
       text = describe(event, rope)
       match event {
         :found_short(_, _) => lines.push((if is_released { :retrying } else { :finding }, text))
-        :moved(_, _) | :unsure(_) =>
+        :moved(_, _) | :no_rope(_) | :unsure(_) =>
           lines.push((if is_released { :retrying } else { :moving }, text))
         :at_risk(_) => lines.push((:replying, text))
         :released(_) => {
@@ -102,8 +102,8 @@ fn describe(event: Event, rope: Rope) -> Text {
     :refused(reason) => "refused: {reason.message}"
     :reserved(_, _, pieces) if pieces.is_empty() => "reserved against the total"
     :reserved(_, _, pieces) => "reserved on {piece_names(pieces, rope)}"
-    :moved(name, pieces) if pieces.is_empty() => "NO ROPE for reservation {name}"
     :moved(name, pieces) => "reservation {name} is now on {piece_names(pieces, rope)}"
+    :no_rope(name) => "NO ROPE for reservation {name}"
     :unsure(name) => "UNSURE of rope for reservation {name}: the search reached its limit"
     :at_risk(name) => "CHECK: this cut may take rope that reservation {name} needs"
     :released(_) => "canceled"

@@ -10,7 +10,11 @@ pub spec data Promise { name: Text, demand: Demand, has_rope: Bool }
 // What the customer gets, without the news of other reservations and short pieces.
 pub spec fn replies(events: [Event]) -> [Event] {
   events.filter(
-    event => not (event is :moved(_, _) | :unsure(_) | :at_risk(_) | :found_short(_, _))
+    event => not (event is :moved(_, _)
+      | :no_rope(_)
+      | :unsure(_)
+      | :at_risk(_)
+      | :found_short(_, _))
   )
 }
 
@@ -76,14 +80,13 @@ pub spec fn opening_promises(stock: [Rope], opening: [Opening], rope: Int) -> [P
   stock[rope].reservations.map(each => Promise {
     name: each.name,
     demand: each.demand,
-    has_rope: not opening.any(told => told.rope == rope and says_no_rope(told.event, each.name)),
+    has_rope: not opening.any(told => told.rope == rope and says_is_waiting(told.event, each.name)),
   })
 }
 
-pub spec fn says_no_rope(event: Event, name: Str) -> Bool {
+pub spec fn says_is_waiting(event: Event, name: Str) -> Bool {
   match event {
-    :moved(who, pieces) => who == name and pieces.is_empty()
-    :unsure(who) => who == name
+    :no_rope(who) | :unsure(who) => who == name
     else => false
   }
 }

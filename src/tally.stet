@@ -69,7 +69,7 @@ fn Tally.add_item(edit self, verb: Verb, events: [Event], rope: Rope) {
       :refused(:no_reservation) => {}
       :refused(_) => @add_refusal(verb)
       :reserved(_, _, _) | :released(_) | :found_short(_, _) => {}
-      :moved(_, _) | :unsure(_) | :at_risk(_) => {}
+      :moved(_, _) | :no_rope(_) | :unsure(_) | :at_risk(_) => {}
     }
   }
 }
