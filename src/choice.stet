@@ -112,9 +112,7 @@ pub fn cost_of(rack: Rack, piece: Size, room: Int, need: Int) -> Cost {
 }
 
 // Whether anything is promised from a piece that has this much room.
-pub fn is_reserved(rack: Rack, piece: Size, room: Int) -> Bool {
-  room < rack.pieces[piece].length + rack.trim
-}
+pub fn is_reserved(rack: Rack, piece: Size, room: Int) -> Bool { room < rack.capacity(piece) }
 
 // What the last cut from a piece wastes, if it has this much room to spare.
 fn last_scrap(rack: Rack, spare: Int) -> Int {

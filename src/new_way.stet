@@ -462,9 +462,9 @@ fn lack(rack: Rack, demand: Demand) -> Refusal? {
   if not demand.is_pair { return none }
 
   var batches = Set<Text>()
-  for piece in rack.pieces {
+  for at, piece in rack.pieces {
     if piece.length < demand.length { continue }
-    if batches.has(piece.batch) or piece.length >= demand.total() + rack.trim { return none }
+    if batches.has(piece.batch) or rack.capacity(at) >= 2 * rack.need(demand) { return none }
     batches.add(piece.batch)
   }
 

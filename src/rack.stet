@@ -104,25 +104,32 @@ pub fn Rack.new(rope: Rope) -> Rack {
 // The room that one of the demand's lengths takes up on a piece.
 pub fn Rack.need(self, demand: Demand) -> Int { demand.length + @trim }
 
+// The room on a piece with nothing reserved. Every length's `need` includes a trim, but the last
+// can run to the very end of the rope without one. So a piece has a trim more room than it has
+// rope.
+pub fn Rack.capacity(self, piece: Size) -> Int { @pieces[piece].length + @trim }
+
+pub fn Rack.capacities(self) -> List<Int> { List.filled_by(@pieces.size, at => @capacity(at)) }
+
 // The room that's free on each piece. A length fits if its `need` is no more than that.
 pub fn Rack.rooms(self) -> List<Int> {
   claim result.size == @pieces.size
 
-  rooms_after(@holds, @pieces, @trim)
+  @rooms_after(@holds)
 }
 
-fn rooms_after(holds: [Hold], pieces: [Piece], trim: Length) -> List<Int> {
-  proved require every hold in holds { suits(hold.place, hold.demand, pieces) }
-  claim result.size == pieces.size
-  claim every at, piece in pieces { result[at] == piece.length + trim - load(holds, at, trim) }
+fn Rack.rooms_after(self, holds: [Hold]) -> List<Int> {
+  proved require every hold in holds { suits(hold.place, hold.demand, @pieces) }
+  claim result.size == @pieces.size
+  claim every at, piece in @pieces { result[at] == piece.length + @trim - load(holds, at, @trim) }
 
-  var rooms: List<Int> = pieces.map(piece => Int(piece.length) + trim)
+  var rooms = @capacities()
   for done, hold in holds {
-    invariant every at, piece in pieces {
-      rooms[at] == piece.length + trim - load(holds[..done], at, trim)
+    invariant every at, piece in @pieces {
+      rooms[at] == piece.length + @trim - load(holds[..done], at, @trim)
     }
 
-    need = Int(hold.demand.length) + trim
+    need = @need(hold.demand)
     match hold.place {
       :nowhere => {}
       :one(at) => rooms[at] -= need
@@ -193,7 +200,7 @@ pub fn Rack.arrange(edit self, places: [Place]) -> Bool {
     if not is_suitable(hold, @pieces) { return false }
   }
 
-  if rooms_after(proposed, @pieces, @trim).any(room => room < 0) { return false }
+  if @rooms_after(proposed).any(room => room < 0) { return false }
   @holds = proposed
   true
 }

@@ -84,7 +84,7 @@ fn Search.new(rack: Rack, newcomer: Size) -> Search {
 
   // The newcomer goes first, and then the longest. The sort is stable, so pairs stay together.
   slots.sort_by(slot => (slot.hold != newcomer, -slot.need))
-  Search { slots, rooms: rack.pieces.map(piece => Int(piece.length) + rack.trim), expected }
+  Search { slots, rooms: rack.capacities(), expected }
 }
 
 // A quick test that settles most hopeless cases, for the slots that have no piece yet. Lengths of a

@@ -46,8 +46,7 @@ pub fn repack(rack: Rack, newcomer: Size, step_limit: Int) -> SearchResult {
     steps_left: step_limit,
   }
 
-  spare = rack.pieces.sum(piece => Int(piece.length) + rack.trim)
-    - counts.map((demand, count) => rack.need(demand) * count).sum()
+  spare = rack.capacities().sum() - counts.map((demand, count) => rack.need(demand) * count).sum()
   if packing.start_piece(rack, 0, spare) { return :found(packing.places(rack, newcomer)) }
   if packing.steps_left <= 0 { :gave_up } else { :impossible }
 }
@@ -62,7 +61,7 @@ fn Packing.start_piece(edit self, rack: Rack, position: Size, spare: Int) -> Boo
   if @tried.has((position, @left)) { return false }
 
   @tried.add((position, @left))
-  @fill(rack, position, from: 0, room: Int(rack.pieces[piece].length) + rack.trim, spare: spare)
+  @fill(rack, position, from: 0, room: rack.capacity(piece), spare: spare)
 }
 
 fn Packing.splits_a_pair(self) -> Bool {

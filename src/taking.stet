@@ -97,7 +97,7 @@ fn propose_without(rack: Rack, piece: Size, step_limit: Int?) -> List<Place> {
   claim if succeeds { result.size == rack.holds.size } else { never (fails :used_up) }
 
   // If the totals rule it out, no search gets the chance to give up on the way.
-  if rack.rooms().sum() < rack.pieces[piece].length + rack.trim { fail Refusal.reserved }
+  if rack.rooms().sum() < rack.capacity(piece) { fail Refusal.reserved }
 
   var displaced = List<Size>()
   for at, hold in rack.holds {
