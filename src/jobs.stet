@@ -126,9 +126,10 @@ fn Counter.try_item(edit self, verb: Verb, item: Item) -> Bool {
   match verb {
     :sell | :reserve => {
       if not @unsure.is_empty() { fail Refusal.in_doubt }
-      @try_to_place(@rack.add(item.name, item.demand))
+      at = @rack.add(item.name, item.demand)
+      @try_to_place(at, @limit.full(@rack))
     }
-    :collect => @try_to_place(@find(item.name))
+    :collect => @try_to_place(@find(item.name), @limit.full(@rack))
     :cancel => {
       _ = @find(item.name)
       true

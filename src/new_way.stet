@@ -9,7 +9,8 @@ import ./length { Length }
 import ./one_move
 import ./orders { Action, Item, Order, Verb }
 import ./rack { Hold, Place, Rack, is_unreserved, load, room_taken }
-import ./rearrange
+import ./proposal { lack, propose, propose_without }
+import ./search_limit { SearchLimit }
 import ./service {
   Promise, are_all_owed, are_all_served, is_answered, is_as_ordered, is_owed, is_refusal,
   is_refused_whole, is_served, is_served_whole, is_taken, ledger_after, opening_promises,
@@ -17,23 +18,20 @@ import ./service {
 }
 import ./trades { without_trades }
 
-// The waiting reservations are tried again after most orders, so searches for them that give up are
-// rationed. A round of offers has no more than a few, and over a run their limit shrinks: after 20
-// have given up it's a half, after 40 a third, and so on.
+// The waiting reservations are tried again after most orders, so a round of offers only has time
+// for a few searches that give up.
 const max_give_ups_per_round = 4
-const give_ups_at_each_limit = 20
 
 pub data Run { opening: List<Opening>, outcomes: List<Outcome>, racks: List<Rack> }
 
 type Counter {
   rack: Rack,
   bench: Bench,
-  step_limit: Int?,  // for each search, if it isn't the usual one
+  limit: SearchLimit,
   events: List<Event> = [],
   // The reservations without rope for which the search couldn't tell whether there's room, oldest
   // first. A new order might take the rope that one needs, so none is accepted while there are any.
   unsure: Set<Text> = Set(),
-  give_ups: Size = 0,  // in all the rounds of offers so far
 }
   // No promise rests on rope that isn't there, however short the reels turn out to be.
   claim every piece in 0..@rack.pieces.size {
@@ -136,7 +134,7 @@ fn Counter.new(rope: Rope, take bench: Bench, step_limit: Int? = none) -> Counte
     hold.place != :nowhere or result.events.any(event => says_is_waiting(event, hold.name))
   }
 
-  var counter = Counter { rack: Rack(rope), bench, step_limit }
+  var counter = Counter { rack: Rack(rope), bench, limit: SearchLimit(step_limit) }
   for done, reservation in rope.reservations {
     invariant counter.rack.holds.size == done and every at, hold in counter.rack.holds {
       hold.name == rope.reservations[at].name and hold.demand == rope.reservations[at].demand
@@ -270,7 +268,7 @@ fn Counter.admit(edit self, name: Str, demand: Demand) -> Size {
     if not @unsure.is_empty() { fail Refusal.in_doubt }
     before = @rack.places()
     at = @rack.add(name, demand)
-    is_placed = @try_to_place(at) catch reason {
+    is_placed = @try_to_place(at, @limit.full(@rack)) catch reason {
       @rack.remove(at)
       fail reason
     }
@@ -294,7 +292,7 @@ fn Counter.secure(edit self, at: Size) {
     invariant is_quiet(old self, self) and are_kept(old @rack.holds, @rack.holds)
 
     before = @rack.places()
-    is_placed = @try_to_place(at) catch reason {
+    is_placed = @try_to_place(at, @limit.full(@rack)) catch reason {
       if reason != :gave_up { @rule_out(@rack.holds[at].name) }
       fail reason
     }
@@ -357,7 +355,6 @@ fn Counter.offer_rope_to_waiting(edit self) -> Bool {
 
   @unsure = Set()
   var hopeless = List<Demand>(), doubtful = List<Demand>()
-  full_limit = @step_limit else rearrange.usual_step_limit(@rack)
   var most_room = 0  // that one move can make. It's only kept up to date once there's a doubt.
   for at in 0..@rack.holds.size {
     if @rack.holds[at].place != :nowhere { continue }
@@ -373,12 +370,11 @@ fn Counter.offer_rope_to_waiting(edit self) -> Bool {
       continue
     }
 
-    step_limit = full_limit / (1 + @give_ups / give_ups_at_each_limit)
-    is_placed = @try_to_place(at, step_limit) catch reason {
+    is_placed = @try_to_place(at, @limit.rationed(@rack)) catch reason {
       if reason == :gave_up {
         @unsure.add(hold.name)
         doubtful.push(demand)
-        @give_ups += 1
+        @limit.note_give_up()
         most_room = one_move.most_room(@rack)
       } else {
         hopeless.push(demand)
@@ -412,13 +408,13 @@ fn includes(larger: Demand, smaller: Demand) -> Bool {
 
 // Returns false if a piece turned out short, in which case that's written down and nothing is
 // placed. The pieces are run out first, so that no sound reservation moves onto a short reel.
-fn Counter.try_to_place(edit self, at: Size, step_limit: Int? = none) -> Bool {
+fn Counter.try_to_place(edit self, at: Size, step_limit: Int) -> Bool {
   claim if fails { (old @rack.holds)[at].place == :nowhere }
   claim if succeeds and result { @rack.holds[at].place != :nowhere }
   claim is_quiet(old self, self) and are_kept(old @rack.holds, @rack.holds)
   claim is_same_rope(old self, self)
 
-  @move_to(propose(@rack, at, step_limit else @step_limit), at)
+  @move_to(propose(@rack, at, step_limit), at)
 }
 
 // The same, for places that have been proposed. `at` is a hold to run out even if it stays put.
@@ -437,38 +433,6 @@ fn Counter.move_to(edit self, places: [Place], at: Size?) -> Bool {
 
   if not @rack.arrange(places) { panic("the proposed places break the rack's rules") }
   true
-}
-
-// A place for every hold, which gives this one rope.
-fn propose(rack: Rack, at: Size, step_limit: Int?) -> List<Place> {
-  claim if succeeds { result.size == rack.holds.size and result[at] != :nowhere }
-
-  hold = rack.holds[at]
-  if hold.place != :nowhere { return rack.places() }
-  if choice.best_place(rack, hold.demand) is some(place) { return rack.places_with(at, place) }
-  if lack(rack, hold.demand) is some(reason) { fail reason }
-  if one_move.make_room(rack, at) is some(places) { return places }
-  match rearrange.make_room(rack, at, step_limit else rearrange.usual_step_limit(rack)) {
-    :found(places) => places
-    :impossible => fail Refusal.reserved
-    :gave_up => fail Refusal.gave_up
-  }
-}
-
-// Why the demand couldn't be met even if nothing were reserved.
-fn lack(rack: Rack, demand: Demand) -> Refusal? {
-  if rack.pieces.sum(piece => piece.length) < demand.total() { return :not_enough }
-  if rack.pieces.all(piece => piece.length < demand.length) { return :no_long_piece }
-  if not demand.is_pair { return none }
-
-  var batches = Set<Text>()
-  for at, piece in rack.pieces {
-    if piece.length < demand.length { continue }
-    if batches.has(piece.batch) or rack.capacity(at) >= 2 * rack.need(demand) { return none }
-    batches.add(piece.batch)
-  }
-
-  :no_whole_batch
 }
 
 // Runs out the pieces of this hold and of each that would move. Returns the first that's short.

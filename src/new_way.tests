@@ -2,7 +2,7 @@ import random
 import ./book { Cut }
 import ./length { meters }
 import ./orders { read_orders }
-import ./samples { check_moves, events_of, every_place, rack_of, random_demand, single, try_hold }
+import ./samples { events_of, single }
 
 // A run, with each order's events in one list.
 data Done { opening: List<Opening>, outcomes: List<List<Event>>, racks: List<Rack> }
@@ -643,26 +643,4 @@ test "a take that the totals rule out needs no search" {
   stock = book.ropes()
   done = follow(edit book, stock, read_orders("take X R", stock), step_limit: 0)
   expect events_of(done.outcomes) == [[:refused(:reserved)]]
-}
-
-test "clearing a piece moves nobody for nothing, and wastes no rope on those that it moves" (
-  seed: u64,
-) {
-  var rng = random.new(seed)
-  var rack = rack_of(List.filled_by(6, _ => "B{rng.below(2)} {1 + rng.below(20)}").join(","))
-  for _ in 0..14 {
-    demand = random_demand(edit rng)
-    anywhere = every_place(rack, demand)
-    if not try_hold(edit rack, demand, anywhere[rng.below(anywhere.size)]) {
-      rack.remove(rack.holds.size - 1)
-    }
-  }
-
-  for piece in 0..rack.pieces.size {
-    before = rack.places()
-    places = propose_without(rack, piece, none) catch _ { continue }
-    expect rack.arrange(places)
-    _ = rack.cut_whole(piece)
-    check_moves(before, rack)
-  }
 }

@@ -23,9 +23,6 @@ type Search {
 data Rank { is_away: Bool, displaces_others: Bool, misfit: Int, room: Int, batch: Str }
 Rank is Ordered
 
-// This is a few milliseconds of search, on top of some passes over the whole rack.
-pub fn usual_step_limit(rack: Rack) -> Int { 200_000 + 200 * (rack.pieces.size + rack.holds.size) }
-
 // Looks for a place for the newcomer, which has none, and for every hold that has one now.
 pub fn make_room(rack: Rack, newcomer: Size, step_limit: Int) -> SearchResult {
   require newcomer < rack.holds.size

@@ -74,7 +74,7 @@ fn Counter.clear(edit self, piece: Size) {
     if not @unsure.is_empty() { fail Refusal.in_doubt }
     before = @rack.places()
     if not before.any(place => place.is_on(piece)) { return }
-    if @move_to(propose_without(@rack, piece, @step_limit), none) {
+    if @move_to(propose_without(@rack, piece, @limit.full(@rack)), none) {
       @note_changes(before, @unsure)
       return
     }
@@ -90,31 +90,4 @@ fn Counter.is_of_use(self, piece: Size) -> Bool {
   @rack.holds.any(
     hold => hold.demand.length <= length and (hold.place != :nowhere or @unsure.has(hold.name))
   )
-}
-
-// A place for every hold, with none on this piece.
-fn propose_without(rack: Rack, piece: Size, step_limit: Int?) -> List<Place> {
-  claim if succeeds { result.size == rack.holds.size } else { never (fails :used_up) }
-
-  // If the totals rule it out, no search gets the chance to give up on the way.
-  if rack.rooms().sum() < rack.capacity(piece) { fail Refusal.reserved }
-
-  var displaced = List<Size>()
-  for at, hold in rack.holds {
-    if hold.place.is_on(piece) { displaced.push(at) }
-  }
-
-  displaced.sort_by(at => -Int(rack.holds[at].demand.length))
-  rest = rack.without_piece(piece)
-  var trial = copy rest
-  for at in displaced {
-    places = propose(trial, at, step_limit) catch reason {
-      fail if reason == :gave_up { reason } else { Refusal.reserved }
-    }
-
-    if not trial.arrange(places) { panic("the proposed places break the rack's rules") }
-  }
-
-  // Placing a later one may have made an earlier move needless or wasteful.
-  choice.improve(rest, trial.places())
 }
