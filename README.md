@@ -120,11 +120,11 @@ Of every order in a run (src/service.stet has the exact terms):
   start. For a job, that goes for all of its items together.
 - Every item of a job is cut, reserved or canceled as asked, or else every item is refused.
 
-Of a refused job (src/jobs.stet):
+Of a refused job (src/new_way/jobs.stet):
 - It leaves each rope's pieces, totals and reservations' places just as they were, unless it reports
   a shortfall in that rope. What it changes after a shortfall is only tested.
 
-Of short pieces (src/new_way.stet and src/taking.stet):
+Of short pieces (src/new_way/counter.stet and src/new_way/taking.stet):
 - Every piece really holds all that's promised from it, even if it has a shortfall that hasn't been
   found yet.
 - A `take` that's supplied gets all that's really left of its piece, and nothing comes off any other.

@@ -1,0 +1,111 @@
+// Follows an order for one length or pair. A job cuts and reserves its items by the same steps.
+part of new_way
+
+// Follows an order for one item. `promises` is what customers have been told.
+fn Counter.serve(edit self, verb: Verb, item: Item, promises: ProofOnly<List<Promise>>) -> Answer {
+  proved require @events.is_empty() and are_backed_by(promises, @rack.holds)
+  claim @events.is_empty() and batches_of(@rack) == batches_of(old @rack)
+  claim result.rope == item.rope
+  claim is_served(verb, item, replies(result.events), promises, batches_of(@rack))
+  claim are_backed_by(promises_after(promises, replies(result.events)), @rack.holds)
+
+  @act(verb, item) catch reason { @events.push(:refused(reason)) }
+  @answer(item.rope)
+}
+
+fn Counter.act(edit self, verb: Verb, item: Item) {
+  Item { name, demand, .. } = item
+  match verb {
+    :sell => @cut(@admit(name, demand))
+    :reserve => @confirm(@admit(name, demand))
+    :collect => {
+      at = @find(name)
+      @secure(at)
+      @cut(at)
+      @events.push(:released(name))
+      if not @unsure.is_empty() { @rehouse(@rack.places()) }
+    }
+    :cancel => {
+      @rack.remove(@find(name))
+      @events.push(:released(name))
+      @rehouse(@rack.places())
+    }
+  }
+}
+
+// Adds a hold with rope that's really there, or else adds nothing. If a piece turns out short on
+// the way, the reservations that are waiting are tried again first.
+fn Counter.admit(edit self, name: Str, demand: Demand) -> Size {
+  claim is_quiet(old self, self)
+  claim if fails { are_kept(old @rack.holds, @rack.holds) }
+  claim if succeeds {
+    result == (old @rack.holds).size
+      and @rack.holds[result].place != :nowhere
+      and are_kept(old @rack.holds + [Hold { name, demand, place: :nowhere }], @rack.holds)
+  }
+
+  loop {
+    invariant is_quiet(old self, self) and are_kept(old @rack.holds, @rack.holds)
+
+    if not @unsure.is_empty() { fail Refusal.in_doubt }
+    before = @rack.places()
+    at = @rack.add(name, demand)
+    is_placed = @try_to_place(at, @limit.full(@rack)) catch reason {
+      @rack.remove(at)
+      fail reason
+    }
+
+    if is_placed {
+      @note_changes(before, @unsure)
+      return at
+    }
+
+    @rack.remove(at)
+    @rehouse(before)
+  }
+}
+
+// Makes sure that a reservation has rope that's really there.
+fn Counter.secure(edit self, at: Size) {
+  claim if fails { (old @rack.holds)[at].place == :nowhere }
+  claim is_quiet(old self, self) and are_kept(old @rack.holds, @rack.holds)
+
+  loop {
+    invariant is_quiet(old self, self) and are_kept(old @rack.holds, @rack.holds)
+
+    before = @rack.places()
+    is_placed = @try_to_place(at, @limit.full(@rack)) catch reason {
+      if reason != :gave_up { @rule_out(@rack.holds[at].name) }
+      fail reason
+    }
+
+    if is_placed {
+      @note_changes(before, @unsure)
+      return
+    }
+
+    @rehouse(before)
+  }
+}
+
+fn Counter.confirm(edit self, at: Size) {
+  require at < @rack.holds.size and @rack.holds[at].place != :nowhere
+
+  hold = @rack.holds[at]
+  @events.push(:reserved(hold.name, hold.demand, hold.place.pieces()))
+}
+
+// Every cut of an ordered length comes through here, and warns of each other unsure reservation.
+fn Counter.cut(edit self, at: Size) {
+  claim @rack.holds == (old @rack.holds).without(at) and batches_of(@rack) == batches_of(old @rack)
+  claim replies(@events).last() is some(event)
+    and replies(@events) == replies(old @events) + [event]
+  claim replies(@events).last() is some(:supplied(lengths))
+    and is_as_ordered(lengths, (old @rack.holds)[at].demand, batches_of(@rack))
+
+  name = @rack.holds[at].name
+  @events.push(:supplied(@rack.cut(at).map(cut => [cut])))
+  for other in @unsure {
+    if other != name { @events.push(:at_risk(other)) }
+  }
+}
