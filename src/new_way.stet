@@ -6,13 +6,12 @@ part proofs/jobs, proofs/new_way
 
 import ./bench { Bench, benches_for }
 import ./book { Book, Cut, Demand, Rope }
-import ./choice
 import ./events { Answer, Event, Opening, Outcome, Refusal, post }
 import ./length { Length }
-import ./one_move
 import ./orders { Action, Item, Order, Verb }
-import ./proposal { lack, propose, propose_without }
+import ./proposal { propose, propose_without }
 import ./rack { Hold, Place, Rack, is_unreserved, load, room_taken }
+import ./round { Round }
 import ./search_limit { SearchLimit }
 import ./service {
   Promise, are_all_owed, are_all_served, is_answered, is_as_ordered, is_owed, is_refusal,
@@ -68,7 +67,7 @@ fn serve_order(
     :take_piece(rope, piece) => [counters[rope].serve_take(rope, piece, proof_only(ledger[rope]))]
     :short(rope, piece, _) => {
       edit counter = counters[rope]
-      if counter.measure(piece) { counter.rehouse(counter.rack.places()) }
+      if counter.measure(piece) { counter.retry_waiting() }
       [counter.answer(rope)]
     }
   }

@@ -32,7 +32,7 @@ fn Counter.answer(edit self, rope: Size) -> Answer {
 }
 
 // Reports each hold that has moved, or that has gone from one kind of waiting to the other.
-fn Counter.note_changes(edit self, before: [Place], were_unsure: Set<Text>) {
+fn Counter.report_changes(edit self, before: [Place], were_unsure: Set<Text>) {
   claim is_quiet(old self, self)
 
   for at, place in before {

@@ -23,12 +23,12 @@ fn Counter.act(edit self, verb: Verb, item: Item) {
       @secure(at)
       @cut(at)
       @events.push(:released(name))
-      if not @unsure.is_empty() { @rehouse(@rack.places()) }
+      if not @unsure.is_empty() { @retry_waiting() }
     }
     :cancel => {
       @rack.remove(@find(name))
       @events.push(:released(name))
-      @rehouse(@rack.places())
+      @retry_waiting()
     }
   }
 }
@@ -56,12 +56,12 @@ fn Counter.admit(edit self, name: Str, demand: Demand) -> Size {
     }
 
     if is_placed {
-      @note_changes(before, @unsure)
+      @report_changes(before, @unsure)
       return at
     }
 
     @rack.remove(at)
-    @rehouse(before)
+    @retry_waiting()
   }
 }
 
@@ -80,11 +80,11 @@ fn Counter.secure(edit self, at: Size) {
     }
 
     if is_placed {
-      @note_changes(before, @unsure)
+      @report_changes(before, @unsure)
       return
     }
 
-    @rehouse(before)
+    @retry_waiting()
   }
 }
 

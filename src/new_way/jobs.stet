@@ -97,7 +97,7 @@ fn Counter.place_share(edit self, verb: Verb, share: [Item], before: [Place]) ->
 
     [:found_short(piece, _)] = trial.events else panic("only a shortfall stops a trial")
     if not @measure(piece) { panic("the trial found that piece short") }
-    @house_waiting(before)
+    @place_waiting(before)
   }
 }
 
@@ -170,7 +170,7 @@ fn refuse_job(
 
     edit counter = counters[item.rope]
     if unreported.swap_remove(item.rope) is some(plan) {
-      counter.note_changes(plan.before, plan.were_unsure)
+      counter.report_changes(plan.before, plan.were_unsure)
     }
 
     // A job is held whole, so if one item isn't on the books then none is.
@@ -282,7 +282,7 @@ fn Counter.release_share(
   var answers = List<Answer>()
   for done, item in share {
     @release(verb, item, proof_only(standing(promises, share[0].rope, answers)))
-    if is_retry_due and done == share.size - 1 { @rehouse(@rack.places()) }
+    if is_retry_due and done == share.size - 1 { @retry_waiting() }
     answers.push(@answer(item.rope))
   }
 
@@ -306,5 +306,5 @@ fn Counter.adopt(edit self, plan: Plan) {
   claim is_quiet(old self, self) and are_kept(old @rack.holds, @rack.holds)
 
   if not @move_to(plan.places, none) { panic("the trial ran these pieces out") }
-  @note_changes(plan.before, plan.were_unsure)
+  @report_changes(plan.before, plan.were_unsure)
 }

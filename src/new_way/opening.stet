@@ -51,7 +51,7 @@ fn Counter.new(rope: Rope, take bench: Bench, step_limit: Int? = none) -> Counte
     }
   }
 
-  counter.house_waiting(rope.reservations.map(each => Place.from_pieces(each.pieces)))
+  counter.place_waiting(rope.reservations.map(each => Place.from_pieces(each.pieces)))
   for at, hold in counter.rack.holds {
     invariant every done in counter.rack.holds[..at] {
       done.place != :nowhere or counter.events.any(event => says_is_waiting(event, done.name))

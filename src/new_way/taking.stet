@@ -54,7 +54,7 @@ fn Counter.sell_whole(edit self, piece: Size) -> Cut {
     (fails :used_up) or not is_too_short_for_all(self, real_length(old self, piece))
   }
 
-  if @measure(piece) { @rehouse(@rack.places()) }
+  if @measure(piece) { @retry_waiting() }
   if @rack.pieces[piece].length == 0 { fail Refusal.used_up }
   @clear(piece)
 
@@ -75,11 +75,11 @@ fn Counter.clear(edit self, piece: Size) {
     before = @rack.places()
     if not before.any(place => place.is_on(piece)) { return }
     if @move_to(propose_without(@rack, piece, @limit.full(@rack)), none) {
-      @note_changes(before, @unsure)
+      @report_changes(before, @unsure)
       return
     }
 
-    @rehouse(before)
+    @retry_waiting()
   }
 }
 

@@ -1,86 +1,70 @@
 // Serves the waiting reservations, which are those of the stock file's that have no rope.
 part of new_way
 
-// The waiting reservations are tried again after most orders, so a round of offers only has time
-// for a few searches that give up.
-const max_give_ups_per_round = 4
+// A round of offers has to start again unless it's finished.
+type RoundEnd = finished | found_short | room_for_older
 
-fn Counter.rehouse(edit self, before: [Place]) {
+// Tries the waiting reservations again, and reports what came of it.
+fn Counter.retry_waiting(edit self) {
   claim is_quiet(old self, self) and are_kept(old @rack.holds, @rack.holds)
   claim is_same_rope(old self, self)
 
+  before = @rack.places()
   were_unsure = @unsure
-  @house_waiting(before)
-  @note_changes(before, were_unsure)
+  @place_waiting(before)
+  @report_changes(before, were_unsure)
 }
 
 // Finds rope for the holds that have none, oldest first, as far as that's possible. `before` has
 // the places that the owner last knew of.
-fn Counter.house_waiting(edit self, before: [Place]) {
+fn Counter.place_waiting(edit self, before: [Place]) {
   claim is_quiet(old self, self) and are_kept(old @rack.holds, @rack.holds)
   claim is_same_rope(old self, self)
 
-  while not @offer_rope_to_waiting() {}
+  while @offer_round() != :finished {}
   @undo_trades(before)
 }
 
-// One round of offers. Returns false if it has to start again, because a piece turned out short, or
-// because the moves for one reservation have left room for an older one.
-fn Counter.offer_rope_to_waiting(edit self) -> Bool {
+// Offers rope to each waiting reservation in turn, and decides afresh which of them are unsure.
+fn Counter.offer_round(edit self) -> RoundEnd {
   claim is_quiet(old self, self) and are_kept(old @rack.holds, @rack.holds)
   claim is_same_rope(old self, self)
 
   @unsure = Set()
-  var hopeless = List<Demand>(), doubtful = List<Demand>()
-  var most_room = 0  // that one move can make. It's only kept up to date once there's a doubt.
+  var round = Round()
   for at in 0..@rack.holds.size {
     if @rack.holds[at].place != :nowhere { continue }
-
-    // Searching is slow, and there's no more hope for a larger demand than for a smaller one.
-    hold = @rack.holds[at]
-    demand = hold.demand
-    if hopeless.any(smaller => includes(demand, smaller)) { continue }
-    is_passed_over = doubtful.any(smaller => includes(demand, smaller))
-      or (doubtful.size >= max_give_ups_per_round and not needs_no_search(@rack, demand, most_room))
-    if is_passed_over {
-      if lack(@rack, demand) is none { @unsure.add(hold.name) } else { hopeless.push(demand) }
-      continue
-    }
-
-    is_placed = @try_to_place(at, @limit.rationed(@rack)) catch reason {
-      if reason == :gave_up {
-        @unsure.add(hold.name)
-        doubtful.push(demand)
-        @limit.note_give_up()
-        most_room = one_move.most_room(@rack)
-      } else {
-        hopeless.push(demand)
-      }
-
-      continue
-    }
-
-    if not is_placed { return false }
-    if doubtful.is_empty() { continue }
-
-    most_room = one_move.most_room(@rack)
-    for older in @rack.holds[..at] {
-      is_waiting_single = older.place == :nowhere and not older.demand.is_pair
-      if is_waiting_single and needs_no_search(@rack, older.demand, most_room) { return false }
+    match round.screen(@rack, @rack.holds[at].demand) {
+      :worth_trying => if @offer(at, edit round) is some(early_end) { return early_end }
+      :unsure => @unsure.add(@rack.holds[at].name)
+      :no_rope => {}
     }
   }
 
-  true
+  :finished
 }
 
-// Whether the demand fits as things stand, or is a single length that one move would fit.
-fn needs_no_search(rack: Rack, demand: Demand, most_room: Int) -> Bool {
-  rack.need(demand) <= most_room
-    and (not demand.is_pair or choice.best_place(rack, demand) is not none)
-}
+// Tries to place one waiting reservation. Returns none if the round can go on.
+fn Counter.offer(edit self, at: Size, edit round: Round) -> RoundEnd? {
+  claim is_quiet(old self, self) and are_kept(old @rack.holds, @rack.holds)
+  claim is_same_rope(old self, self)
 
-fn includes(larger: Demand, smaller: Demand) -> Bool {
-  larger.length >= smaller.length and (larger.is_pair or not smaller.is_pair)
+  demand = @rack.holds[at].demand
+  is_placed = @try_to_place(at, @limit.rationed(@rack)) catch reason {
+    if reason == :gave_up {
+      @unsure.add(@rack.holds[at].name)
+      @limit.note_give_up()
+      round.note_give_up(@rack, demand)
+    } else {
+      round.note_no_room(demand)
+    }
+
+    return none
+  }
+
+  if not is_placed { return :found_short }
+  round.note_placed(@rack)
+  if round.has_room_for_older(@rack, at) { :room_for_older } else { none }
 }
 
 // A reservation's own collection has shown that there's no room for it.
