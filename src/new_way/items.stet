@@ -33,8 +33,7 @@ fn Counter.act(edit self, verb: Verb, item: Item) {
   }
 }
 
-// Adds a hold with rope that's really there, or else adds nothing. If a piece turns out short on
-// the way, the reservations that are waiting are tried again first.
+// Adds a hold with rope that's really there, or else adds nothing.
 fn Counter.admit(edit self, name: Str, demand: Demand) -> Size {
   claim is_quiet(old self, self)
   claim if fails { are_kept(old @rack.holds, @rack.holds) }
@@ -44,25 +43,23 @@ fn Counter.admit(edit self, name: Str, demand: Demand) -> Size {
       and are_kept(old @rack.holds + [Hold { name, demand, place: :nowhere }], @rack.holds)
   }
 
-  loop {
-    invariant is_quiet(old self, self) and are_kept(old @rack.holds, @rack.holds)
+  @keep_trying((edit counter) => counter.try_to_admit(name, demand))
 
-    if not @unsure.is_empty() { fail Refusal.in_doubt }
-    before = @rack.places()
-    at = @rack.add(name, demand)
-    is_placed = @try_to_place(at, @limit.full(@rack)) catch reason {
-      @rack.remove(at)
-      fail reason
-    }
+  @rack.holds.size - 1
+}
 
-    if is_placed {
-      @report_changes(before, @unsure)
-      return at
-    }
-
+// The new hold only stays if it gets rope, or it would be taken for a waiting reservation.
+fn Counter.try_to_admit(edit self, name: Str, demand: Demand) -> Attempt {
+  if not @unsure.is_empty() { fail Refusal.in_doubt }
+  before = @rack.places()
+  at = @rack.add(name, demand)
+  attempt = @try_to_place(at, @limit.full(@rack)) catch reason {
     @rack.remove(at)
-    @retry_waiting()
+    fail reason
   }
+
+  if attempt == :done { @report_changes(before, @unsure) } else { @rack.remove(at) }
+  attempt
 }
 
 // Makes sure that a reservation has rope that's really there.
@@ -70,22 +67,18 @@ fn Counter.secure(edit self, at: Size) {
   claim if fails { (old @rack.holds)[at].place == :nowhere }
   claim is_quiet(old self, self) and are_kept(old @rack.holds, @rack.holds)
 
-  loop {
-    invariant is_quiet(old self, self) and are_kept(old @rack.holds, @rack.holds)
+  @keep_trying((edit counter) => counter.try_to_secure(at))
+}
 
-    before = @rack.places()
-    is_placed = @try_to_place(at, @limit.full(@rack)) catch reason {
-      if reason != :gave_up { @rule_out(@rack.holds[at].name) }
-      fail reason
-    }
-
-    if is_placed {
-      @report_changes(before, @unsure)
-      return
-    }
-
-    @retry_waiting()
+fn Counter.try_to_secure(edit self, at: Size) -> Attempt {
+  before = @rack.places()
+  attempt = @try_to_place(at, @limit.full(@rack)) catch reason {
+    if reason != :gave_up { @rule_out(@rack.holds[at].name) }
+    fail reason
   }
+
+  if attempt == :done { @report_changes(before, @unsure) }
+  attempt
 }
 
 fn Counter.confirm(edit self, at: Size) {

@@ -73,53 +73,67 @@ fn plan_job(edit counters: [Counter], verb: Verb, items: [Item], edit plans: Map
   }
 }
 
-// Changes the rack only if a piece turns out short. The waiting reservations then go first.
+// Changes the rack only if a piece turns out short.
 fn Counter.place_share(edit self, verb: Verb, share: [Item], before: [Place]) -> List<Place> {
   claim has_only_planned(old self, self)
   claim if fails {
     any item in share { not is_due(verb, item.name, old @rack.holds) }
   }
 
-  loop {
+  var places = List<Place>()
+  @keep_trying(before_job: before, attempt: (edit counter) => {
     invariant has_only_planned(old self, self)
 
-    var trial = Counter { ..self, events: [] }
-    is_placed = trial.try_share(verb, share) catch setback {
-      // If an earlier item was only given rope in the trial, this one might fit without it.
-      is_certain = setback.reason != :gave_up and trial.rack.places() == @rack.places()
-      if is_certain { _ = @settle(setback.name) }
-      fail setback
-    }
+    places = counter.run_trial(verb, share, before) else return :found_short
+    :done
+  })
 
-    if is_placed {
-      return without_trades(trial.rack.holds, before, trial.rack.places())
-    }
-
-    [:found_short(piece, _)] = trial.events else panic("only a shortfall stops a trial")
-    if not @measure(piece) { panic("the trial found that piece short") }
-    @place_waiting(before)
-  }
+  places
 }
 
-// Returns false if a piece turned out short.
-fn Counter.try_share(edit self, verb: Verb, share: [Item]) -> Bool {
+// Places a share on a copy of the counter. Returns none if a piece turned out short there, and then
+// writes it down here too.
+fn Counter.run_trial(edit self, verb: Verb, share: [Item], before: [Place]) -> List<Place>? {
+  claim has_only_planned(old self, self)
+  claim if fails {
+    any item in share { not is_due(verb, item.name, old @rack.holds) }
+  }
+
+  var trial = Counter { ..self, events: [] }
+  attempt = trial.try_share(verb, share) catch setback {
+    // If an earlier item was only given rope in the trial, this one might fit without it.
+    is_certain = setback.reason != :gave_up and trial.rack.places() == @rack.places()
+    if is_certain { _ = @settle(setback.name) }
+    fail setback
+  }
+
+  if attempt == :done {
+    return without_trades(trial.rack.holds, before, trial.rack.places())
+  }
+
+  [:found_short(piece, _)] = trial.events else panic("only a shortfall stops a trial")
+  if not @measure(piece) { panic("the trial found that piece short") }
+  none
+}
+
+fn Counter.try_share(edit self, verb: Verb, share: [Item]) -> Attempt {
   claim if fails {
     any item in share { not is_due(verb, item.name, old @rack.holds) }
   }
 
   for earlier, item in share {
-    is_placed = @try_item(verb, item) catch reason {
+    attempt = @try_item(verb, item) catch reason {
       is_crowded = reason == :reserved and earlier > 0
       fail Setback { name: item.name, reason: if is_crowded { :earlier_items } else { reason } }
     }
 
-    if not is_placed { return false }
+    if attempt == :found_short { return :found_short }
   }
 
-  true
+  :done
 }
 
-fn Counter.try_item(edit self, verb: Verb, item: Item) -> Bool {
+fn Counter.try_item(edit self, verb: Verb, item: Item) -> Attempt {
   claim verb is :sell | :reserve or are_kept(old @rack.holds, @rack.holds)
   claim if fails { not is_due(verb, item.name, old @rack.holds) }
 
@@ -132,7 +146,7 @@ fn Counter.try_item(edit self, verb: Verb, item: Item) -> Bool {
     :collect => @try_to_place(@find(item.name), @limit.full(@rack))
     :cancel => {
       _ = @find(item.name)
-      true
+      :done
     }
   }
 }
@@ -305,6 +319,6 @@ fn Counter.adopt(edit self, plan: Plan) {
   require plan.places.size == @rack.holds.size
   claim is_quiet(old self, self) and are_kept(old @rack.holds, @rack.holds)
 
-  if not @move_to(plan.places, none) { panic("the trial ran these pieces out") }
+  if @move_to(plan.places, none) != :done { panic("the trial ran these pieces out") }
   @report_changes(plan.before, plan.were_unsure)
 }

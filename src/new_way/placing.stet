@@ -2,33 +2,49 @@
 // from it, and is written down if it turns out short.
 part of new_way
 
-// Returns false if a piece turned out short, in which case that's written down and nothing is
-// placed. The pieces are run out first, so that no sound reservation moves onto a short reel.
-fn Counter.try_to_place(edit self, at: Size, step_limit: Int) -> Bool {
+// An attempt that finds a piece short writes that down, and moves nobody.
+type Attempt = done | found_short
+
+// Makes attempts at an order until it's done or refused. After each shortfall, the waiting
+// reservations go first. What that leads to is reported at once, except in a job, which reports
+// everything at its end and gives the places from `before_job`.
+fn Counter.keep_trying<E>(
+  edit self,
+  attempt: fn(edit Counter) -> Attempt fails E,
+  before_job: [Place]? = none,
+) {
+  while attempt(edit self) == :found_short {
+    if before_job is some(before) { @place_waiting(before) } else { @retry_waiting() }
+  }
+}
+
+// Gives a hold rope that's really there, and moves others if it has to.
+fn Counter.try_to_place(edit self, at: Size, step_limit: Int) -> Attempt {
   claim if fails { (old @rack.holds)[at].place == :nowhere }
-  claim if succeeds and result { @rack.holds[at].place != :nowhere }
+  claim if succeeds and result == :done { @rack.holds[at].place != :nowhere }
   claim is_quiet(old self, self) and are_kept(old @rack.holds, @rack.holds)
   claim is_same_rope(old self, self)
 
   @move_to(propose(@rack, at, step_limit), at)
 }
 
-// The same, for places that have been proposed. `at` is a hold to run out even if it stays put.
-fn Counter.move_to(edit self, places: [Place], at: Size?) -> Bool {
+// Gives every hold its proposed place. The pieces are run out first, so that no sound reservation
+// moves onto a short reel. `at` is a hold whose pieces are run out even if it stays put.
+fn Counter.move_to(edit self, places: [Place], at: Size?) -> Attempt {
   proved require places.size == @rack.holds.size
   claim is_quiet(old self, self) and are_kept(old @rack.holds, @rack.holds)
   claim is_same_rope(old self, self)
-  claim if result {
+  claim if result == :done {
     every each, hold in @rack.holds { hold.place == places[each] }
   }
 
   if @run_out(places, at) is some((piece, shortfall)) {
     @write_down(piece, shortfall)
-    return false
+    return :found_short
   }
 
   if not @rack.arrange(places) { panic("the proposed places break the rack's rules") }
-  true
+  :done
 }
 
 // Making room for one order trades no equal lengths, but the moves for several can add up to that.
@@ -38,7 +54,9 @@ fn Counter.undo_trades(edit self, before: [Place]) {
 
   now = @rack.places()
   places = without_trades(@rack.holds, before, now)
-  if places != now and not @move_to(places, none) { panic("no piece has more on it than it had") }
+  if places != now and @move_to(places, none) != :done {
+    panic("no piece has more on it than it had")
+  }
 }
 
 // Runs out the pieces of this hold and of each that would move. Returns the first that's short.

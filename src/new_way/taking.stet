@@ -62,25 +62,22 @@ fn Counter.sell_whole(edit self, piece: Size) -> Cut {
   @rack.cut_whole(piece)
 }
 
-// Moves every reservation off a piece, onto rope that's really there, or else moves none. If
-// another piece turns out short on the way, the reservations that are waiting are tried again
-// first.
+// Moves every reservation off a piece, onto rope that's really there, or else moves none.
 fn Counter.clear(edit self, piece: Size) {
   claim is_quiet(old self, self) and are_kept(old @rack.holds, @rack.holds)
   claim is_same_rope(old self, self) and never (fails :used_up)
 
-  loop {
-    if not @is_of_use(piece) { return }
-    if not @unsure.is_empty() { fail Refusal.in_doubt }
-    before = @rack.places()
-    if not before.any(place => place.is_on(piece)) { return }
-    if @move_to(propose_without(@rack, piece, @limit.full(@rack)), none) {
-      @report_changes(before, @unsure)
-      return
-    }
+  @keep_trying((edit counter) => counter.try_to_clear(piece))
+}
 
-    @retry_waiting()
-  }
+fn Counter.try_to_clear(edit self, piece: Size) -> Attempt {
+  if not @is_of_use(piece) { return :done }
+  if not @unsure.is_empty() { fail Refusal.in_doubt }
+  before = @rack.places()
+  if not before.any(place => place.is_on(piece)) { return :done }
+  attempt = @move_to(propose_without(@rack, piece, @limit.full(@rack)), none)
+  if attempt == :done { @report_changes(before, @unsure) }
+  attempt
 }
 
 // Whether the piece is long enough for any reservation that has rope or is unsure. Even one that

@@ -50,7 +50,7 @@ fn Counter.offer(edit self, at: Size, edit round: Round) -> RoundEnd? {
   claim is_same_rope(old self, self)
 
   demand = @rack.holds[at].demand
-  is_placed = @try_to_place(at, @limit.rationed(@rack)) catch reason {
+  attempt = @try_to_place(at, @limit.rationed(@rack)) catch reason {
     if reason == :gave_up {
       @unsure.add(@rack.holds[at].name)
       @limit.note_give_up()
@@ -62,7 +62,7 @@ fn Counter.offer(edit self, at: Size, edit round: Round) -> RoundEnd? {
     return none
   }
 
-  if not is_placed { return :found_short }
+  if attempt == :found_short { return :found_short }
   round.note_placed(@rack)
   if round.has_room_for_older(@rack, at) { :room_for_older } else { none }
 }
