@@ -1,7 +1,8 @@
 // Follows orders with the new choice. Each rope's rack decides, and the C module keeps the records.
-part new_way/counter, new_way/opening  // each rope's state, and how it starts
+part new_way/counter, new_way/opening             // each rope's state, and how it starts
 part new_way/items, new_way/jobs, new_way/taking  // each kind of order
-part new_way/placing, new_way/waiting  // finding rope for an order, and for those who wait
+part new_way/placing                              // finding rope that's really there
+part new_way/waiting, new_way/doubt               // the reservations that have none
 part proofs/jobs, proofs/new_way
 
 import ./bench { Bench, benches_for }

@@ -8,7 +8,7 @@ type Counter {
   limit: SearchLimit,
   events: List<Event> = [],
   // The reservations without rope for which the search couldn't tell whether there's room, oldest
-  // first. A new order might take the rope that one needs, so none is accepted while there are any.
+  // first. While there are any, new orders are refused, apart from some takes (see doubt.stet).
   unsure: Set<Text> = Set(),
 }
   // No promise rests on rope that isn't there, however short the reels turn out to be.

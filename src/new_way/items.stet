@@ -23,7 +23,7 @@ fn Counter.act(edit self, verb: Verb, item: Item) {
       @secure(at)
       @cut(at)
       @events.push(:released(name))
-      if not @unsure.is_empty() { @retry_waiting() }
+      if @is_in_doubt() { @retry_waiting() }
     }
     :cancel => {
       @rack.remove(@find(name))
@@ -50,7 +50,7 @@ fn Counter.admit(edit self, name: Str, demand: Demand) -> Size {
 
 // The new hold only stays if it gets rope, or it would be taken for a waiting reservation.
 fn Counter.try_to_admit(edit self, name: Str, demand: Demand) -> Attempt {
-  if not @unsure.is_empty() { fail Refusal.in_doubt }
+  @refuse_if_in_doubt()
   before = @rack.places()
   at = @rack.add(name, demand)
   attempt = @try_to_place(at, @limit.full(@rack)) catch reason {
@@ -88,7 +88,7 @@ fn Counter.confirm(edit self, at: Size) {
   @events.push(:reserved(hold.name, hold.demand, hold.place.pieces()))
 }
 
-// Every cut of an ordered length comes through here, and warns of each other unsure reservation.
+// Every cut of an ordered length comes through here.
 fn Counter.cut(edit self, at: Size) {
   claim @rack.holds == (old @rack.holds).without(at) and batches_of(@rack) == batches_of(old @rack)
   claim replies(@events).last() is some(event)
@@ -98,7 +98,5 @@ fn Counter.cut(edit self, at: Size) {
 
   name = @rack.holds[at].name
   @events.push(:supplied(@rack.cut(at).map(cut => [cut])))
-  for other in @unsure {
-    if other != name { @events.push(:at_risk(other)) }
-  }
+  @warn_of_cut(name)
 }

@@ -139,7 +139,7 @@ fn Counter.try_item(edit self, verb: Verb, item: Item) -> Attempt {
 
   match verb {
     :sell | :reserve => {
-      if not @unsure.is_empty() { fail Refusal.in_doubt }
+      @refuse_if_in_doubt()
       at = @rack.add(item.name, item.demand)
       @try_to_place(at, @limit.full(@rack))
     }
@@ -288,7 +288,7 @@ fn Counter.release_share(
   claim are_backed_by(standing(promises, share[0].rope, result), @rack.holds)
 
   @adopt(plan)
-  is_retry_due = verb == :cancel or not @unsure.is_empty()
+  is_retry_due = verb == :cancel or @is_in_doubt()
 
   // The share's own items are no longer waiting, so no cut is to warn of them.
   for item in share { _ = @settle(item.name) }

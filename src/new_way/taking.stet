@@ -63,6 +63,7 @@ fn Counter.sell_whole(edit self, piece: Size) -> Cut {
 }
 
 // Moves every reservation off a piece, onto rope that's really there, or else moves none.
+// This also decides which takes a doubt holds up: all but those of a piece that's of no use.
 fn Counter.clear(edit self, piece: Size) {
   claim is_quiet(old self, self) and are_kept(old @rack.holds, @rack.holds)
   claim is_same_rope(old self, self) and never (fails :used_up)
@@ -72,19 +73,10 @@ fn Counter.clear(edit self, piece: Size) {
 
 fn Counter.try_to_clear(edit self, piece: Size) -> Attempt {
   if not @is_of_use(piece) { return :done }
-  if not @unsure.is_empty() { fail Refusal.in_doubt }
+  @refuse_if_in_doubt()
   before = @rack.places()
   if not before.any(place => place.is_on(piece)) { return :done }
   attempt = @move_to(propose_without(@rack, piece, @limit.full(@rack)), none)
   if attempt == :done { @report_changes(before, @unsure) }
   attempt
-}
-
-// Whether the piece is long enough for any reservation that has rope or is unsure. Even one that
-// has rope counts, since moving it here could make room for one that's unsure.
-fn Counter.is_of_use(self, piece: Size) -> Bool {
-  length = @rack.pieces[piece].length
-  @rack.holds.any(
-    hold => hold.demand.length <= length and (hold.place != :nowhere or @unsure.has(hold.name))
-  )
 }

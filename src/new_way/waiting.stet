@@ -66,15 +66,3 @@ fn Counter.offer(edit self, at: Size, edit round: Round) -> RoundEnd? {
   round.note_placed(@rack)
   if round.has_room_for_older(@rack, at) { :room_for_older } else { none }
 }
-
-// A reservation's own collection has shown that there's no room for it.
-fn Counter.rule_out(edit self, name: Str) {
-  if @settle(name) { @events.push(:no_rope(name)) }
-}
-
-// Ends any doubt about a reservation, and returns whether there was one.
-fn Counter.settle(edit self, name: Str) -> Bool {
-  was_unsure = @unsure.has(name)
-  if was_unsure { @unsure.retain(other => other != name) }
-  was_unsure
-}
