@@ -1,4 +1,5 @@
-// Follows an order for one length or pair. A job cuts and reserves its items by the same steps.
+// Follows an order for one length or pair. A job's items are accepted and released by the same
+// steps.
 part of new_way
 
 // Follows an order for one item. `promises` is what customers have been told.
@@ -14,21 +15,13 @@ fn Counter.serve(edit self, verb: Verb, item: Item, promises: ProofOnly<List<Pro
 }
 
 fn Counter.act(edit self, verb: Verb, item: Item) {
-  Item { name, demand, .. } = item
   match verb {
-    :sell => @cut(@admit(name, demand))
-    :reserve => @confirm(@admit(name, demand))
-    :collect => {
-      at = @find(name)
-      @secure(at)
-      @cut(at)
-      @events.push(:released(name))
-      if @is_in_doubt() { @retry_waiting() }
-    }
-    :cancel => {
-      @rack.remove(@find(name))
-      @events.push(:released(name))
-      @retry_waiting()
+    :sell | :reserve => @accept(verb, @admit(item.name, item.demand))
+    :collect | :cancel => {
+      at = @find(item.name)
+      if verb == :collect { @secure(at) }
+      @release(verb, at)
+      if @is_retry_due(verb) { @retry_waiting() }
     }
   }
 }
@@ -81,11 +74,20 @@ fn Counter.try_to_secure(edit self, at: Size) -> Attempt {
   attempt
 }
 
-fn Counter.confirm(edit self, at: Size) {
+// Cuts a sale, or confirms a reservation, once its hold has rope.
+fn Counter.accept(edit self, verb: Verb, at: Size) {
   require at < @rack.holds.size and @rack.holds[at].place != :nowhere
 
+  if verb == :sell { return @cut(at) }
   hold = @rack.holds[at]
   @events.push(:reserved(hold.name, hold.demand, hold.place.pieces()))
+}
+
+// Ends a reservation. A collection cuts it, and a cancellation lets its rope go.
+fn Counter.release(edit self, verb: Verb, at: Size) {
+  name = @rack.holds[at].name
+  if verb == :collect { @cut(at) } else { @rack.remove(at) }
+  @events.push(:released(name))
 }
 
 // Every cut of an ordered length comes through here.

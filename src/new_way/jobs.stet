@@ -265,7 +265,8 @@ fn Counter.accept_share(
     invariant standing(promises, share[0].rope, answers).size
       == if verb == :sell { first } else { first + done }
 
-    if verb == :sell { @cut(first) } else { @confirm(first + done) }
+    // A sale's hold goes once it's cut, so the next item's takes its position.
+    @accept(verb, if verb == :sell { first } else { first + done })
     answers.push(@answer(item.rope))
   }
 
@@ -288,14 +289,15 @@ fn Counter.release_share(
   claim are_backed_by(standing(promises, share[0].rope, result), @rack.holds)
 
   @adopt(plan)
-  is_retry_due = verb == :cancel or @is_in_doubt()
+  is_retry_due = @is_retry_due(verb)
 
-  // The share's own items are no longer waiting, so no cut is to warn of them.
+  // The share's own items are no longer waiting, so no cut is to warn of them. A doubt about one of
+  // them still makes the retry due, which is why that's decided first.
   for item in share { _ = @settle(item.name) }
 
   var answers = List<Answer>()
   for done, item in share {
-    @release(verb, item, proof_only(standing(promises, share[0].rope, answers)))
+    @release_item(verb, item, proof_only(standing(promises, share[0].rope, answers)))
     if is_retry_due and done == share.size - 1 { @retry_waiting() }
     answers.push(@answer(item.rope))
   }
@@ -303,7 +305,7 @@ fn Counter.release_share(
   answers
 }
 
-fn Counter.release(edit self, verb: Verb, item: Item, promises: ProofOnly<List<Promise>>) {
+fn Counter.release_item(edit self, verb: Verb, item: Item, promises: ProofOnly<List<Promise>>) {
   proved require verb is :collect | :cancel
   proved require replies(@events).is_empty() and are_backed_by(promises, @rack.holds)
   claim replies(@events).last() is some(:released(_)) and batches_of(@rack) == batches_of(old @rack)
@@ -311,8 +313,7 @@ fn Counter.release(edit self, verb: Verb, item: Item, promises: ProofOnly<List<P
   claim are_backed_by(promises_after(promises, replies(@events)), @rack.holds)
 
   at = @find(item.name) catch _ { panic("the trial found every item") }
-  if verb == :collect { @cut(at) } else { @rack.remove(at) }
-  @events.push(:released(item.name))
+  @release(verb, at)
 }
 
 fn Counter.adopt(edit self, plan: Plan) {

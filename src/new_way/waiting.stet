@@ -4,6 +4,10 @@ part of new_way
 // A round of offers has to start again unless it's finished.
 type RoundEnd = finished | found_short | room_for_older
 
+// Whether the waiting are to be tried again once a collection or a cancellation is over. Only a
+// cancellation frees any rope, but a collection leaves a smaller search, which may settle a doubt.
+fn Counter.is_retry_due(self, verb: Verb) -> Bool { verb == :cancel or @is_in_doubt() }
+
 // Tries the waiting reservations again, and reports what came of it.
 fn Counter.retry_waiting(edit self) {
   claim is_quiet(old self, self) and are_kept(old @rack.holds, @rack.holds)
