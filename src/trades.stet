@@ -1,4 +1,12 @@
 // Every move means retagging rope, so equal single lengths shouldn't take each other's places.
+//
+// Placing a hold where there's room moves no other. A single move is never a trade either, since a
+// mover that's equal to the newcomer would leave for a piece where the newcomer fits. So trades
+// only have to be undone in two cases:
+// - A search, or the clearing of a piece, may move any number of holds. Both end in
+//   `choice.improve`.
+// - Several placements may add up to a trade, if they're reported together as those of a job or of
+//   the waiting reservations are. Both end in `Counter.undo_trades`.
 import ./book { Demand }
 import ./rack { Hold, Place }
 

@@ -108,7 +108,8 @@ fn Counter.run_trial(edit self, verb: Verb, share: [Item], before: [Place]) -> L
   }
 
   if attempt == :done {
-    return without_trades(trial.rack.holds, before, trial.rack.places())
+    trial.undo_trades(before)
+    return trial.rack.places()
   }
 
   [:found_short(piece, _)] = trial.events else panic("only a shortfall stops a trial")

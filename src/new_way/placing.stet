@@ -47,7 +47,8 @@ fn Counter.move_to(edit self, places: [Place], at: Size?) -> Attempt {
   :done
 }
 
-// Making room for one order trades no equal lengths, but the moves for several can add up to that.
+// No proposal trades equal lengths, but several in a row can add up to that. So this follows any
+// series of placements that's reported as one change from `before`.
 fn Counter.undo_trades(edit self, before: [Place]) {
   claim is_quiet(old self, self) and are_kept(old @rack.holds, @rack.holds)
   claim is_same_rope(old self, self)
