@@ -37,44 +37,37 @@ test "of the pairs that make the least scrap, the tightest fit is taken" {
   expect best_place(rack_of("B1 15, B1 15, B2 40"), pair(1000)) == :two(0, 1)
 }
 
-type Short = Int where 1 <= it <= 12
-data Sample { is_second_batch: Bool, meters: Short }
-type Samples = List<Sample> where 1 <= it.size <= 5
-
-// Makes the cut on a copy, and returns none if the rack refuses the place.
-fn scrap_from(take rack: Rack, demand: Demand, place: Place) -> Int? {
-  var trial = rack
-  if not try_hold(edit trial, demand, place) { return none }
-  _ = trial.cut(0)
-  trial.scrapped
-}
-
-test "no other place makes less scrap" (samples: Samples, meters: Short, is_pair: Bool) {
-  rack = rack_of(samples.map(sample => "{sample.is_second_batch} {sample.meters}").join(","))
-  demand = Demand { length: meters * 100, is_pair }
-  var scraps = List<Int>()
-  for a in 0..samples.size {
-    for b in 0..samples.size {
-      place: Place = if is_pair { :two(a, b) } else { :one(a) }
-      if scrap_from(rack, demand, place) is some(scrap) { scraps.push(scrap) }
-    }
-  }
-
-  place = best_place(rack, demand) else {
-    expect scraps.is_empty()
-    return
-  }
-
-  expect not scraps.is_empty() and scrap_from(rack, demand, place) == scraps.min()
-}
-
 // The scrap in the end, and then the room that's left on the place's pieces. Returns none if the
 // rack refuses the place.
-fn outcome_of(take rack: Rack, demand: Demand, place: Place) -> (Int, Int)? {
+fn real_cost(take rack: Rack, demand: Demand, place: Place) -> (Int, Int)? {
   var trial = rack
   if not try_hold(edit trial, demand, place) { return none }
   rooms = trial.rooms()
   (scrap_in_the_end(trial), Set.of(place.pieces()).keys().sum(piece => rooms[piece]))
+}
+
+// No other place makes less scrap than the chosen one, or as little and fits tighter. Returns all
+// the places that the rack accepts.
+fn check_best_place(rack: Rack, demand: Demand) -> List<Place> {
+  usable = every_place(rack, demand).filter(place => real_cost(rack, demand, place) is not none)
+  best = best_place(rack, demand)
+  expect (best is none) == usable.is_empty()
+  if best is some(chosen) {
+    expect real_cost(rack, demand, chosen)
+      == usable.filter_map(place => real_cost(rack, demand, place)).min()
+  }
+
+  usable
+}
+
+type Short = Int where 1 <= it <= 12
+data Sample { is_second_batch: Bool, meters: Short }
+type Samples = List<Sample> where 1 <= it.size <= 5
+
+// This has what the next test lacks: racks of fewer pieces, and longer lengths.
+test "no other place makes less scrap" (samples: Samples, meters: Short, is_pair: Bool) {
+  rack = rack_of(samples.map(sample => "{sample.is_second_batch} {sample.meters}").join(","))
+  _ = check_best_place(rack, Demand { length: meters * 100, is_pair })
 }
 
 test "among reservations, no other place makes less scrap, or as little and fits tighter" (
@@ -84,12 +77,8 @@ test "among reservations, no other place makes less scrap, or as little and fits
   var rack = rack_of(List.filled_by(5, _ => "B{rng.below(2)} {1 + rng.below(14)}").join(","))
   for _ in 0..8 {
     demand = random_demand(edit rng)
-    usable = every_place(rack, demand).filter(place => outcome_of(rack, demand, place) is not none)
-    best = best_place(rack, demand)
-    expect (best is none) == usable.is_empty()
-    chosen = best else continue
-    expect outcome_of(rack, demand, chosen)
-      == usable.filter_map(place => outcome_of(rack, demand, place)).min()
+    usable = check_best_place(rack, demand)
+    if usable.is_empty() { continue }
 
     // A reservation from the stock file can be anywhere, and not just in the best place.
     expect try_hold(edit rack, demand, usable[rng.below(usable.size)])

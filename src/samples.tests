@@ -27,6 +27,13 @@ pub fn try_hold(edit rack: Rack, demand: Demand, place: Place) -> Bool {
   rack.arrange(places)
 }
 
+// What a search proposes for one more demand, which is added to a copy of the rack.
+pub fn room_for<R: Owned>(take rack: Rack, demand: Demand, search: fn(Rack, Size) -> R) -> R {
+  var trial = rack
+  newcomer = trial.add("new", demand)
+  search(trial, newcomer)
+}
+
 // Whether the pieces could be cut up into all of the demands. Tries every piece for every length.
 pub fn can_pack<Batch: Equal>(
   lengths: [Int],
