@@ -2,19 +2,7 @@ import random
 import ./book { Cut }
 import ./length { meters }
 import ./orders { read_orders }
-import ./samples { events_of, single }
-
-// A run, with each order's events in one list.
-data Done { opening: List<Opening>, outcomes: List<List<Event>>, racks: List<Rack> }
-
-// Returns the run, and the records afterward.
-fn run(records: Str, orders: Str) -> (Done, Text) {
-  var book = Book.open("ROPE A 0.05 2\n{records}")
-  stock = book.ropes()
-  Run { opening, outcomes, racks } = follow(edit book, stock, read_orders(orders, stock))
-  done = Done { opening, outcomes: events_of(outcomes), racks }
-  (done, book.text().trim_prefix("ROPE A 0.05 2.00\n"))
-}
+import ./samples { events_of, run, single }
 
 fn one_cut(piece: Size, length: Length, trim: Length) -> Event {
   :supplied([[Cut { piece, length, trim }]])
@@ -31,17 +19,17 @@ test "each refusal says what's lacking, and leaves the records alone" {
     ("sell X A 2x14", Refusal.reserved),
   )
 
-  (done, records) = run(stock, order)
-  expect done.outcomes == [[:refused(reason)]] and records == stock
+  done = run(stock, order)
+  expect done.outcomes == [[:refused(reason)]] and done.records == stock
 }
 
 test "a pair that would just use up a reserved reel is refused for the reservation's sake" {
-  (done, _) = run("REEL R A B 30.05\nRESERVED GULL A 1 R", "sell X A 2x15")
+  done = run("REEL R A B 30.05\nRESERVED GULL A 1 R", "sell X A 2x15")
   expect done.outcomes == [[:refused(:reserved)]]
 }
 
 test "the opening reservations keep good tags, and get new ones otherwise" {
-  (done, _) = run(
+  done = run(
     """
       REEL R A B1 100
       REEL S A B2 30
@@ -53,12 +41,11 @@ test "the opening reservations keep good tags, and get new ones otherwise" {
     "",
   )
 
-  expect done.opening.map(each => each.event)
-    == [:moved("UNTAGGED", [1]), :moved("MIXED", [0, 0]), :no_rope("HUGE")]
+  expect done.opening == [:moved("UNTAGGED", [1]), :moved("MIXED", [0, 0]), :no_rope("HUGE")]
 }
 
 test "a reservation is made, moved out of a sale's way, and collected" {
-  (done, records) = run(
+  done = run(
     "REEL R A B 60\nREEL S A B 21",
     "reserve GULL A 20\nsell X A 50\ncollect GULL\ncollect GULL",
   )
@@ -69,11 +56,11 @@ test "a reservation is made, moved out of a sale's way, and collected" {
     [:supplied([[Cut { piece: 1, length: 2000, trim: 5, stub: 95 }]]), :released("GULL")],
     [:refused(:no_reservation)],
   ]
-  expect records == "OFFCUT R A B 9.95\n"
+  expect done.records == "OFFCUT R A B 9.95\n"
 }
 
 test "a reservation isn't moved to where it leaves a stub, if another piece would do" {
-  (done, _) = run(
+  done = run(
     "REEL R A B 60\nREEL S A B 21.90\nREEL T A B 25\nRESERVED GULL A 20 R",
     "sell X A 50\ncollect GULL",
   )
@@ -85,8 +72,8 @@ test "two reservations of 15 m don't trade reels to make room for a third" {
   records = List.filled_by(6, at => "REEL R{at} A B{at / 3} 100\n").join("")
   sizes = "20 50 15 50 20 12 15 20 20 20 50 25 30 20 40 25 25 25 15 15 40 2x50 20".words().list()
   lines = List.filled_by(sizes.size, at => "reserve H{at} A {sizes[at]}")
-  before = run(records, lines[..22].join("\n")).0.racks[0].holds
-  after = run(records, lines.join("\n")).0.racks[0].holds
+  before = run(records, lines[..22].join("\n")).racks[0].holds
+  after = run(records, lines.join("\n")).racks[0].holds
   expect after.last()?.name == "H22"
   for at, mover in before {
     if after[at].place == mover.place { continue }
@@ -99,73 +86,73 @@ test "two reservations of 15 m don't trade reels to make room for a third" {
 }
 
 test "a sale doesn't take reserved rope from a reel that nobody knew was short" {
-  (done, _) = run("REEL R A B 100\nRESERVED GULL A 50 R", "sell X A 45\ncollect GULL\nshort R 10")
+  done = run("REEL R A B 100\nRESERVED GULL A 50 R", "sell X A 45\ncollect GULL\nshort R 10")
   expect done.outcomes
     == [[:found_short(0, 1000), :refused(:reserved)], [one_cut(0, 5000, 5), :released("GULL")], []]
 }
 
 test "a sale doesn't take the only sound reel from a reservation that came on a short one" {
-  (done, _) = run(
+  done = run(
     "REEL R A B 50\nREEL S A B 50\nRESERVED Gull A 45 R",
     "sell Tern A 45\nshort R 10\ncollect Gull",
   )
 
   expect done.outcomes == [[:refused(:reserved)], [], [one_cut(1, 4500, 5), :released("Gull")]]
-  expect done.opening.map(each => each.event) == [:found_short(0, 1000), :moved("Gull", [1])]
+  expect done.opening == [:found_short(0, 1000), :moved("Gull", [1])]
 }
 
 test "a tagged reel is run out only as far as its reservations and an offcut" {
   (shortfall, is_found) = each((800, false), (801, true))
-  (done, _) = run(
+  done = run(
     "REEL R A B 50\nREEL S A B 1\nRESERVED GULL A 39.95 R",
     "short R {meters(shortfall)}\nshort S 1",
   )
 
   found: List<Event> = [:found_short(0, shortfall)]
-  expect done.opening.map(each => each.event) == if is_found { found } else { [] }
+  expect done.opening == if is_found { found } else { [] }
   expect done.outcomes == [if is_found { [] } else { found }, [:found_short(1, 100)]]
 }
 
 test "a reservation isn't moved onto a short reel" {
-  (done, _) = run("REEL R A B 60\nREEL S A B 25\nRESERVED GULL A 20 R", "sell X A 50\nshort S 6")
+  done = run("REEL R A B 60\nREEL S A B 25\nRESERVED GULL A 20 R", "sell X A 50\nshort S 6")
   expect done.outcomes == [[:found_short(1, 600), :refused(:reserved)], []]
 }
 
 test "a reservation on a short reel gets other rope before any sale" {
-  (done, _) = run("REEL R A B 70\nREEL S A B 45\nRESERVED GULL A 40 R", "sell X A 20\nshort R 55")
-  expect done.opening.map(each => each.event) == [:found_short(0, 5500), :moved("GULL", [1])]
+  done = run("REEL R A B 70\nREEL S A B 45\nRESERVED GULL A 40 R", "sell X A 20\nshort R 55")
+  expect done.opening == [:found_short(0, 5500), :moved("GULL", [1])]
   expect done.outcomes[0] == [:refused(:reserved)]
 }
 
 test "a reservation that has lost its rope waits for a cancellation" {
-  (done, records) = run(
+  done = run(
     "REEL R A B 50\nREEL S A B 50\nRESERVED GULL A 45 R\nRESERVED TERN A 45 S",
     "short R 10\ncollect GULL\ncancel TERN",
   )
 
-  expect done.opening.map(each => each.event) == [:found_short(0, 1000), :no_rope("GULL")]
+  expect done.opening == [:found_short(0, 1000), :no_rope("GULL")]
   expect done.outcomes == [[], [:refused(:reserved)], [:released("TERN"), :moved("GULL", [1])]]
-  expect records == "REEL R A B 40.00\nREEL S A B 50.00\nRESERVED GULL A 45.00 S\n"
+  expect done.records == "REEL R A B 40.00\nREEL S A B 50.00\nRESERVED GULL A 45.00 S\n"
 }
 
 test "rope that comes free goes to the reservation that has waited longest" {
-  (done, _) =
+  done =
     run("REEL R A B 50\nRESERVED AUK A 50 R\nRESERVED GULL A 45\nRESERVED TERN A 30", "cancel AUK")
 
   expect done.outcomes == [[:released("AUK"), :moved("GULL", [0])]]
 }
 
 test "a reservation with no rope doesn't take it from one that still fits a short reel" {
-  (_, records) =
+  done =
     run("REEL R A B 50\nRESERVED AUK A 39\nRESERVED GULL A 45 R\nRESERVED TERN A 4 R", "short R 10")
 
-  expect records
+  expect done.records
     == "REEL R A B 40.00\nRESERVED AUK A 39.00\nRESERVED GULL A 45.00\nRESERVED TERN A 4.00 R\n"
 }
 
 test "on a short reel, the oldest reservations keep their rope" {
   (shortfall, without_rope) = each(("9.90", 0), ("30", 1), ("50", 2))
-  (done, _) = run(
+  done = run(
     "REEL R A B 50\nREEL S A B 9\nRESERVED AUK A 20 R\nRESERVED GULL A 2x10 R R\nRESERVED TERN A 5 S",
     "short R {shortfall}",
   )
@@ -180,7 +167,7 @@ test "on a short reel, the oldest reservations keep their rope" {
 }
 
 test "a pair that can't keep its pieces doesn't cost a newer reservation its rope" {
-  (done, _) = run(
+  done = run(
     "REEL R A B 50\nREEL S A B 30\nRESERVED AUK A 35\nRESERVED GULL A 2x25 R S\nRESERVED TERN A 20 R",
     "short R 10\nshort S 20\ncollect TERN",
   )
@@ -198,7 +185,7 @@ test "no collection spoils a reservation, on six reels that hold all twelve" {
     orders.add("collect H{at}\n")
   }
 
-  (done, _) = run(records, orders)
+  done = run(records, orders)
   expect done.racks[0].holds.map(hold => hold.name) == []
 }
 
@@ -223,7 +210,7 @@ test "everyone is supplied from a nearly full rope, in whatever order they come"
   var collections = List.filled_by(sizes.size, at => "collect H{at}")
   rng.shuffle(edit collections)
 
-  (done, _) = run(records, collections.join("\n"))
+  done = run(records, collections.join("\n"))
   expect done.racks[0].holds.map(hold => hold.name) == []
 }
 
@@ -236,13 +223,13 @@ test "one reservation too many never holds up a sale" (seed: u64) {
     )
   }
 
-  (done, _) = run(records, "sell TERN A 1")
+  done = run(records, "sell TERN A 1")
   expect done.outcomes[0] is [:supplied(_)]
 }
 
 test "a reservation that plainly can't fit on seven reels doesn't stop the sale of an offcut" {
   reels = List.filled_by(7, at => "REEL R{at} A B {100 + at}\nRESERVED H{at} A 70 R{at}\n").join("")
-  (done, _) = run("{reels}OFFCUT X A B 5\nRESERVED GULL A 45", "sell TERN A 5")
+  done = run("{reels}OFFCUT X A B 5\nRESERVED GULL A 45", "sell TERN A 5")
   expect done.outcomes == [[one_cut(7, 500, 0)]]
 }
 
@@ -260,15 +247,15 @@ fn crowded_reels() -> Text {
 }
 
 test "no new order is taken while the search can't tell whether a reservation would fit" {
-  (done, _) = run("{crowded_reels()}RESERVED GULL A 45", "sell X A 5\ncancel H0\nsell Y A 5")
-  expect done.opening.map(each => each.event) == [:unsure("GULL")]
+  done = run("{crowded_reels()}RESERVED GULL A 45", "sell X A 5\ncancel H0\nsell Y A 5")
+  expect done.opening == [:unsure("GULL")]
   expect done.outcomes
     == [[:refused(:in_doubt)], [:released("H0"), :moved("GULL", [0])], [one_cut(1, 500, 5)]]
 }
 
 test "collections go on during a doubt, and new orders are taken once they've settled it" {
   collections = List.filled_by(16, at => "collect H{at + 1}\n").join("")
-  (done, _) =
+  done =
     run("{crowded_reels()}RESERVED GULL A 45", "collect H0\nreserve X A 5\n{collections}sell Y A 5")
 
   expect done.outcomes[..2]
@@ -295,42 +282,41 @@ test "a reservation that first finds rope at its collection reports the moves th
 }
 
 test "a shortfall can settle a doubt too" {
-  (done, _) = run("{crowded_reels()}RESERVED GULL A 45", "sell X A 5\nshort S 2.50\nsell Y A 5")
+  done = run("{crowded_reels()}RESERVED GULL A 45", "sell X A 5\nshort S 2.50\nsell Y A 5")
   expect done.outcomes
     == [[:refused(:in_doubt)], [:found_short(20, 250), :no_rope("GULL")], [one_cut(0, 500, 5)]]
 }
 
 test "an order that the search gives up on is refused, and doesn't hold up the next" {
-  (done, _) = run(crowded_reels(), "{each("sell", "reserve")} X A 45\nsell Y A 5")
+  done = run(crowded_reels(), "{each("sell", "reserve")} X A 45\nsell Y A 5")
   expect done.outcomes == [[:refused(:gave_up)], [one_cut(0, 500, 5)]]
 }
 
 test "a reservation that can't fit doesn't hold up other orders" {
-  (done, _) = run("REEL R A B 30\nREEL S A B 30\nRESERVED GULL A 45", "sell X A 5")
+  done = run("REEL R A B 30\nREEL S A B 30\nRESERVED GULL A 45", "sell X A 5")
   expect done.outcomes == [[one_cut(0, 500, 5)]]
 }
 
 test "a reservation that doesn't fit doesn't keep a smaller one waiting" {
-  (done, _) = run(
+  done = run(
     "REEL R A B 30\nRESERVED PAIR A 2x20\nRESERVED LONG A 31\nRESERVED LONGER A 32\nRESERVED FITS A 25",
     "",
   )
 
-  expect done.opening.map(each => each.event)
+  expect done.opening
     == [:no_rope("PAIR"), :no_rope("LONG"), :no_rope("LONGER"), :moved("FITS", [0])]
 }
 
 test "a larger reservation shares a smaller one's doubt, unless it's known not to fit" {
   (size, is_unsure) = each(("109.50", true), ("109.51", false), ("2x50", true), ("2x55", false))
-  (done, _) = run("{crowded_reels()}RESERVED GULL A 45\nRESERVED TERN A {size}", "")
-  expect done.opening.map(each => each.event)
+  done = run("{crowded_reels()}RESERVED GULL A 45\nRESERVED TERN A {size}", "")
+  expect done.opening
     == [:unsure("GULL"), if is_unsure { :unsure("TERN") } else { :no_rope("TERN") }]
 }
 
 test "a reservation is ruled out with a smaller one, even if the smallest is unsure" {
-  (done, _) = run("{crowded_reels()}RESERVED AUK A 60\nRESERVED GULL A 45\nRESERVED TERN A 61", "")
-  expect done.opening.map(each => each.event)
-    == [:no_rope("AUK"), :unsure("GULL"), :no_rope("TERN")]
+  done = run("{crowded_reels()}RESERVED AUK A 60\nRESERVED GULL A 45\nRESERVED TERN A 61", "")
+  expect done.opening == [:no_rope("AUK"), :unsure("GULL"), :no_rope("TERN")]
 }
 
 // The search for GULL starts on P, and gets lost among the 13 reels. TERN's starts on K.
@@ -339,7 +325,7 @@ test "an unsure reservation gets the room that a newer one's moves leave" {
     13,
     at => "REEL R{at} A B{at} 50\nRESERVED H{at} A {meters(3400 + 30 * at)} R{at}\n",
   )
-  (done, _) = run(
+  done = run(
     reels.join("") + """
       REEL P A B 50
       REEL Q A B 50
@@ -355,13 +341,12 @@ test "an unsure reservation gets the room that a newer one's moves leave" {
     "",
   )
 
-  expect done.opening.map(each => each.event)
-    == [:moved("AUK", [17, 18]), :moved("GULL", [16]), :moved("TERN", [15, 16])]
+  expect done.opening == [:moved("AUK", [17, 18]), :moved("GULL", [16]), :moved("TERN", [15, 16])]
 }
 
 test "once a round has no more searches, those that need none still get their answers" {
   unsure = List.filled_by(6, at => "RESERVED U{at} A {meters(4500 - 10 * at)}\n").join("")
-  (done, _) = run(
+  done = run(
     crowded_reels() + unsure + """
       REEL T A C 41
       RESERVED AUK A 5 T
@@ -372,24 +357,24 @@ test "once a round has no more searches, those that need none still get their an
     "",
   )
 
-  expect done.opening.map(each => each.event)
+  expect done.opening
     == List.filled_by(6, at => Event.unsure("U{at}"))
       + [:moved("AUK", [0]), :no_rope("HUGE"), :moved("ONE_MOVE", [21]), :moved("FITS", [17, 17])]
 }
 
 test "an unsure reservation is saved without the tag that wouldn't do" {
-  (done, records) = run("{crowded_reels()}RESERVED GULL A 45 R0", "")
-  expect done.opening.map(each => each.event) == [:unsure("GULL")]
-  expect records.ends_with("RESERVED GULL A 45.00\n")
+  done = run("{crowded_reels()}RESERVED GULL A 45 R0", "")
+  expect done.opening == [:unsure("GULL")]
+  expect done.records.ends_with("RESERVED GULL A 45.00\n")
 }
 
 test "a refused collection can show that an unsure reservation has no room" {
-  (done, _) = run(
+  done = run(
     "{crowded_reels()}RESERVED GULL A 45\nRESERVED TERN A 60",
     "collect TERN\ncollect TERN\ncollect GULL\nsell X A 5",
   )
 
-  expect done.opening.map(each => each.event) == [:unsure("GULL"), :unsure("TERN")]
+  expect done.opening == [:unsure("GULL"), :unsure("TERN")]
   expect done.outcomes == [
     [:no_rope("TERN"), :refused(:reserved)],
     [:refused(:reserved)],
@@ -401,13 +386,13 @@ test "a refused collection can show that an unsure reservation has no room" {
 // After the search has given up on GULL, newer reservations take exactly the rest of each reel.
 test "new orders go on once a collection has ruled out the only unsure reservation" {
   newer = List.filled_by(20, at => "RESERVED N{at} A {meters(2995 + 49 * at)}\n").join("")
-  (done, _) = run("{crowded_reels()}RESERVED GULL A 45\n{newer}", "collect GULL\nsell X A 1")
-  expect done.opening[0].event == :unsure("GULL")
+  done = run("{crowded_reels()}RESERVED GULL A 45\n{newer}", "collect GULL\nsell X A 1")
+  expect done.opening[0] == :unsure("GULL")
   expect done.outcomes == [[:no_rope("GULL"), :refused(:reserved)], [one_cut(20, 100, 5)]]
 }
 
 test "a job's item moves an earlier one, and each is reserved where it ends up" {
-  (done, _) = run("REEL R A B 50\nREEL S A B 33", "reserve J A 20 A 25 A 30")
+  done = run("REEL R A B 50\nREEL S A B 33", "reserve J A 20 A 25 A 30")
   expect done.outcomes[0] == [
     :reserved("J item 1", single(2000), [0]),
     :reserved("J item 2", single(2500), [0]),
@@ -416,7 +401,7 @@ test "a job's item moves an earlier one, and each is reserved where it ends up" 
 }
 
 test "a job's cut doesn't scrap the leftover that its next item needs" {
-  (done, _) = run("REEL R A B 10", "sell J A 8.50 A 1.45")
+  done = run("REEL R A B 10", "sell J A 8.50 A 1.45")
   expect done.outcomes[0] == [one_cut(0, 850, 5), one_cut(0, 145, 0)]
 }
 
@@ -439,22 +424,22 @@ test "a refused job doesn't move the reservation that was in its first item's wa
     ("C 31", Refusal.not_enough),
   )
 
-  (done, records) = run(stock, "{each("sell", "reserve")} J A 45 {second} C 99")
+  done = run(stock, "{each("sell", "reserve")} J A 45 {second} C 99")
   expect done.outcomes[0] == [:refused(:with_job), :refused(reason), :refused(:with_job)]
-  expect records == stock
+  expect done.records == stock
 }
 
 test "a job starts afresh after a shortfall" {
-  (done, _) = run("REEL R A B 45\nREEL S A B 60", "sell J A 10 A 30\nshort R 32")
+  done = run("REEL R A B 45\nREEL S A B 60", "sell J A 10 A 30\nshort R 32")
   expect done.outcomes[0] == [:found_short(0, 3200), one_cut(0, 1000, 5), one_cut(1, 3000, 5)]
 
   // The second item finds S short, which makes S the tighter fit for the first.
-  (again, _) = run("REEL R A B 45\nREEL S A B 60", "sell J A 10 A 40\nshort S 45")
+  again = run("REEL R A B 45\nREEL S A B 60", "sell J A 10 A 40\nshort S 45")
   expect again.outcomes[0] == [:found_short(1, 4500), one_cut(1, 1000, 5), one_cut(0, 4000, 5)]
 }
 
 test "a canceled job's rope is only offered once all of it is free" {
-  (done, _) = run(
+  done = run(
     "REEL R A B 50\nRESERVED J A 20 R\nRESERVED J A 25 R\nRESERVED GULL A 45\nRESERVED TERN A 15",
     "cancel J\ncancel J",
   )
@@ -467,7 +452,7 @@ test "a canceled job's rope is only offered once all of it is free" {
 
 test "a doubt refuses a new job, and a collection can settle one about its own item" {
   newer = List.filled_by(20, at => "RESERVED N{at} A {meters(2995 + 49 * at)}\n").join("")
-  (done, _) =
+  done =
     run("{crowded_reels()}RESERVED H0 A 45\n{newer}", "sell X A 1 A 1\ncollect H0\nsell Y A 1 A 1")
 
   expect done.outcomes == [
@@ -524,7 +509,7 @@ test "after a job finds a shortfall, a waiting reservation goes ahead of all its
 }
 
 test "a reservation that a job moves twice is reported once, where it ends up" {
-  (done, _) = run(
+  done = run(
     "REEL R A B 60\nREEL S A B 30\nREEL T A B 40\nRESERVED GULL A 20 R",
     "reserve J A 55 A 15 A 28",
   )
@@ -533,22 +518,22 @@ test "a reservation that a job moves twice is reported once, where it ends up" {
 }
 
 test "a piece is measured and taken whole, though another is the better fit" {
-  (done, records) =
+  done =
     run("REEL R A B 50\nOFFCUT X A B 49\nOFFCUT Y A B 0", "take G R\ntake T R\ntake S Y\nshort R 1")
 
   expect done.outcomes
     == [[:found_short(0, 100), one_cut(0, 4900, 0)], [:refused(:used_up)], [:refused(:used_up)], []]
-  expect records == "OFFCUT X A B 49.00\n"
+  expect done.records == "OFFCUT X A B 49.00\n"
 }
 
 test "a piece isn't taken from a reservation that has nowhere else to go" {
   stock = "REEL R A B 50.00\nREEL S A B 30.00\nRESERVED GULL A 31.00 R\n"
-  (done, records) = run(stock, "take X R")
-  expect done.outcomes == [[:refused(:reserved)]] and records == stock
+  done = run(stock, "take X R")
+  expect done.outcomes == [[:refused(:reserved)]] and done.records == stock
 }
 
 test "a doubt refuses a take, unless measuring the piece settles it" {
-  (done, _) = run(
+  done = run(
     "{crowded_reels()}OFFCUT X A C 21\nOFFCUT Y A B 0\nRESERVED GULL A 45",
     "take A X\ntake B Y\ntake C S\ntake D X\nshort S 2.50",
   )
@@ -563,12 +548,12 @@ test "a doubt refuses a take, unless measuring the piece settles it" {
 }
 
 test "a piece is taken during a doubt if it turns out too short for anyone" {
-  (done, _) = run("{crowded_reels()}OFFCUT X A C 21\nRESERVED GULL A 45", "take A X\nshort X 0.01")
+  done = run("{crowded_reels()}OFFCUT X A C 21\nRESERVED GULL A 45", "take A X\nshort X 0.01")
   expect done.outcomes == [[:found_short(21, 1), one_cut(21, 2099, 0)], []]
 }
 
 test "the reservations on a taken piece move to where they make the least scrap" {
-  (done, records) = run(
+  done = run(
     "REEL R A B 60\nREEL S A B 21\nREEL T A B 25\nOFFCUT X A B 4\nRESERVED AUK A 4 R\nRESERVED GULL A 20 R",
     "take TERN R\ncollect GULL",
   )
@@ -577,12 +562,12 @@ test "the reservations on a taken piece move to where they make the least scrap"
     [:moved("AUK", [3]), :moved("GULL", [2]), one_cut(0, 6000, 0)],
     [one_cut(2, 2000, 5), :released("GULL")],
   ]
-  expect records
+  expect done.records
     == "REEL S A B 21.00\nOFFCUT T A B 4.95\nOFFCUT X A B 4.00\nRESERVED AUK A 4.00 X\n"
 }
 
 test "a take moves a reservation on another piece, to make room for one on its own" {
-  (done, _) = run(
+  done = run(
     "REEL R A B 40\nREEL S A B 40\nOFFCUT X A B 10\nRESERVED AUK A 10 S\nRESERVED GULL A 35 R",
     "take TERN R",
   )
@@ -592,7 +577,7 @@ test "a take moves a reservation on another piece, to make room for one on its o
 
 test "a pair that loses one of its pieces stays within a batch, or the take is refused" {
   stock = "REEL R A B1 20\nREEL S A B1 20\nREEL T A B2 20\nREEL U A B2 20\nRESERVED GULL A 2x20 R S"
-  (done, _) = run(stock, "take AUK S\ntake TERN T")
+  done = run(stock, "take AUK S\ntake TERN T")
   expect done.outcomes == [[:moved("GULL", [2, 3]), one_cut(1, 2000, 0)], [:refused(:reserved)]]
 }
 
@@ -606,26 +591,26 @@ test "a take that can only move some of its piece's reservations moves none" {
 
     """
 
-  (done, records) = run(stock, "take X R")
-  expect done.outcomes == [[:refused(:reserved)]] and records == stock
+  done = run(stock, "take X R")
+  expect done.outcomes == [[:refused(:reserved)]] and done.records == stock
 }
 
 test "a take doesn't move a reservation onto a short reel" {
   stock = "REEL R A B 60\nREEL S A B 25\nREEL T A B 30\nRESERVED GULL A 20 R"
-  (done, _) = run(stock, "take X R\nshort S 6")
+  done = run(stock, "take X R\nshort S 6")
   expect done.outcomes[0] == [:found_short(1, 600), :moved("GULL", [2]), one_cut(0, 6000, 0)]
 
-  (again, _) = run(stock, "take X R\nshort S 6\nshort T 11")
+  again = run(stock, "take X R\nshort S 6\nshort T 11")
   expect again.outcomes[0] == [:found_short(1, 600), :found_short(2, 1100), :refused(:reserved)]
 }
 
 test "a reservation that certainly has no rope doesn't hold up a take" {
-  (done, _) = run("REEL R A B 30\nREEL S A B 30\nRESERVED GULL A 45 R", "take X R")
+  done = run("REEL R A B 30\nREEL S A B 30\nRESERVED GULL A 45 R", "take X R")
   expect done.outcomes == [[one_cut(0, 3000, 0)]]
 }
 
 test "a take that the search gives up on is refused, and doesn't hold up the next order" {
-  (done, _) = run("{crowded_reels()}REEL T A C 45\nRESERVED GULL A 45 T", "take X T\nsell Y A 5")
+  done = run("{crowded_reels()}REEL T A C 45\nRESERVED GULL A 45 T", "take X T\nsell Y A 5")
   expect done.outcomes == [[:refused(:gave_up)], [one_cut(0, 500, 5)]]
 }
 

@@ -3,6 +3,9 @@ import random
 import ./book { Book, Demand }
 import ./events { Event, Outcome }
 import ./length { OrderedLength }
+import ./new_way
+import ./old_way
+import ./orders { read_orders }
 import ./rack { Place, Rack }
 
 pub fn single(length: OrderedLength) -> Demand { Demand { length, is_pair: false } }
@@ -11,6 +14,38 @@ pub fn pair(length: OrderedLength) -> Demand { Demand { length, is_pair: true } 
 // All the events of each order.
 pub fn events_of(outcomes: [Outcome]) -> List<List<Event>> {
   outcomes.map(outcome => outcome.flat_map(answer => answer.events))
+}
+
+pub type Way = old_way | new_way
+
+// What one side did. Only the new side has an opening and racks.
+pub data Done {
+  outcomes: List<List<Event>>,
+  records: Text,  // as they'd be saved, without the first line
+  opening: List<Event>,
+  racks: List<Rack>,
+}
+
+// Follows orders for rope A, of which a cut wastes 5 cm, and a leftover under 2 m is scrap.
+pub fn run(records: Str, orders: Str, way: Way = :new_way) -> Done {
+  rope_line = "ROPE A 0.05 2.00\n"
+  var book = Book.open(rope_line + records)
+  stock = book.ropes()
+  followed = match way {
+    :new_way => new_way.follow(edit book, stock, read_orders(orders, stock))
+    :old_way => new_way.Run {
+      opening: [],
+      outcomes: old_way.follow(edit book, read_orders(orders, stock)),
+      racks: [],
+    }
+  }
+
+  Done {
+    outcomes: events_of(followed.outcomes),
+    records: book.text().trim_prefix(rope_line),
+    opening: followed.opening.map(each => each.event),
+    racks: followed.racks,
+  }
 }
 
 // Takes pieces such as "B1 20, B2 7.50". A cut wastes 5 cm, and a leftover under 2 m is scrap.
