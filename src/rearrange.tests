@@ -4,31 +4,26 @@ import ./samples {
   can_pack, check_moves, every_place, pair, rack_of, random_demand, room_for, single, try_hold,
 }
 
-const ample_steps = 1_000_000
-
 test "a reservation moves off the only long piece, and the others stay" {
   var rack = rack_of("B1 60, B1 25, B1 8, B1 6")
   expect try_hold(edit rack, single(2000), :one(0)) and try_hold(edit rack, single(500), :one(2))
-  expect room_for(rack, single(5000), (x, y) => make_room(x, y, ample_steps))
-    == :found([:one(1), :one(2), :one(0)])
-  expect room_for(rack, single(5000), (x, y) => make_room(x, y, 2)) == :gave_up
+  expect room_for(rack, single(5000), make_room) == :found([:one(1), :one(2), :one(0)])
+  expect room_for(rack, single(5000), make_room, step_limit: 2) == :gave_up
 }
 
 test "a reserved pair moves to another batch together, or not at all" {
   var rack = rack_of("B1 60, B2 20, B3 20, B2 20")
   expect try_hold(edit rack, pair(2000), :two(0, 0))
-  expect room_for(rack, single(6000), (x, y) => make_room(x, y, ample_steps))
-    == :found([:two(1, 3), :one(0)])
+  expect room_for(rack, single(6000), make_room) == :found([:two(1, 3), :one(0)])
 
   rack.write_down(3, 1)
-  expect room_for(rack, single(6000), (x, y) => make_room(x, y, ample_steps)) == :impossible
+  expect room_for(rack, single(6000), make_room) == :impossible
 }
 
 test "pieces of the same length in different batches are each tried" {
   var rack = rack_of("B1 60, B2 20, B3 20, B3 20")
   expect try_hold(edit rack, pair(2000), :two(0, 0))
-  expect room_for(rack, single(6000), (x, y) => make_room(x, y, ample_steps))
-    == :found([:two(2, 3), :one(0)])
+  expect room_for(rack, single(6000), make_room) == :found([:two(2, 3), :one(0)])
 }
 
 test "room is found whenever any arrangement has it" (seed: u64) {
@@ -44,7 +39,7 @@ test "room is found whenever any arrangement has it" (seed: u64) {
     }
 
     is_possible = can_pack(lengths.map(length => length * 100), batches, 5, accepted + [demand])
-    outcome = room_for(rack, demand, (x, y) => make_room(x, y, ample_steps))
+    outcome = room_for(rack, demand, make_room)
     expect if is_possible { outcome is :found(_) } else { outcome == :impossible }
     if outcome is :found(places) {
       _ = rack.add("new", demand)
@@ -57,7 +52,7 @@ test "room is found whenever any arrangement has it" (seed: u64) {
 test "one long length too many is ruled out without a search" {
   var rack = rack_of(List.filled_by(12, at => "B1 {100 + at}").join(","))
   for at in 0..12 { expect try_hold(edit rack, single(6000), :one(at)) }
-  expect room_for(rack, single(6000), (x, y) => make_room(x, y, 0)) == :impossible
+  expect room_for(rack, single(6000), make_room, step_limit: 0) == :impossible
 }
 
 // The small limit makes the search fall back on repacking.
@@ -71,7 +66,7 @@ test "making room moves nobody for nothing, and wastes no rope on those that it 
     if try_hold(edit rack, demand, anywhere[rng.below(anywhere.size)]) { continue }
 
     before = rack.places()
-    step_limit = if rng.below(2) == 0 { 30 } else { ample_steps }
+    step_limit = if rng.below(2) == 0 { 30 } else { 1_000_000 }
     if make_room(rack, before.size - 1, step_limit) is :found(places) {
       expect rack.arrange(places)
       check_moves(before, rack)

@@ -63,10 +63,15 @@ pub fn try_hold(edit rack: Rack, demand: Demand, place: Place) -> Bool {
 }
 
 // What a search proposes for one more demand, which is added to a copy of the rack.
-pub fn room_for<R: Owned>(take rack: Rack, demand: Demand, search: fn(Rack, Size) -> R) -> R {
+pub fn room_for<R: Owned>(
+  take rack: Rack,
+  demand: Demand,
+  search: fn(Rack, Size, Int) -> R,
+  step_limit: Int = 1_000_000,
+) -> R {
   var trial = rack
   newcomer = trial.add("new", demand)
-  search(trial, newcomer)
+  search(trial, newcomer, step_limit)
 }
 
 // Whether the pieces could be cut up into all of the demands. Tries every piece for every length.
