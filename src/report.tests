@@ -1,4 +1,5 @@
 import ./comparison { compare }
+import ./samples { eight_reels, first_twenty, stock_of }
 
 test "an opening event names the pieces of its own rope" {
   records = "ROPE A 0 0\nREEL R A B 10\nROPE C 0 0\nREEL S C B 10\nRESERVED GULL C 5"
@@ -27,26 +28,6 @@ test "each side's refusals are in their own rows and column" {
   ]
 }
 
-// Eight reels of one rope, with a reservation for each of these lengths. They're named from H0 on,
-// and the first ones are tagged with the reels that have these numbers.
-fn eight_reels(tags: [Int]) -> Text {
-  stock_of(
-    "65.75 75.95 89.08 57.72 36.46 53.63 65.75 58.68",
-    [34, 25, 23, 11, 5, 11, 37, 24, 35, 29, 40, 8, 23, 9, 30, 18, 35, 28, 5, 30, 37],
-    tags,
-  )
-}
-
-fn stock_of(reels: Str, reserved: [Int], tags: [Int]) -> Text {
-  var records = "ROPE POLY12 0.05 2\n"
-  for at, length in reels.words().list() { records.add("REEL R{at} POLY12 B41 {length}\n") }
-  for at, length in reserved {
-    records.add("RESERVED H{at} POLY12 {length} {tags.get(at).map(reel => "R{reel}") else ""}\n")
-  }
-
-  records
-}
-
 // The report as far as its summary.
 fn story(records: Str, orders: Str) -> Text {
   report(compare(records, orders)).cut_text("\n\nSUMMARY").0
@@ -69,9 +50,6 @@ test "a reservation that the search gives up on isn't said to have no rope" {
   expect story(eight_reels([]), "").lines().last()
     == "  new  UNSURE of rope for reservation H20: the search reached its limit"
 }
-
-// Where the first twenty are put if none is tagged, which leaves H20 unsure.
-const first_twenty: List<Int> = [4, 5, 5, 3, 3, 3, 7, 3, 0, 6, 1, 7, 0, 7, 1, 2, 2, 6, 0, 2]
 
 test "cancellations take a reservation from no rope to unsure, and then to a reel" {
   records = "{eight_reels(first_twenty)}RESERVED Auk POLY12 5.50 R2"

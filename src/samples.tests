@@ -134,3 +134,26 @@ pub fn check_moves(before: [Place], rack: Rack) {
     }
   }
 }
+
+// Eight reels of one rope, with a reservation for each of these lengths. They're named from H0 on,
+// and the first ones are tagged with the reels that have these numbers.
+pub fn eight_reels(tags: [Int]) -> Text {
+  stock_of(
+    "65.75 75.95 89.08 57.72 36.46 53.63 65.75 58.68",
+    [34, 25, 23, 11, 5, 11, 37, 24, 35, 29, 40, 8, 23, 9, 30, 18, 35, 28, 5, 30, 37],
+    tags,
+  )
+}
+
+// Where the first twenty are put if none is tagged, which leaves H20 unsure.
+pub const first_twenty: List<Int> = [4, 5, 5, 3, 3, 3, 7, 3, 0, 6, 1, 7, 0, 7, 1, 2, 2, 6, 0, 2]
+
+pub fn stock_of(reels: Str, reserved: [Int], tags: [Int]) -> Text {
+  var records = "ROPE POLY12 0.05 2\n"
+  for at, length in reels.words().list() { records.add("REEL R{at} POLY12 B41 {length}\n") }
+  for at, length in reserved {
+    records.add("RESERVED H{at} POLY12 {length} {tags.get(at).map(reel => "R{reel}") else ""}\n")
+  }
+
+  records
+}
