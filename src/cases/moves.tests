@@ -128,3 +128,43 @@ test "a piece is taken if one move would fit its reservation elsewhere" with sce
 
     """
 }
+
+test "of two moves that would do, the one with less scrap is made" with scenarios {
+  stock = """
+    ROPE POLY12 0.05 2.00
+    REEL R1 POLY12 B41 51
+    REEL R2 POLY12 B41 60
+    REEL R3 POLY12 B41 21
+    REEL R4 POLY12 B41 30
+    RESERVED Auk POLY12 20 R1
+    RESERVED Gull POLY12 20 R2
+    """
+
+  orders = "sell Tern POLY12 50"
+  expect report_on(stock, orders) == """
+    ORDERS
+    Line 1: sell Tern POLY12 50
+      old  cut 50.00 from R1, scrap 1.00
+      new  reservation Gull is now on R4
+           cut 50.00 from R2, scrap 0.05
+
+    SUMMARY                           Old    New
+    Orders supplied as asked            1      1
+    Orders supplied in pieces           0      0
+    Pairs from mixed batches            0      0
+    Sales refused                       0      0
+    Reservations refused                0      0
+    Collections refused                 0      0
+    Reservations let down               0      0
+    Cuts                                1      1
+    Meters sold as asked            50.00  50.00
+    Meters sold in pieces or mixed   0.00   0.00
+    Meters scrapped as trim          0.05   0.05
+    Meters scrapped as stubs         0.95   0.00
+
+    BALANCE        Sold  Scrapped  Remaining  Measured
+    POLY12   old  50.00      1.00     111.00    162.00
+    POLY12   new  50.00      0.05     111.95    162.00
+
+    """
+}

@@ -61,3 +61,33 @@ test "names in any script are welcome" with scenarios {
 
     """
 }
+
+test "a byte-order mark, CR LF, tabs and blank lines are accepted" with scenarios {
+  stock = "\u{feff}# Monday\r\nROPE POLY12 0.05 2.00\r\nREEL R1 POLY12 B41 10.03\r\n"
+  orders = "\u{feff}# Counter\r\n\r\nsell\tGull  POLY12 10\r\n"
+  expect report_on(stock, orders) == """
+    ORDERS
+    Line 3: sell Gull POLY12 10
+      old  cut 10.00 from R1, scrap 0.03
+      new  cut 10.00 from R1, scrap 0.03
+
+    SUMMARY                           Old    New
+    Orders supplied as asked            1      1
+    Orders supplied in pieces           0      0
+    Pairs from mixed batches            0      0
+    Sales refused                       0      0
+    Reservations refused                0      0
+    Collections refused                 0      0
+    Reservations let down               0      0
+    Cuts                                1      1
+    Meters sold as asked            10.00  10.00
+    Meters sold in pieces or mixed   0.00   0.00
+    Meters scrapped as trim          0.03   0.03
+    Meters scrapped as stubs         0.00   0.00
+
+    BALANCE        Sold  Scrapped  Remaining  Measured
+    POLY12   old  10.00      0.03       0.00     10.03
+    POLY12   new  10.00      0.03       0.00     10.03
+
+    """
+}
