@@ -1,8 +1,11 @@
 import random
 import ./book { Books, Cut, Demand, Reservation }
 import ./events { Answer, Event, Refusal }
-import ./length { meters }
 import ./orders { Item, Verb }
+import ./random_shops/generators {
+  Files, busy_rope, crowded_rope, overbooked_rope, random_items, random_rope, shop_of,
+  shop_with_jobs,
+}
 import ./samples { can_pack, events_of, single, try_hold }
 
 test "books that don't add up are refused" {
@@ -39,62 +42,6 @@ test "records with the right lengths are noticed if a cut or a tag was booked wr
 test "a run stops if the C module's totals add up, but aren't the rack's" {
   Books.totals.answer_next(Totals { sold: 1, scrapped: 0, remaining: 999 })
   expect compare("ROPE A 0 0\nREEL R A B 10", "") fails Unbalanced { rope: "A" }
-}
-
-// One rope of a small, busy shop, whose lengths are counted in a few centimeters so that ties and
-// exact fits are common. Returns the lines of its records and of its orders.
-fn random_rope(edit rng: random.Rng, rope: Str) -> (List<Text>, List<Text>) {
-  var records: List<Text> = ["ROPE {rope} {meters(rng.below(3))} {meters(rng.below(6))}"]
-  var lines = List<Text>(), shorts = List<Text>(), reserved = List<Text>()
-  piece_count = 1 + rng.below(6)
-  for piece in 0..piece_count {
-    length = 1 + rng.below(60)
-    kind = if piece % 2 == 0 { "REEL" } else { "OFFCUT" }
-    records.push("{kind} {rope}P{piece} {rope} B{rng.below(2)} {meters(length)}")
-    if rng.below(3) == 0 {
-      shorts.push("short {rope}P{piece} {meters(1 + rng.below(length))}")
-    }
-  }
-
-  for number in 0..rng.below(4) {
-    size = random_size(edit rng)
-    count = if rng.below(3) == 0 { 0 } else if size.starts_with("2x") { 2 } else { 1 }
-    tags = List.filled_by(count, _ => "{rope}P{rng.below(piece_count)}")
-    records.push("RESERVED {rope}S{number} {rope} {size} {tags.join(" ")}")
-    reserved.push("{rope}S{number}")
-  }
-
-  for number in 0..rng.below(20) {
-    kind = rng.below(6)
-    if kind < 2 and rng.choice(reserved) is some(name) {
-      lines.push("{if kind == 0 { "cancel" } else { "collect" }} {name}")
-    } else if kind < 4 {
-      lines.push("reserve {rope}N{number} {rope} {random_size(edit rng)}")
-      reserved.push("{rope}N{number}")
-    } else {
-      lines.push("sell {rope}N{number} {rope} {random_size(edit rng)}")
-    }
-  }
-
-  for line in shorts { lines.insert(rng.below(lines.size + 1), line) }
-  (records, lines)
-}
-
-// Shuffles several ropes' lines into one file, and keeps each rope's in order.
-fn interleave(edit rng: random.Rng, ropes: [List<Text>]) -> Text {
-  var turns = List<Int>(), taken = List.filled(ropes.size, 0), text = ""
-  for rope, lines in ropes { turns.grow_by(lines.size, rope) }
-  rng.shuffle(edit turns)
-  for rope in turns {
-    text.add("{ropes[rope][taken[rope]]}\n")
-    taken[rope] += 1
-  }
-
-  text
-}
-
-fn random_size(edit rng: random.Rng) -> Text {
-  if rng.below(4) == 0 { "2x{meters(1 + rng.below(15))}" } else { meters(1 + rng.below(30)) }
 }
 
 // What an order asks of one rope.
@@ -415,107 +362,46 @@ fn check_old_side(comparison: Comparison, rope: Size) {
   expect comparison.old_side.totals[rope] == shop.totals()
 }
 
-fn random_shop(edit rng: random.Rng, ropes: [(List<Text>, List<Text>)]) -> Comparison {
-  records = interleave(edit rng, ropes.map(rope => rope.0))
-  compare(records, interleave(edit rng, ropes.map(rope => rope.1)))
-}
-
 test "the rules hold for the real rope, however short the reels turn out" (seed: u64) {
   var rng = random.new(seed)
   ropes = List.filled_by(5, at => random_rope(edit rng, "K{at}"))
-  comparison = random_shop(edit rng, ropes)
+  comparison = shop_of(edit rng, ropes).run()
   for rope in 0..ropes.size {
     check_new_side(comparison, rope)
     check_old_side(comparison, rope)
-  }
-}
-
-// Puts in orders to take some of these pieces, among the other lines.
-fn add_takes(edit rng: random.Rng, edit lines: List<Text>, records: [Text], prefix: Str) {
-  pieces = records.filter(line => line.starts_with("REEL") or line.starts_with("OFFCUT"))
-  for number in 0..3 {
-    piece = pieces[rng.below(pieces.size)].words().list()[1]
-    lines.insert(rng.below(lines.size + 1), "take {prefix}T{number} {piece}")
   }
 }
 
 test "a piece is taken whole, just when the real rope can spare it" (seed: u64) {
   var rng = random.new(seed)
   var ropes = List.filled_by(5, at => random_rope(edit rng, "K{at}"))
-  for at, edit rope in ropes { add_takes(edit rng, edit rope.1, rope.0, "K{at}") }
-  comparison = random_shop(edit rng, ropes)
+  for at, edit rope in ropes { rope.add_takes(edit rng, "K{at}") }
+  comparison = shop_of(edit rng, ropes).run()
   for rope in 0..ropes.size {
     check_new_side(comparison, rope)
     check_old_side(comparison, rope)
   }
 }
 
-// Three reels that are promised many times over, and that mostly turn out short.
-fn overbooked_rope(edit rng: random.Rng, rope: Str) -> (List<Text>, List<Text>) {
-  var records: List<Text> = ["ROPE {rope} {meters(rng.below(3))} {meters(rng.below(6))}"]
-  var shorts = List<Text>()
-  for piece in 0..3 {
-    records.push("REEL {rope}P{piece} {rope} B {meters(20 + rng.below(20))}")
-    if rng.below(4) > 0 {
-      shorts.push("short {rope}P{piece} {meters(1 + rng.below(20))}")
-    }
-  }
-
-  for number in 0..6 {
-    count = 1 + rng.below(2)
-    size = "{if count == 2 { "2x" } else { "" }}{meters(5 + rng.below(20))}"
-    tags = List.filled_by(count * min(rng.below(4), 1), _ => "{rope}P{rng.below(3)}")
-    records.push("RESERVED {rope}S{number} {rope} {size} {tags.join(" ")}")
-  }
-
-  (records, shorts)
-}
-
 test "the real rope decides which of the stock file's reservations keep theirs" (seed: u64) {
   var rng = random.new(seed)
   ropes = List.filled_by(5, at => overbooked_rope(edit rng, "K{at}"))
-  comparison = random_shop(edit rng, ropes)
+  comparison = shop_of(edit rng, ropes).run()
   for rope in 0..ropes.size { check_new_side(comparison, rope) }
 }
 
 test "each rope fares just as it would in a shop of its own" (seed: u64) {
   var rng = random.new(seed)
   ropes = List.filled_by(3, at => random_rope(edit rng, "K{at}"))
-  together = random_shop(edit rng, ropes)
-  for number, (records, lines) in ropes {
-    alone = compare(records.join("\n"), lines.join("\n"))
+  together = shop_of(edit rng, ropes).run()
+  for number, files in ropes {
+    alone = files.run()
     rope = together.stock.find_where(each => each.name == "K{number}") else panic("it's in stock")
     expect together.stock[rope] == alone.stock[0] and together.measured[rope] == alone.measured[0]
     expect opening_events(together, rope) == opening_events(alone, 0)
     expect history(together, together.old_side, rope) == history(alone, alone.old_side, 0)
     expect history(together, together.new_side, rope) == history(alone, alone.new_side, 0)
   }
-}
-
-// Four reels with about as much reserved as they hold. Most reservations are untagged or badly
-// tagged, so they depend on the search, and most orders are collections.
-fn crowded_rope(edit rng: random.Rng) -> (Text, Text) {
-  var records = "ROPE K {meters(rng.below(2))} {meters(rng.below(4))}\n", lines = List<Text>()
-  for piece in 0..4 {
-    records.add("REEL P{piece} K B{rng.below(4) / 3} {meters(20 + rng.below(25))}\n")
-    if rng.below(4) == 0 { lines.push("short P{piece} {meters(1 + rng.below(10))}") }
-  }
-
-  for number in 0..8 {
-    size = if rng.below(12) == 0 { meters(30 + rng.below(20)) } else { random_size(edit rng) }
-    is_tagged = not size.starts_with("2x") and rng.below(3) == 0
-    records.add("RESERVED S{number} K {size} {if is_tagged { "P{rng.below(4)}" } else { "" }}\n")
-    lines.push("{if rng.below(5) == 0 { "cancel" } else { "collect" }} S{number}")
-  }
-
-  for number in 0..4 {
-    lines.push(
-      "{if number == 0 { "reserve" } else { "sell" }} N{number} K {meters(1 + rng.below(8))}"
-    )
-  }
-
-  rng.shuffle(edit lines)
-  (records, lines.join("\n"))
 }
 
 // No reservation that was last said to have no rope could be fitted beside those that have some.
@@ -616,53 +502,22 @@ fn check_news(comparison: Comparison) {
 
 test "the owner is told the truth, however soon the search gives up" (seed: u64) {
   var rng = random.new(seed)
-  (records, lines) = crowded_rope(edit rng)
-  for step_limit in [0, 5, 15, 40] { check_news(compare(records, lines, step_limit)) }
+  files = crowded_rope(edit rng)
+  for step_limit in [0, 5, 15, 40] { check_news(files.run(step_limit)) }
 }
 
 test "a take spoils no reservation, however soon the search gives up" (seed: u64) {
   var rng = random.new(seed)
-  (records, others) = crowded_rope(edit rng)
-  var lines = others.lines().map(line => copy line)
-  add_takes(edit rng, edit lines, records.lines().map(line => copy line), "")
-  for step_limit in [0, 5, 15, 40] { check_news(compare(records, lines.join("\n"), step_limit)) }
+  var files = crowded_rope(edit rng)
+  files.add_takes(edit rng)
+  for step_limit in [0, 5, 15, 40] { check_news(files.run(step_limit)) }
 }
 
 test "a doubt only holds up the take of an offcut that a reservation could use" (seed: u64) {
   var rng = random.new(seed)
-  var (records, lines) = crowded_rope(edit rng)
-  for number in 0..4 {
-    records.add("OFFCUT X{number} K B0 {meters(2 + rng.below(8))}\n")
-    lines = "take T{number} X{number}\n{lines}"
-    if rng.below(3) == 0 { lines.add("\nshort X{number} 0.01") }
-  }
-
-  for step_limit in [0, 15] { check_news(compare(records, lines, step_limit)) }
-}
-
-// The items of a job, such as "K1 0.12", of ropes K0 to K2.
-fn random_items(edit rng: random.Rng) -> List<Text> {
-  List.filled_by(2 + rng.below(3), _ => "K{rng.below(3)} {random_size(edit rng)}")
-}
-
-// The records of two jobs, and the lines of some orders for jobs.
-fn random_jobs(edit rng: random.Rng) -> (Text, List<Text>) {
-  var records = "", lines = List<Text>(), reserved: List<Text> = ["Auk", "Gull"]
-  for name in reserved {
-    for item in random_items(edit rng) { records.add("RESERVED {name} {item}\n") }
-  }
-
-  for number in 0..16 {
-    verb = Verb.all[rng.below(4)]
-    if verb is :collect | :cancel {
-      lines.push("{verb.name} {reserved[rng.below(reserved.size)]}")
-    } else {
-      lines.push("{verb.name} J{number} {random_items(edit rng).join(" ")}")
-      if verb == :reserve { reserved.push("J{number}") }
-    }
-  }
-
-  (records, lines)
+  var files = crowded_rope(edit rng)
+  files.add_taken_offcuts(edit rng)
+  for step_limit in [0, 15] { check_news(files.run(step_limit)) }
 }
 
 fn refusal_in(answer: Answer) -> Refusal? {
@@ -768,82 +623,40 @@ fn check_jobs(comparison: Comparison) {
 
 test "a job is served whole if the real rope has room, and otherwise changes nothing" (seed: u64) {
   var rng = random.new(seed)
-  ropes = List.filled_by(3, at => random_rope(edit rng, "K{at}"))
-  (job_records, job_lines) = random_jobs(edit rng)
-  records = interleave(edit rng, ropes.map(rope => rope.0)) + job_records
-  lines = interleave(edit rng, ropes.map(rope => rope.1) + [job_lines])
-
-  comparison = compare(records, lines)
+  files = shop_with_jobs(edit rng)
+  comparison = files.run()
   check_jobs(comparison)
-  for rope in 0..ropes.size { check_old_side(comparison, rope) }
-  check_jobs(compare(records, lines, step_limit: 0))
+  for rope in 0..comparison.stock.size { check_old_side(comparison, rope) }
+  check_jobs(files.run(step_limit: 0))
 }
 
 test "jobs keep the rules, however soon the search gives up" (seed: u64) {
   var rng = random.new(seed)
-  var (records, lines) = crowded_rope(edit rng)
-  for _ in 0..5 {
-    (name, job) = (" S{rng.below(8)}", " S{rng.below(8)}")
-    records = records.replace(name, job)
-    lines = lines.replace(name, job)
-  }
-
-  lines = lines.replace("N0 K", "N0 K 0.03 K").replace("N1 K", "N1 K 0.02 K")
-  for step_limit in [0, 5, 15, 40] { check_jobs(compare(records, lines, step_limit)) }
+  files = crowded_rope(edit rng, has_jobs: true)
+  for step_limit in [0, 5, 15, 40] { check_jobs(files.run(step_limit)) }
 }
 
 test "a job is placed just as its items would be, if they were reserved in turn" (seed: u64) {
   var rng = random.new(seed)
-  records = List.filled_by(3, at => random_rope(edit rng, "K{at}").0.join("\n")).join("\n")
+  stock = List.filled_by(3, at => random_rope(edit rng, "K{at}")).flat_map(rope => rope.stock)
   items = random_items(edit rng)
-  var lines = ""
-  for at, item in items.sorted_by(item => item[1]) { lines.add("reserve J{at} {item}\n") }
+
+  // A job's items are placed in the order of their ropes, whose digit is each item's second byte.
+  var orders = List<Text>()
+  for at, item in items.sorted_by(item => item[1]) { orders.push("reserve J{at} {item}") }
 
   step_limit = if rng.below(2) == 0 { some(0) } else { none }
-  job = compare(records, "reserve J {items.join(" ")}", step_limit)
-  apart = compare(records, lines, step_limit)
+  job = Files { stock, orders: ["reserve J {items.join(" ")}"] }.run(step_limit)
+  apart = Files { stock, orders }.run(step_limit)
   if apart.new_side.outcomes.find_where(outcome => refusal_in(outcome[0]) is not none) is some(at) {
     expect job.new_side.outcomes[0].find_where(answer => refusal_in(answer) != :with_job) == at
-    expect job.new_records == compare(records, "", step_limit).new_records
+    expect job.new_records == Files { stock, orders: [] }.run(step_limit).new_records
   } else {
+    // The saved stocks only differ in that the job's lines all have its one name.
     var renamed = copy apart.new_records
     for at in 0..items.size { renamed = renamed.replace(" J{at} ", " J ") }
     expect job.new_records == renamed
   }
-}
-
-// Six reels, and more than enough orders of every kind to fill them. There are few different
-// lengths, so equal ones are common. Many of the stock file's reservations are untagged.
-fn busy_rope(edit rng: random.Rng, has_jobs: Bool) -> (Text, Text) {
-  var records = "ROPE K {meters(rng.below(2))} {meters(rng.below(8))}\n", lines = List<Text>()
-  for piece in 0..6 {
-    records.add("REEL P{piece} K B{piece / 3} {meters(40 + rng.below(60))}\n")
-    if rng.below(6) == 0 { lines.push("short P{piece} {meters(1 + rng.below(10))}") }
-    if rng.below(3) == 0 { lines.push("take T{piece} P{piece}") }
-  }
-
-  for number in 0..8 + rng.below(10) {
-    size = common_size(edit rng)
-    is_tagged = not size.starts_with("2x") and rng.below(3) > 0
-    records.add("RESERVED S{number} K {size} {if is_tagged { "P{rng.below(6)}" } else { "" }}\n")
-    if rng.below(2) == 0 {
-      lines.push("{if rng.below(3) == 0 { "collect" } else { "cancel" }} S{number}")
-    }
-  }
-
-  for number in 0..10 {
-    count = if has_jobs { 1 + rng.below(3) } else { 1 }
-    items = List.filled_by(count, _ => "K {common_size(edit rng)}").join(" ")
-    lines.push("{if rng.below(4) == 0 { "sell" } else { "reserve" }} N{number} {items}")
-  }
-
-  rng.shuffle(edit lines)
-  (records, lines.join("\n"))
-}
-
-fn common_size(edit rng: random.Rng) -> Text {
-  length = [12, 15, 15, 20, 20, 25, 30, 40, 50][rng.below(9)]
-  "{if rng.below(10) == 0 { "2x" } else { "" }}{meters(length)}"
 }
 
 // One length, and the piece that it's to be cut from.
@@ -954,9 +767,9 @@ fn Shop.check_none_one_move_away(self) {
 
 test "if one move is enough, the best one is made, however soon the search gives up" (seed: u64) {
   var rng = random.new(seed)
-  (records, lines) = busy_rope(edit rng, has_jobs: false)
+  files = busy_rope(edit rng, has_jobs: false)
   for step_limit in [0, 300] {
-    comparison = compare(records, lines, step_limit)
+    comparison = files.run(step_limit)
     var shop = Shop(comparison, 0)
     for event in opening_events(comparison, 0) { shop.apply(event) }
     shop.check_none_one_move_away()
@@ -993,9 +806,9 @@ fn Shop.check_no_trades(edit self, events: [Event]) {
 
 test "making room never moves a length onto a piece that an equal one leaves" (seed: u64) {
   var rng = random.new(seed)
-  (records, lines) = busy_rope(edit rng, has_jobs: true)
+  files = busy_rope(edit rng, has_jobs: true)
   for step_limit in [0, 100, 3000] {
-    comparison = compare(records, lines, step_limit)
+    comparison = files.run(step_limit)
     var shop = Shop(comparison, 0)
     shop.check_no_trades(opening_events(comparison, 0))
     for events in events_of(comparison.new_side.outcomes) { shop.check_no_trades(events) }
