@@ -84,12 +84,18 @@ fn opening_events(comparison: Comparison, rope: Size) -> List<Event> {
   comparison.opening.filter(each => each.rope == rope).map(each => each.event)
 }
 
+// A reservation, and the piece for each of its lengths. It has none if it's waiting, or on the old
+// side.
+data Promise { demand: Demand, pieces: List<Size> }
+
+fn Promise.has_rope(self) -> Bool { not @pieces.is_empty() }
+
 // One real rope, which has been short from the start, and what each customer has been told.
 type Shop {
   rope: Rope,
   real: List<Int>,
-  booked: List<Int>,  // more than the real length, until a shortfall is found
-  promises: Map<Text, (Demand, List<Size>)>,  // oldest first
+  booked: List<Int>,             // more than the real length, until a shortfall is found
+  promises: Map<Text, Promise>,  // oldest first
   unsure: Set<Text> = Set(),
   sold: Int = 0,
   scrapped: Int = 0,
@@ -108,8 +114,12 @@ fn Shop.new(comparison: Comparison, number: Size) -> Shop {
     rope,
     real,
     booked: rope.pieces.map(piece => Int(piece.length)),
-    promises: Map.of(rope.reservations, each => (each.name, (each.demand, each.pieces))),
+    promises: Map.of(rope.reservations, each => (each.name, promise_in(each))),
   }
+}
+
+fn promise_in(reservation: Reservation) -> Promise {
+  Promise { demand: reservation.demand, pieces: reservation.pieces }
 }
 
 fn Shop.apply(edit self, event: Event) {
@@ -123,18 +133,18 @@ fn Shop.apply(edit self, event: Event) {
       @sold += cut.length
       @scrapped += Int(cut.trim) + cut.stub
     }
-    :reserved(name, demand, pieces) => @promises[name] = (demand, pieces)
+    :reserved(name, demand, pieces) => @promises[name] = Promise { demand, pieces }
     :moved(name, pieces) => {
       expect not pieces.is_empty()
-      @promises[name] = (@demand_of(name), pieces)
+      @retag(name, pieces)
       @unsure.retain(other => other != name)
     }
     :no_rope(name) => {
-      @promises[name] = (@demand_of(name), [])
+      @retag(name, [])
       @unsure.retain(other => other != name)
     }
     :unsure(name) => {
-      @promises[name] = (@demand_of(name), [])
+      @retag(name, [])
       @unsure.add(name)
     }
     :released(name) => {
@@ -146,10 +156,29 @@ fn Shop.apply(edit self, event: Event) {
   }
 }
 
-fn Shop.demand_of(self, name: Str) -> Demand { (@promises.get(name) else panic("it's reserved")).0 }
+fn Shop.retag(edit self, name: Str, pieces: [Size]) {
+  @promises[name] = Promise { demand: @demand_of(name), pieces }
+}
 
-fn Shop.ordered(self, action: Step) -> Demand {
-  match action {
+fn Shop.demand_of(self, name: Str) -> Demand {
+  (@promises.get(name) else panic("it's reserved")).demand
+}
+
+fn Shop.batches(self) -> List<Text> { @rope.pieces.map(piece => copy piece.batch) }
+
+fn Shop.reserved_total(self) -> Int { @promises.values().sum(promise => promise.demand.total()) }
+
+// The reservations that are held on this piece.
+fn Shop.held_on(self, piece: Size) -> List<Text> {
+  @promises.filter_map((name, promise) => if promise.pieces.has(piece) {
+    some(copy name)
+  } else {
+    none
+  })
+}
+
+fn Shop.ordered(self, step: Step) -> Demand {
+  match step {
     :sell(_, demand) => demand
     :take_piece(piece) => single(@real[piece])
     :collect(name) => @demand_of(name)
@@ -160,12 +189,12 @@ fn Shop.ordered(self, action: Step) -> Demand {
 // The reservations whose pieces could really be cut up into all that's promised from them.
 fn Shop.sound_promises(self) -> List<Text> {
   var left = copy @real
-  for _, (demand, pieces) in @promises {
+  for _, Promise { demand, pieces } in @promises {
     for piece in pieces { left[piece] -= Int(demand.length) + @rope.trim }
   }
 
   @promises.filter_map((name, promise) => {
-    is_sound = not promise.1.is_empty() and promise.1.all(piece => left[piece] >= -Int(@rope.trim))
+    is_sound = promise.has_rope() and promise.pieces.all(piece => left[piece] >= -Int(@rope.trim))
     if is_sound { some(copy name) } else { none }
   })
 }
@@ -173,8 +202,7 @@ fn Shop.sound_promises(self) -> List<Text> {
 // Whether the real rope could supply this as well as the named reservations, however they moved.
 fn Shop.has_room(self, demand: Demand, names: [Text]) -> Bool {
   demands = names.map(name => @demand_of(name)) + [demand]
-  batches = @rope.pieces.map(piece => copy piece.batch)
-  can_pack(@real, batches, @rope.trim, demands.sorted_by(each => -each.total()))
+  can_pack(@real, @batches(), @rope.trim, demands.sorted_by(each => -each.total()))
 }
 
 // A reservation only goes without rope if there's no room for it beside those that had rope
@@ -182,7 +210,7 @@ fn Shop.has_room(self, demand: Demand, names: [Text]) -> Bool {
 fn Shop.check_waiting(self, had_rope: [Text]) {
   expect @unsure.is_empty()
   var ahead = had_rope.filter(name => @promises.has(name))
-  for name, (demand, pieces) in @promises {
+  for name, Promise { demand, pieces } in @promises {
     if pieces.is_empty() { expect not @has_room(demand, ahead) } else { ahead.push_unique(name) }
   }
 }
@@ -210,7 +238,7 @@ fn Shop.take_over(edit self, opening: [Event]) {
   sound = @sound_promises()
   expect kept.all(each => sound.has(each.name))
   if sound.size == kept.size {
-    expect kept.all(each => @promises.get(each.name) == (each.demand, each.pieces))
+    expect kept.all(each => @promises.get(each.name) == promise_in(each))
   }
 
   @check_waiting(kept.map(each => each.name))
@@ -233,31 +261,38 @@ fn Shop.check_saved(self, saved: Rope) {
 
   expect saved.pieces.map(piece => (piece.name, piece.batch, Int(piece.length))) == left
   expect saved.reservations.map(each => (each.name, each.demand, names_of(each.pieces, saved)))
-    == @promises.map((name, (demand, pieces)) => (name, demand, names_of(pieces, @rope)))
+    == @promises.map((name, promise) => (name, promise.demand, names_of(promise.pieces, @rope)))
 }
 
 fn names_of(pieces: [Size], rope: Rope) -> List<Text> {
   pieces.map(piece => copy rope.pieces[piece].name)
 }
 
+// Each length is one whole cut, and a pair is from one batch.
+fn Shop.check_as_ordered(self, lengths: [List<Cut>], demand: Demand) {
+  expect lengths.size == if demand.is_pair { 2 } else { 1 }
+  expect lengths.all(cuts => cuts.size == 1 and cuts[0].length == demand.length)
+  expect Set.of(lengths.map(cuts => @rope.pieces[cuts[0].piece].batch)).size == 1
+}
+
 // On either side, the piece is measured, and its customer gets all that's really left or nothing.
 // Returns the reason for a refusal.
-fn Shop.check_take(self, piece: Size, outcome: [Event]) -> Refusal? {
+fn Shop.check_take(self, piece: Size, events: [Event]) -> Refusal? {
   shortfall = @booked[piece] - @real[piece]
-  if shortfall > 0 { expect outcome[0] == :found_short(piece, shortfall) }
+  if shortfall > 0 { expect events[0] == :found_short(piece, shortfall) }
 
-  replies = outcome.filter(
+  replies = events.filter(
     event => not (event is :found_short(_, _) | :moved(_, _) | :no_rope(_) | :unsure(_))
   )
   expect (replies == [:refused(:used_up)]) == (@real[piece] == 0)
   if replies is [:refused(reason)] {
     // Only a shortfall can change anything.
-    expect outcome.size == 1 or outcome[0] is :found_short(_, _)
+    expect events.size == 1 or events[0] is :found_short(_, _)
     return reason
   }
 
   expect replies == [:supplied([[Cut { piece, length: @real[piece] }]])]
-  expect outcome.last() == replies[0]
+  expect events.last() == replies[0]
   none
 }
 
@@ -266,58 +301,52 @@ fn Shop.can_spare(self, piece: Size) -> Bool {
   var rest = copy @real
   rest[piece] = 0
   demands = @sound_promises().map(name => @demand_of(name)).sorted_by(each => -each.total())
-  can_pack(rest, @rope.pieces.map(each => copy each.batch), @rope.trim, demands)
+  can_pack(rest, @batches(), @rope.trim, demands)
 }
 
 fn check_new_side(comparison: Comparison, rope: Size) {
   var shop = Shop(comparison, rope)
   shop.take_over(opening_events(comparison, rope))
-  for (action, outcome) in history(comparison, comparison.new_side, rope) {
+  for (step, events) in history(comparison, comparison.new_side, rope) {
     // No promise rests on rope that isn't there, even one that came from the stock file.
     sound = shop.sound_promises()
-    expect shop.promises.all((name, (_, pieces)) => pieces.is_empty() or sound.has(name))
+    expect shop.promises.all((name, promise) => not promise.has_rope() or sound.has(name))
 
-    if action is :take_piece(piece) {
-      reason = shop.check_take(piece, outcome)
+    if step is :take_piece(piece) {
+      reason = shop.check_take(piece, events)
       if reason != :used_up {
         expect reason == if shop.can_spare(piece) { none } else { some(Refusal.reserved) }
       }
 
-      if not shop.promises.any((_, promise) => promise.1.has(piece)) {
-        expect not outcome.any(event => event is :moved(_, _) | :no_rope(_))
+      if shop.held_on(piece).is_empty() {
+        expect not events.any(event => event is :moved(_, _) | :no_rope(_))
       }
     }
 
-    for event in outcome {
-      if event is :supplied(lengths) {
-        demand = shop.ordered(action)
-        expect lengths.size == if demand.is_pair { 2 } else { 1 }
-        expect lengths.all(cuts => cuts.size == 1 and cuts[0].length == demand.length)
-        expect Set.of(lengths.map(cuts => shop.rope.pieces[cuts[0].piece].batch)).size == 1
-      }
-
+    for event in events {
+      if event is :supplied(lengths) { shop.check_as_ordered(lengths, shop.ordered(step)) }
       shop.apply(event)
     }
 
-    is_refused = outcome.any(event => event is :refused(_))
+    is_refused = events.any(event => event is :refused(_))
     still_sound = shop.sound_promises()
     for name in sound {
-      is_ended = action == :collect(name) or action == :cancel(name)
+      is_ended = step == :collect(name) or step == :cancel(name)
       expect if is_ended { not is_refused } else { still_sound.has(name) }
     }
 
     shop.check_waiting(sound)
-    if is_refused and action is :sell(_, demand) | :reserve(_, demand) {
+    if is_refused and step is :sell(_, demand) | :reserve(_, demand) {
       expect not shop.has_room(demand, sound)
     }
 
-    if action is :reserve(name, _) { expect is_refused != still_sound.has(name) }
-    if action is :sell(_, demand) {
-      expect is_refused != outcome.any(event => event is :supplied(_))
+    if step is :reserve(name, _) { expect is_refused != still_sound.has(name) }
+    if step is :sell(_, demand) {
+      expect is_refused != events.any(event => event is :supplied(_))
 
       // A single length isn't refused while a piece that nobody has reserved could supply it.
       for piece, length in shop.real {
-        is_free = not shop.promises.any((_, promise) => promise.1.has(piece))
+        is_free = shop.held_on(piece).is_empty()
         expect not (is_refused and is_free and not demand.is_pair and length >= demand.length)
       }
     }
@@ -329,28 +358,26 @@ fn check_new_side(comparison: Comparison, rope: Size) {
 
 fn check_old_side(comparison: Comparison, rope: Size) {
   var shop = Shop(comparison, rope)
-  for (action, outcome) in history(comparison, comparison.old_side, rope) {
+  for (step, events) in history(comparison, comparison.old_side, rope) {
     // It never refuses an order that the real totals cover, with the waste between a pair's
     // lengths.
-    is_refused = outcome.any(event => event is :refused(_))
-    if is_refused and action is :sell(_, demand) | :reserve(_, demand) {
-      reserved = shop.promises.values().sum(promise => promise.0.total())
-      expect shop.real.sum() - reserved
+    is_refused = events.any(event => event is :refused(_))
+    if is_refused and step is :sell(_, demand) | :reserve(_, demand) {
+      expect shop.real.sum() - shop.reserved_total()
         < demand.total() + shop.rope.trim + shop.rope.shortest_offcut
     }
 
-    if action is :sell(_, _) {
-      expect is_refused != outcome.any(event => event is :supplied(_))
+    if step is :sell(_, _) {
+      expect is_refused != events.any(event => event is :supplied(_))
     }
 
-    if action is :take_piece(piece) and shop.check_take(piece, outcome) != :used_up {
-      reserved = shop.promises.values().sum(promise => promise.0.total())
-      expect is_refused == (shop.booked.sum() - shop.booked[piece] < reserved)
+    if step is :take_piece(piece) and shop.check_take(piece, events) != :used_up {
+      expect is_refused == (shop.booked.sum() - shop.booked[piece] < shop.reserved_total())
     }
 
-    for event in outcome {
+    for event in events {
       if event is :supplied(lengths) {
-        demand = shop.ordered(action)
+        demand = shop.ordered(step)
         expect lengths.size == if demand.is_pair { 2 } else { 1 }
         expect lengths.all(cuts => cuts.sum(cut => cut.length) == demand.length)
       }
@@ -408,9 +435,9 @@ test "each rope fares just as it would in a shop of its own" (seed: u64) {
 // One that's unsure could at least be met if nothing else were reserved, as far as anyone knows.
 fn Shop.check_no_rope(self) {
   sound = @sound_promises()
-  for name, (demand, pieces) in @promises {
+  for name, Promise { demand, pieces } in @promises {
     if @unsure.has(name) {
-      expect can_pack(@booked, @rope.pieces.map(piece => copy piece.batch), @rope.trim, [demand])
+      expect can_pack(@booked, @batches(), @rope.trim, [demand])
     } else if pieces.is_empty() {
       expect not @has_room(demand, sound)
     }
@@ -419,7 +446,7 @@ fn Shop.check_no_rope(self) {
 
 // The reservations that have no rope, oldest first.
 fn Shop.waiting(self) -> List<Text> {
-  @promises.filter_map((name, promise) => if promise.1.is_empty() { some(copy name) } else { none })
+  @promises.filter_map((name, promise) => if promise.has_rope() { none } else { some(copy name) })
 }
 
 // The reservations without rope that the real rope has room for.
@@ -437,20 +464,20 @@ fn warnings_in(events: [Event]) -> List<Text> {
 
 // A cut warns of everyone whose room it takes. In fact it warns of just those who are unsure, and a
 // take warns of nobody, so it mustn't take anyone's room.
-fn Shop.check_cut(self, action: Step, cut: Event, warnings: [Text]) {
+fn Shop.check_cut(self, step: Step, cut: Event, warnings: [Text]) {
   var after = copy self
   after.apply(cut)
-  if action is :collect(name) { after.apply(:released(name)) }
+  if step is :collect(name) { after.apply(:released(name)) }
   still_hopeful = after.hopeful()
   expect @hopeful().all(name => still_hopeful.has(name) or warnings.has(name))
-  expect warnings == @waiting().filter(name => @unsure.has(name) and action is not :take_piece(_))
+  expect warnings == @waiting().filter(name => @unsure.has(name) and step is not :take_piece(_))
 }
 
 // Whether every reservation that has rope or is unsure is for longer lengths than this.
 fn Shop.is_too_short_for_all(self, length: Int) -> Bool {
   @promises.all(
-    (name, (demand, pieces)) => length < demand.length
-      or (pieces.is_empty() and not @unsure.has(name))
+    (name, promise) => length < promise.demand.length
+      or (not promise.has_rope() and not @unsure.has(name))
   )
 }
 
@@ -459,18 +486,16 @@ fn check_news(comparison: Comparison) {
   var shop = Shop(comparison, 0)
   for event in opening_events(comparison, 0) { shop.apply(event) }
   shop.check_no_rope()
-  for (action, outcome) in history(comparison, comparison.new_side, 0) {
+  for (step, events) in history(comparison, comparison.new_side, 0) {
     lengths = copy shop.real
-    is_new_order = match action {
+    is_new_order = match step {
       :sell(_, _) | :reserve(_, _) => true
-      :take_piece(piece) => shop.check_take(piece, outcome) != :used_up
+      :take_piece(piece) => shop.check_take(piece, events) != :used_up
       else => false
     }
 
-    for at, event in outcome {
-      if event is :supplied(_) {
-        shop.check_cut(action, event, warnings_in(outcome[at + 1..]))
-      }
+    for at, event in events {
+      if event is :supplied(_) { shop.check_cut(step, event, warnings_in(events[at + 1..])) }
 
       // Nothing is repeated, and nobody loses their rope.
       if event is :unsure(name) {
@@ -482,17 +507,17 @@ fn check_news(comparison: Comparison) {
     }
 
     shop.check_no_rope()
-    if not outcome.any(event => event is :supplied(_)) {
-      expect not outcome.any(event => event is :at_risk(_))
+    if not events.any(event => event is :supplied(_)) {
+      expect not events.any(event => event is :at_risk(_))
     }
 
-    if action is :take_piece(piece) and shop.is_too_short_for_all(lengths[piece]) {
-      expect not is_new_order or outcome.last() is some(:supplied(_))
+    if step is :take_piece(piece) and shop.is_too_short_for_all(lengths[piece]) {
+      expect not is_new_order or events.last() is some(:supplied(_))
     } else if is_new_order {
-      expect outcome.has(:refused(:in_doubt)) == not shop.unsure.is_empty()
+      expect events.has(:refused(:in_doubt)) == not shop.unsure.is_empty()
     }
 
-    if action is :take_piece(piece) and outcome.has(:refused(:reserved)) {
+    if step is :take_piece(piece) and events.has(:refused(:reserved)) {
       expect not shop.can_spare(piece)
     }
   }
@@ -540,7 +565,7 @@ fn check_blame(shops: [Shop], items: [Item], answers: [Answer]) {
     }
 
     if not has_room { return }
-    trials[rope].promises[name] = (demand, [])
+    trials[rope].promises[name] = Promise { demand, pieces: [] }
     ahead[rope].push_unique(name)
   }
 }
@@ -550,9 +575,7 @@ fn Shop.check_item(edit self, verb: Verb, item: Item, answer: Answer) {
   was_held = @promises.has(item.name)
   for at, event in answer.events {
     if event is :supplied(lengths) {
-      expect lengths.size == if item.demand.is_pair { 2 } else { 1 }
-      expect lengths.all(cuts => cuts.size == 1 and cuts[0].length == item.demand.length)
-      expect Set.of(lengths.map(cuts => @rope.pieces[cuts[0].piece].batch)).size == 1
+      @check_as_ordered(lengths, item.demand)
       @check_cut(step_for(verb, item), event, warnings_in(answer.events[at + 1..]))
     }
 
@@ -648,7 +671,7 @@ test "a job is placed just as its items would be, if they were reserved in turn"
   step_limit = if rng.below(2) == 0 { some(0) } else { none }
   job = Files { stock, orders: ["reserve J {items.join(" ")}"] }.run(step_limit)
   apart = Files { stock, orders }.run(step_limit)
-  if apart.new_side.outcomes.find_where(outcome => refusal_in(outcome[0]) is not none) is some(at) {
+  if apart.new_side.outcomes.find_where(answers => refusal_in(answers[0]) is not none) is some(at) {
     expect job.new_side.outcomes[0].find_where(answer => refusal_in(answer) != :with_job) == at
     expect job.new_records == Files { stock, orders: [] }.run(step_limit).new_records
   } else {
@@ -663,7 +686,8 @@ test "a job is placed just as its items would be, if they were reserved in turn"
 data Tag { length: Int, piece: Size, is_single: Bool = true }
 
 fn Shop.tags(self) -> List<Tag> {
-  @promises.values().flat_map(((demand, pieces)) => {
+  @promises.values().flat_map(promise => {
+    Promise { demand, pieces } = promise
     pieces.map(piece => Tag { length: demand.length, piece, is_single: not demand.is_pair })
   })
 }
@@ -709,21 +733,16 @@ fn Shop.easiest_way(self, length: Int) -> (Int, Int)? {
 
 // Leaves the shop as the order finds it when it seeks room, and returns who that's for, unless it's
 // for several.
-fn Shop.seeker(edit self, action: Step, outcome: [Event]) -> (Text, Demand)? {
-  for event in outcome {
+fn Shop.seeker(edit self, step: Step, events: [Event]) -> (Text, Demand)? {
+  for event in events {
     if event is :found_short(_, _) { @apply(event) }
   }
 
-  match action {
+  match step {
     :sell(name, demand) | :reserve(name, demand) => (name, demand)
     :take_piece(piece) => {
       if not @unsure.is_empty() { return none }
-      [name] = @promises.filter_map((name, promise) => if promise.1.has(piece) {
-        some(copy name)
-      } else {
-        none
-      }) else return none
-
+      [name] = @held_on(piece) else return none
       @booked[piece] = 0
       @apply(:no_rope(name))
       (name, @demand_of(name))
@@ -738,22 +757,22 @@ fn Shop.seeker(edit self, action: Step, outcome: [Event]) -> (Text, Demand)? {
 }
 
 // If one move is enough, or none, the order makes no more than that, and leaves the least scrap.
-fn Shop.check_one_move(self, action: Step, outcome: [Event]) {
+fn Shop.check_one_move(self, step: Step, events: [Event]) {
   var shop = copy self
-  (seeker, demand) = shop.seeker(action, outcome) else return
-  if demand.is_pair or outcome.has(:refused(:in_doubt)) { return }
+  (seeker, demand) = shop.seeker(step, events) else return
+  if demand.is_pair or events.has(:refused(:in_doubt)) { return }
   (fewest, least_scrap) = shop.easiest_way(demand.length) else return
 
   var moves = 0
-  for event in outcome {
+  for event in events {
     if event is :moved(name, _) and name != seeker { moves += 1 }
     if event is :moved(_, _) | :no_rope(_) | :reserved(_, _, _) { shop.apply(event) }
-    if event is :supplied([[cut]]) and action is :sell(_, _) {
+    if event is :supplied([[cut]]) and step is :sell(_, _) {
       shop.apply(:reserved(seeker, demand, [cut.piece]))
     }
   }
 
-  expect not outcome.any(event => event is :refused(_))
+  expect not events.any(event => event is :refused(_))
   expect moves == fewest and shop.scrap_from(shop.tags()) == least_scrap
 }
 
@@ -773,9 +792,9 @@ test "if one move is enough, the best one is made, however soon the search gives
     var shop = Shop(comparison, 0)
     for event in opening_events(comparison, 0) { shop.apply(event) }
     shop.check_none_one_move_away()
-    for (action, outcome) in history(comparison, comparison.new_side, 0) {
-      shop.check_one_move(action, outcome)
-      for event in outcome { shop.apply(event) }
+    for (step, events) in history(comparison, comparison.new_side, 0) {
+      shop.check_one_move(step, events)
+      for event in events { shop.apply(event) }
       shop.check_none_one_move_away()
     }
   }
@@ -783,12 +802,12 @@ test "if one move is enough, the best one is made, however soon the search gives
 
 // Whether a single length has come onto a piece that an equal one has left for another.
 fn Shop.has_traded_since(self, before: Shop) -> Bool {
-  var arrived = List<(Demand, List<Size>)>(), left = List<(Demand, List<Size>)>()
-  for name, (demand, pieces) in @promises {
-    earlier = before.promises.get(name).map(promise => promise.1) else []
+  var arrived = List<Promise>(), left = List<Promise>()
+  for name, Promise { demand, pieces } in @promises {
+    earlier = before.promises.get(name).map(promise => promise.pieces) else []
     if pieces.size != 1 or pieces == earlier { continue }
-    arrived.push((demand, pieces))
-    left.push((demand, earlier))
+    arrived.push(Promise { demand, pieces })
+    left.push(Promise { demand, pieces: earlier })
   }
 
   arrived.any(place => left.has(place))
