@@ -8,6 +8,9 @@ import ./book { Books, Totals }
 const example_stock: [u8] = embed "../example/stock.txt"
 const example_orders: [u8] = embed "../example/orders.txt"
 const example_report: [u8] = embed "../example/report.txt"
+const example_jobs: [u8] = embed "../example/jobs.txt"
+const example_take: [u8] = embed "../example/take.txt"
+const readme: [u8] = embed "../README.md"
 
 // Runs the scene on a machine that has these two files, named "stock" and "orders".
 pub fn with_files(stock: [u8], orders: [u8], scene: fn()) {
@@ -33,6 +36,15 @@ pub fn report_on(stock: Str, orders: Str) -> Text {
 test "the example gives its report" with scenarios {
   with_example(() => {
     expect run_command("stock orders") == CommandResult { stdout: example_report.utf8_lossy() }
+  })
+}
+
+test "the README's examples run as shown" with scenarios {
+  (orders, lines_shown) = each((example_orders, 9), (example_jobs, 10), (example_take, 9))
+  with_files(example_stock, orders, () => {
+    lines = report_from("stock orders").lines().map(line => "    {line}\n")
+    first = lines.find("    ORDERS\n") else panic("there are orders")
+    expect readme.contains("\n\n{lines[first + 1..][..lines_shown].join("")}\n")
   })
 }
 

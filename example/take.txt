@@ -1,0 +1,2 @@
+take Tern R1
+short R1 1
