@@ -156,8 +156,8 @@ that it will, or how soon.
 - A reservation that's accepted is supplied when it's collected, whatever is sold, taken or found
   short in between. So is one from the stock file, unless it's reported as NO ROPE or UNSURE at the
   start. For a job, that goes for all of its items together.
-- Every piece really holds all that's promised from it, with the trims, even if it has a shortfall
-  that hasn't been found yet.
+- Every piece really holds all that's promised from it, with the trims between the lengths, even if
+  it has a shortfall that hasn't been found yet.
 - A reservation may be moved to make room, but it's never left without a piece. Making a cut or
   correcting a short piece's length doesn't itself move any.
 - While a reservation is unsure, a `take` is only supplied if what's really left of its piece is

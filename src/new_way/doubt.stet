@@ -1,5 +1,5 @@
 // A rope is in doubt while one of its reservations is unsure, since any cut might take the rope
-// that that one needs. Here's what that means for other orders.
+// that it needs. Here's what that means for other orders.
 part of new_way
 
 fn Counter.is_in_doubt(self) -> Bool { not @unsure.is_empty() }

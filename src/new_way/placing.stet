@@ -6,8 +6,8 @@ part of new_way
 type Attempt = done | found_short
 
 // Makes attempts at an order until it's done or refused. After each shortfall, the waiting
-// reservations go first. What that leads to is reported at once, except in a job, which reports
-// everything at its end and gives the places from `before_job`.
+// reservations go first, and what that leads to is reported at once. A job reports everything at
+// its end instead, so it passes the places that the holds had before it as `before_job`.
 fn Counter.keep_trying<E>(
   edit self,
   attempt: fn(edit Counter) -> Attempt fails E,
